@@ -1,0 +1,35 @@
+// Places on the Earth, and the distances between them.
+
+const earth_radius_km = 6371.0088
+
+// A point on a sphere of radius 1, so the poles and the date line aren't special.
+pub type Place { x: F64, y: F64, z: F64 }
+
+pub fn Place.at(latitude: F64, longitude: F64) -> Place {
+  north = latitude.to_radians()
+  east = longitude.to_radians()
+  Place { x: north.cos() * east.cos(), y: north.cos() * east.sin(), z: north.sin() }
+}
+
+// Returns the great-circle distance.
+pub fn Place.km_to(self, other: Place) -> F64 {
+  (x, y, z) = (@x - other.x, @y - other.y, @z - other.z)
+  half_chord = (x * x + y * y + z * z).sqrt() / 2.0
+
+  // Between opposite points, rounding can make the chord a little longer than the diameter.
+  2.0 * earth_radius_km * min(half_chord, 1.0).asin()
+}
+
+test "known distances" {
+  london = Place.at(51.5074, -0.1278)
+  expect london.km_to(london) == 0.0
+  expect london.km_to(Place.at(48.8566, 2.3522)).to_fixed(0) == "344"
+  expect london.km_to(Place.at(40.7128, -74.006)).to_fixed(0) == "5570"
+  expect Place.at(0.0, 179.5).km_to(Place.at(0.0, -179.5)).to_fixed(1) == "111.2"
+}
+
+test "opposite points are half the way around" (north: u8, east: u8) {
+  (latitude, longitude) = (F64(north) / 3.0, F64(east) / 2.0)
+  opposite = Place.at(-latitude, longitude - 180.0)
+  expect Place.at(latitude, longitude).km_to(opposite).to_fixed(0) == "20015"
+}

@@ -1,0 +1,128 @@
+// Reads the two CSV files, and checks every value as it comes in.
+import csv
+import unicode
+import ./geo { Place }
+import ./roster { Account, Amount, Holder, Quantity, Rep }
+
+pub data BadInput { message: Text }
+
+// A misspelled `locked` column would unlock every account, so the user is told what was ignored.
+pub data Sheet<T> { rows: List<T>, ignored_columns: List<Text> }
+
+pub fn read_reps(text: Str) -> Sheet<Rep> {
+  var names = Set<Text>(), total: Amount = 0
+  sheet = read_sheet(text, ["id", "lat", "lon", "capacity"], [], row => {
+    rep = Rep { id: read_id(row), base: read_place(row), capacity: read_amount(row, "capacity") }
+    if not names.add(unicode.name_key(rep.id)) { fail bad_row(row, "{rep.id} is listed twice") }
+    total = Amount.of(total + rep.capacity)
+      else fail bad_row(row, "the capacities add up to more than a trillion")
+    rep
+  })
+
+  if total == 0 {
+    fail BadInput { message: "no representative has any capacity" }
+  }
+
+  sheet
+}
+
+pub fn read_accounts(text: Str, reps: [Rep]) -> Sheet<Account> {
+  var rep_positions = Map<Text, Size>(), ids = Set<Text>(), total: Amount = 0
+  for position, rep in reps { rep_positions[unicode.name_key(rep.id)] = position }
+
+  read_sheet(text, ["id", "lat", "lon", "workload"], ["customer", "rep", "locked"], row => {
+    customer = cell(row, "customer")
+    account = Account {
+      id: read_id(row),
+      customer: if customer.is_empty() { none } else { unicode.name_key(customer) },
+      place: read_place(row),
+      workload: read_amount(row, "workload"),
+      holder: read_holder(row, rep_positions),
+    }
+
+    if not ids.add(account.id) { fail bad_row(row, "{account.id} is listed twice") }
+    total = Amount.of(total + account.workload)
+      else fail bad_row(row, "the workloads add up to more than a trillion")
+    account
+  })
+}
+
+fn read_sheet<T: Owned>(
+  text: Str,
+  required: [Str],
+  optional: [Str],
+  read_row: fn(csv.Reader) -> T fails BadInput,
+) -> Sheet<T> {
+  {
+    var reader = csv.named_reader(text, ','), rows = List<T>()
+    reader.rename_columns(name => unicode.name_key(name))
+    for column in required {
+      if not reader.names.has(column) { fail BadInput { message: "there's no {column} column" } }
+    }
+
+    while reader.next() {
+      // Spreadsheets often export rows that hold only commas.
+      if reader.row.any(value => not value.is_blank()) { rows.push(read_row(reader)) }
+    }
+
+    ignored_columns =
+      reader.names.filter(name => not (name.is_empty() or required.has(name) or optional.has(name)))
+    Sheet { rows, ignored_columns }
+  } catch csv.ParseError(e) {
+    fail BadInput { message: "line {e.line}: {e.kind.message()}" }
+  }
+}
+
+fn bad_row(row: csv.Reader, problem: Str) -> BadInput {
+  BadInput { message: "line {row.line}: {problem}" }
+}
+
+// An optional column that's left out reads as blank.
+fn cell(row: csv.Reader, column: Str) -> Text { unicode.trim(row.get(column) else "") }
+
+fn read_id(row: csv.Reader) -> Text {
+  id = cell(row, "id")
+  if id.is_empty() { fail bad_row(row, "id is blank") }
+  id
+}
+
+fn read_place(row: csv.Reader) -> Place {
+  Place.at(read_degrees(row, "lat", 90.0), read_degrees(row, "lon", 180.0))
+}
+
+fn read_degrees(row: csv.Reader, column: Str, limit: F64) -> F64 {
+  if cell(row, column).to_float() is some(degrees) and degrees.abs() <= limit { return degrees }
+  fail bad_row(row, "{column} must be a number from -{limit} to {limit}")
+}
+
+fn read_amount(row: csv.Reader, column: Str) -> Amount {
+  if Quantity.read(cell(row, column)) is some(number) and Amount.of(number) is some(amount) {
+    return amount
+  }
+
+  fail bad_row(row, "{column} must be a number from 0 to a trillion, with at most 4 decimals")
+}
+
+fn read_holder(row: csv.Reader, rep_positions: Map<Text, Size>) -> Holder {
+  is_locked = match cell(row, "locked").lower_ascii() {
+    "yes" | "y" | "true" | "1" => true
+    "no" | "n" | "false" | "0" | "" => false
+    else => fail bad_row(row, "locked must be yes, no or blank")
+  }
+
+  name = cell(row, "rep")
+  if name.is_empty() {
+    if is_locked { fail bad_row(row, "the account is locked, but has no rep") }
+    return :nobody
+  }
+
+  if rep_positions.get(unicode.name_key(name)) is some(rep) {
+    return if is_locked { :locked(rep) } else { :rep(rep) }
+  }
+
+  if is_locked {
+    fail bad_row(row, "the account is locked to {name}, who isn't a representative")
+  }
+
+  :departed(name)
+}

@@ -1,0 +1,65 @@
+const reps_header = "id,lat,lon,capacity\n"
+const accounts_header = "id,lat,lon,workload,customer,rep,locked\n"
+
+fn team() -> List<Rep> { read_reps("{reps_header}Ann,0,0,1\nBob,0,1,1\n").rows }
+
+fn reps_error(rows: Str) -> Text {
+  _ = read_reps("{reps_header}{rows}") catch e { return e.message }
+  "accepted"
+}
+
+fn accounts_error(rows: Str) -> Text {
+  _ = read_accounts("{accounts_header}{rows}", team()) catch e { return e.message }
+  "accepted"
+}
+
+test "a spreadsheet's export is read, whatever the order and case of its columns" {
+  sheet =
+    read_accounts("\u{feff}Workload, LON ,Lat,Id,Lock\r\n 2.5,3,4,\"a, b\",y\r\n,,,,\r\n", team())
+  expect sheet.ignored_columns == ["lock"]
+  expect sheet.rows == [
+    Account {
+      id: "a, b",
+      customer: none,
+      place: Place.at(4.0, 3.0),
+      workload: 2.5,
+      holder: :nobody,
+    },
+  ]
+}
+
+test "customers and representatives match in any case" {
+  rows = "a,0,0,1,Acme,bob,Yes\nA,0,0,1, ACME ,ANN,no\nb,0,0,1,,Cy,\n"
+  accounts = read_accounts("{accounts_header}{rows}", team()).rows
+  expect accounts.map(account => account.customer) == ["acme", "acme", none]
+  expect accounts.map(account => account.holder) == [:locked(1), :rep(0), :departed("Cy")]
+}
+
+test "bad representatives are refused" {
+  expect read_reps("id,lat,lon\n") fails BadInput { message: "there's no capacity column" }
+  expect reps_error(each("", "Ann,0,0,0")) == "no representative has any capacity"
+  expect reps_error("Ann,0,0,1\nANN,0,0,1") == "line 3: ANN is listed twice"
+  expect reps_error("Ann,0,0,1e12\nBob,0,0,1")
+    == "line 3: the capacities add up to more than a trillion"
+}
+
+test "bad places and amounts are refused" {
+  expect accounts_error("a,-90,180,1e12,,,") == "accepted"
+  expect accounts_error("a,{each("90.1", "NaN", "inf", "")},0,1,,,")
+    == "line 2: lat must be a number from -90 to 90"
+  expect accounts_error("a,0,-181,1,,,") == "line 2: lon must be a number from -180 to 180"
+  expect accounts_error("a,0,0,{each("-1", "0.00001", "2e12", "1e99", "")},,,")
+    == "line 2: workload must be a number from 0 to a trillion, with at most 4 decimals"
+  expect accounts_error("a,0,0,1e12,,,\nb,0,0,1,,,")
+    == "line 3: the workloads add up to more than a trillion"
+}
+
+test "bad ids, locks and rows are refused" {
+  expect accounts_error(" ,0,0,1,,,") == "line 2: id is blank"
+  expect accounts_error("a,0,0,1,,,\na,0,0,1,,,") == "line 3: a is listed twice"
+  expect accounts_error("a,0,0,1,,Ann,maybe") == "line 2: locked must be yes, no or blank"
+  expect accounts_error("a,0,0,1,,,yes") == "line 2: the account is locked, but has no rep"
+  expect accounts_error("a,0,0,1,,Cy,yes")
+    == "line 2: the account is locked to Cy, who isn't a representative"
+  expect accounts_error("a,0,0").starts_with("line 2: ")
+}
