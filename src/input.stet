@@ -117,7 +117,7 @@ fn read_holder(row: csv.Reader, rep_positions: Map<Text, Size>) -> Holder {
   }
 
   if rep_positions.get(unicode.name_key(name)) is some(rep) {
-    return if is_locked { :locked(rep) } else { :rep(rep) }
+    return if is_locked { :locked(rep) } else { :held(rep) }
   }
 
   if is_locked {

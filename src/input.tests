@@ -32,7 +32,7 @@ test "customers and representatives match in any case" {
   rows = "a,0,0,1,Acme,bob,Yes\nA,0,0,1, ACME ,ANN,no\nb,0,0,1,,Cy,\n"
   accounts = read_accounts("{accounts_header}{rows}", team()).rows
   expect accounts.map(account => account.customer) == ["acme", "acme", none]
-  expect accounts.map(account => account.holder) == [:locked(1), :rep(0), :departed("Cy")]
+  expect accounts.map(account => account.holder) == [:locked(1), :held(0), :departed("Cy")]
 }
 
 test "bad representatives are refused" {

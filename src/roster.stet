@@ -10,7 +10,14 @@ pub type Amount = Quantity where 0 <= it <= 1_000_000_000_000
 pub data Rep { id: Text, base: Place, capacity: Amount }
 
 // Who has an account today. Someone who has departed isn't among the representatives.
-pub type Holder = nobody | departed(Text) | rep(Size) | locked(Size)
+pub type Holder = nobody | departed(Text) | held(Size) | locked(Size)
+
+pub fn Holder.rep(self) -> Size? {
+  match self {
+    :held(rep) | :locked(rep) => rep
+    :nobody | :departed(_) => none
+  }
+}
 
 pub data Account {
   id: Text,

@@ -1,0 +1,59 @@
+// Groups accounts into customers, which are what a plan moves. An account with no customer name is
+// a customer by itself.
+import ./roster { Account }
+
+pub data Customers {
+  of_account: List<Size>,  // Each account's customer.
+  locks: List<Size?>,      // For each customer, the representative that a branch is locked to.
+}
+
+// This account is locked to a different representative than an earlier branch of its customer.
+pub data LockConflict { account: Size }
+
+pub spec fn are_branches(a: Account, b: Account) -> Bool {
+  a.customer is not none and a.customer == b.customer
+}
+
+// Branches share a customer, and a locked account's customer has that lock.
+pub spec fn Customers.describes(self, accounts: [Account]) -> Bool {
+  @of_account.size == accounts.size
+    and every i in 0..accounts.size {
+      @of_account[i] < @locks.size
+        and if accounts[i].holder is :locked(rep) { @locks[@of_account[i]] == rep } else { true }
+    }
+    and every i in 0..accounts.size {
+      every j in 0..accounts.size {
+        if are_branches(accounts[i], accounts[j]) { @of_account[i] == @of_account[j] }
+      }
+    }
+}
+
+pub fn group(accounts: [Account]) -> Customers {
+  claim if succeeds { result.describes(accounts) }
+
+  var of_account = List<Size>(), locks = List<Size?>(), by_name = Map<Text, Size>()
+  for at, account in accounts {
+    invariant of_account.size == at
+    invariant every _, known in by_name { known < locks.size }
+    invariant every i in 0..at { of_account[i] < locks.size }
+    invariant every i in 0..at {
+      if accounts[i].holder is :locked(rep) { locks[of_account[i]] == rep }
+    }
+
+    invariant every i in 0..at {
+      if accounts[i].customer is some(name) { by_name.get(name) == of_account[i] }
+    }
+
+    var customer: Size = locks.size
+    if account.customer is some(name) { customer = by_name.get_or_insert(name, customer) }
+    if customer == locks.size { locks.push(none) }
+    if account.holder is :locked(rep) {
+      if locks[customer] is some(earlier) and earlier != rep { fail LockConflict { account: at } }
+      locks[customer] = rep
+    }
+
+    of_account.push(customer)
+  }
+
+  Customers { of_account, locks }
+}

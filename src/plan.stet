@@ -1,0 +1,53 @@
+// A plan gives every account a representative. No plan can be made that breaks the rules below, so
+// the search that proposes one doesn't have to be trusted.
+import ./customers { Customers, are_branches }
+import ./roster { Account, Rep }
+
+pub type Plan {
+  pub readonly reps: List<Rep>,
+  pub readonly accounts: List<Account>,
+  pub readonly rep_of: List<Size>,  // Each account's representative.
+}
+  // Every account has exactly one representative, who is on the team.
+  claim @rep_of.size == @accounts.size
+  claim every rep in @rep_of { rep < @reps.size }
+
+  // A locked account never moves.
+  claim every i in 0..@accounts.size {
+    if @accounts[i].holder is :locked(rep) { @rep_of[i] == rep }
+  }
+
+  // Branches of one customer stay together.
+  claim every i in 0..@accounts.size {
+    every j in 0..@accounts.size {
+      if are_branches(@accounts[i], @accounts[j]) { @rep_of[i] == @rep_of[j] }
+    }
+  }
+
+// `proposed` has a representative for each customer. A lock overrides it.
+pub fn Plan.new(reps: [Rep], accounts: [Account], grouped: Customers, proposed: [Size]) -> Plan {
+  proved require grouped.describes(accounts)
+  claim identical(result.reps, reps), identical(result.accounts, accounts)
+
+  rep_of = grouped.of_account.map(customer => grouped.locks[customer] else proposed[customer])
+  if rep_of.any(rep => rep >= reps.size) { panic("only representatives on the team are proposed") }
+  Plan { reps, accounts, rep_of }
+}
+
+// Returns the positions of the accounts that change hands, including those that nobody had.
+pub fn Plan.changes(self) -> List<Size> {
+  claim every i in result { i < @accounts.size }
+  claim every i in 0..@accounts.size {
+    result.has(i) == match @accounts[i].holder {
+      :held(before) | :locked(before) => before != @rep_of[i]
+      :nobody | :departed(_) => true
+    }
+  }
+
+  var changes = List<Size>()
+  for i, account in @accounts {
+    if account.holder.rep() != @rep_of[i] { changes.push(i) }
+  }
+
+  changes
+}

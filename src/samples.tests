@@ -1,0 +1,22 @@
+// Builds representatives and accounts for tests. Places are in km east and north of where the
+// equator meets the prime meridian.
+import ./geo { Place }
+import ./roster { Account, Amount, Holder, Rep }
+
+const km_per_degree = 111.19508
+
+pub fn place(east: F64, north: F64 = 0.0) -> Place {
+  Place.at(north / km_per_degree, east / km_per_degree)
+}
+
+pub fn rep(east: F64, capacity: Amount = 1) -> Rep {
+  Rep { id: "rep", base: place(east), capacity }
+}
+
+pub fn account(east: F64, workload: Amount = 1, holder: Holder = :nobody) -> Account {
+  Account { id: "account", customer: none, place: place(east), workload, holder }
+}
+
+pub fn branch(customer: Str, holder: Holder = :nobody) -> Account {
+  Account { ..account(0.0, 1, holder), customer: Text(customer) }
+}
