@@ -1,0 +1,111 @@
+// Says how much work each representative may have, and judges a plan by that. All of it is exact,
+// and counts work in a Quantity's smallest units.
+import ./plan { Plan }
+import ./roster { Account, Rep }
+
+// How far a workload may be from its share, as a percentage of that share.
+pub type Tolerance = Percent where 0 <= it <= 100, "must be from 0 to 100"
+pub type Percent = Decimal(2)
+
+const hundred_percent = 10_000
+
+// The least and the most work that's allowed. In a band too narrow to hold any workload, `low` is
+// above `high`.
+pub data Band { low: Int, high: Int }
+
+// Returns how far `load` is outside the band, which is 0 if it's inside.
+pub fn Band.miss(self, load: Int) -> Int {
+  claim result >= 0, (result == 0) == (@low <= load <= @high)
+
+  max(max(@low - load, load - @high), 0)
+}
+
+// The rule for balance. A share is all the work, divided in proportion to capacity. This compares
+// the load with it after multiplying both by the team's capacity, so nothing is rounded.
+spec fn is_near_share(
+  load: Int,
+  work: Int,
+  capacity: Int,
+  team: Int,
+  tolerance: Tolerance,
+) -> Bool {
+  gap = load * team - work * capacity
+  allowed = work * capacity * tolerance.units
+  -allowed <= gap * 10_000 <= allowed
+}
+
+spec fn load_of(plan: Plan, rep: Int) -> Int {
+  range_list(0, plan.accounts.size).sum(i => {
+    if plan.rep_of[i] == rep { plan.accounts[i].workload.units } else { 0 }
+  })
+}
+
+pub spec fn has_fair_load(plan: Plan, rep: Int, tolerance: Tolerance) -> Bool {
+  is_near_share(
+    load_of(plan, rep),
+    plan.accounts.sum(account => account.workload.units),
+    plan.reps[rep].capacity.units,
+    plan.reps.sum(each_rep => each_rep.capacity.units),
+    tolerance,
+  )
+}
+
+fn band(work: Int, capacity: Int, team: Int, tolerance: Tolerance) -> Band {
+  require team > 0
+  claim every load: Int {
+    (result.low <= load <= result.high) == is_near_share(load, work, capacity, team, tolerance)
+  }
+
+  scaled_share = i128(work) * capacity
+  divisor = i128(team) * hundred_percent
+  Band {
+    low: Int(-(-scaled_share * (hundred_percent - tolerance.units)).floor_div(divisor)),
+    high: Int((scaled_share * (hundred_percent + tolerance.units)).floor_div(divisor)),
+  }
+}
+
+// What one representative should have. The share is only approximate, so nothing is judged by it.
+pub data Quota { share: F64, band: Band }
+
+pub fn quotas(reps: [Rep], accounts: [Account], tolerance: Tolerance) -> List<Quota> {
+  work = accounts.sum(account => account.workload.units)
+  team = reps.sum(rep => rep.capacity.units)
+  reps.map(rep => Quota {
+    share: F64(work) * F64(rep.capacity.units) / F64(team),
+    band: band(work, rep.capacity.units, team, tolerance),
+  })
+}
+
+fn loads(plan: Plan) -> List<Int> {
+  claim result.size == plan.reps.size
+  claim every rep in 0..plan.reps.size { result[rep] == load_of(plan, rep) }
+
+  var totals = List.filled(plan.reps.size, 0)
+  for i, account in plan.accounts { totals[plan.rep_of[i]] += account.workload.units }
+  totals
+}
+
+pub data Verdict {
+  quotas: List<Quota>,
+  loads: List<Int>,
+  outside: List<Size>,  // The representatives whose loads are outside their bands.
+}
+
+pub fn Verdict.is_balanced(self) -> Bool { @outside.is_empty() }
+
+pub fn judge(plan: Plan, tolerance: Tolerance) -> Verdict {
+  claim result.is_balanced()
+    == every rep in 0..plan.reps.size { has_fair_load(plan, rep, tolerance) }
+  claim every rep in 0..plan.reps.size {
+    result.outside.has(rep) == not has_fair_load(plan, rep, tolerance)
+  }
+
+  allowed = quotas(plan.reps, plan.accounts, tolerance)
+  actual = loads(plan)
+  var outside = List<Size>()
+  for rep in 0..plan.reps.size {
+    if allowed[rep].band.miss(actual[rep]) > 0 { outside.push(rep) }
+  }
+
+  Verdict { quotas: allowed, loads: actual, outside }
+}
