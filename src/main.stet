@@ -1,16 +1,24 @@
-// territories ACCOUNTS REPS
+// territories ACCOUNTS REPS [--band PERCENT]
+//
+// Exits with 0 for a balanced plan, 1 for one that isn't, 2 for bad input and 3 for lost output.
 import cli
 import io
 import system
+import ./balance
 import ./input { Sheet }
+import ./planner
+import ./report
 
 // Draws compact sales territories with even workloads.
 data Options {
   accounts: cli.File,  // CSV with id, lat, lon and workload, and perhaps customer, rep and locked
-  reps: cli.File,      // CSV with id, lat, lon and capacity
+  reps: cli.File,  // CSV with id, lat, lon and capacity
+  band: balance.Tolerance = 5,  // how far a workload may be from its share
 }
 
-Options is cli.Cli { accounts as "ACCOUNTS", reps as "REPS" }
+Options is cli.Cli {
+  accounts as "ACCOUNTS", reps as "REPS", band as "--band PERCENT"
+}
 
 // The ways that a run can fail. Each one holds the message for the user.
 type Failure = refused(Text) | write_failed(Text)
@@ -30,12 +38,19 @@ fn load<T: Owned>(file: cli.File, parse: fn(Str) -> Sheet<T> fails input.BadInpu
 fn run(options: Options) -> u8 {
   reps = load(options.reps, text => input.read_reps(text))
   accounts = load(options.accounts, text => input.read_accounts(text, reps))
-  output = "{accounts.size.with_noun("account", "accounts")} for {reps.size} representatives\n"
+  plan = planner.draw(reps, accounts) catch conflict {
+    fail Failure.refused(
+      "{options.accounts}: {accounts[conflict.account].id} is locked to a different representative than another branch of its customer"
+    )
+  }
+
+  verdict = balance.judge(plan, options.band)
+  output = report.describe(plan, verdict, options.band)
   io.with_stdout(add => add(output)) catch e {
     fail Failure.write_failed("the report is incomplete: {e.text()}")
   }
 
-  0
+  if verdict.is_balanced() { 0 } else { 1 }
 }
 
 // Prints the message on standard error, with any control characters escaped, and returns the code.

@@ -25,3 +25,80 @@ test "a misspelled column is pointed out" with scenarios {
     expect run_command("accounts reps").stderr == "territories: accounts: ignoring columns: lock\n"
   })
 }
+
+const header = "id,lat,lon,workload,customer,rep,locked\n"
+
+test "a balanced plan is described in full" with scenarios {
+  rows = "a,0,0.1,10,,Ann,\nb,0,0.2,10.5,,Bob,\nc,0,0.8,10,,Cy,\nd,0,0.9,9.5,,,\n"
+  with_files("{header}{rows}", () => {
+    expect run_command("accounts reps") == CommandResult {
+      stdout: """
+        Balanced: every workload is within 5% of its share.
+        4 accounts (0 locked), 2 representatives.
+        Warning: 1 representative has more work than capacity.
+
+        Territories
+        Rep  Accounts  Capacity  Workload  Off share  Travel km
+        Ann         2        20      20.5      +2.5%       33.4
+        Bob         2        20      19.5      -2.5%       33.4
+
+        Ann: a, b
+        Bob: c, d
+
+        Travel
+                                Accounts  Total km  Average km, by workload
+        Today                          2     100.1                     51.0
+        Planned, same accounts         2      33.4                     16.8
+        Planned                        4      66.7                     16.8
+
+        Accounts that change hands: 3
+        Account  From           To   Workload
+        b        Bob            Ann      10.5
+        c        Cy (departed)  Bob        10
+        d        (nobody)       Bob       9.5
+
+        Imbalance that remains: none
+
+        """,
+    }
+  })
+}
+
+test "a plan that isn't balanced says so, and exits with 1" with scenarios {
+  with_files("{header}a,0,0.9,15,,Ann,yes\nb,0,0.9,5,,Bob,\n", () => {
+    narrow = run_command("accounts reps --band 49.99")
+    expect narrow.exit_code == 1
+    expect narrow.stdout.starts_with("NOT balanced: 2 workloads are more than 49.99% off share.\n")
+    expect narrow.stdout.ends_with("""
+      Accounts that change hands: 0
+
+      Imbalance that remains
+      Rep  Workload  Locked          Allowed   Outside by
+      Ann        15      15  5.001 to 14.999   0.001 over
+      Bob         5       0  5.001 to 14.999  0.001 under
+
+      """)
+    expect run_command("accounts reps --band 50").exit_code == 0
+    expect run_command("accounts reps --band 101").exit_code == 2
+  })
+}
+
+test "locks that would split a customer are refused" with scenarios {
+  with_files("{header}a,0,0,1,Acme,Ann,yes\nb,0,0,1,acme,Bob,yes\n", () => {
+    expect run_command("accounts reps") == refusal(
+      "accounts: b is locked to a different representative than another branch of its customer"
+    )
+  })
+}
+
+test "no accounts, or no work, is balanced" with scenarios {
+  with_files("{header}{each("", "a,0,0,0,,,\n")}", () => {
+    expect run_command("accounts reps").exit_code == 0
+  })
+}
+
+test "an id can't send codes to the terminal" with scenarios {
+  with_files("{header}a\u{1b}[2J,0,0,1,,\u{1b}[2J,\n", () => {
+    expect not run_command("accounts reps").stdout.contains("\u{1b}")
+  })
+}

@@ -21,7 +21,7 @@ expect_text() {
 printf 'id,lat,lon,capacity\nAnn,0,0,20\nBob,0,1,20\n' > reps.csv
 printf 'id,lat,lon,workload\na,0,0.1,5\nb,0,0.9,5\n' > accounts.csv
 expect_exit 0 "$PROGRAM" accounts.csv reps.csv
-expect_text out '2 accounts'
+expect_text out 'Ann: a'
 
 expect_exit 2 "$PROGRAM" missing reps.csv
 expect_text err 'no such file or folder'
