@@ -1,0 +1,11 @@
+import ./samples { account, rep }
+
+test "a customer is as far as its branches, weighted by their work" {
+  accounts = [account(0.0, 3), account(100.0, 1), account(10.0, 0), account(30.0, 0)]
+  grouped = Customers { of_account: [0, 0, 1, 1], locks: [none, none] }
+  costs = Costs.new([rep(0.0), rep(100.0)], accounts, grouped)
+  expect costs.work == [40_000, 0]
+  expect costs.row(0).map(km => km.round()) == [25.0, 75.0]
+  expect costs.row(1).map(km => km.round()) == [20.0, 80.0]
+  expect costs.typical_km.is_near(22.5, 0.001) and costs.longest_km.is_near(80.0, 0.001)
+}

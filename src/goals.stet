@@ -1,0 +1,100 @@
+// Sets aside the customers that the solver can't move, and works out what's left to aim for.
+import ./balance { Band, Quota }
+import ./costs { Costs }
+
+pub data Goal {
+  fixed_load: Int,
+  fair_load: F64,  // The share, or less if others' fixed loads leave too little work for that.
+  band: Band,      // The allowed band, unless that's plainly out of reach.
+}
+
+// Whether this representative should get any customers besides the fixed ones.
+pub fn Goal.is_open(self) -> Bool { @band.high > @fixed_load }
+
+pub data Goals {
+  of_rep: List<Goal>,
+  fixed: List<Size?>,   // For each customer, its representative if that's already settled.
+  movable: List<Size>,  // The other customers that have any work, heaviest first.
+}
+
+pub fn Goals.new(costs: Costs, quotas: [Quota], locks: [Size?]) -> Goals {
+  var fixed = copy locks, fixed_loads = List.filled(quotas.size, 0), unlocked = List<Size>()
+  for customer, work in costs.work {
+    if locks[customer] is some(rep) {
+      fixed_loads[rep] += work
+    } else if work > 0 {
+      unlocked.push(customer)
+    }
+  }
+
+  // The transport problem would split a customer that's too large for anyone, and then rounding
+  // would leave holes in several territories. So such a customer is placed first.
+  var movable = List<Size>()
+  for customer in unlocked.sorted_by(customer => -costs.work[customer]) {
+    if quotas.any(quota => costs.work[customer] <= quota.band.high) {
+      movable.push(customer)
+    } else {
+      rep = least_overloaded(costs, customer, quotas, fixed_loads)
+      fixed[customer] = rep
+      fixed_loads[rep] += costs.work[customer]
+    }
+  }
+
+  of_rep = reachable_goals(quotas, fixed_loads, movable.sum(customer => costs.work[customer]))
+  Goals { of_rep, fixed, movable }
+}
+
+fn least_overloaded(costs: Costs, customer: Size, quotas: [Quota], loads: [Int]) -> Size {
+  work = costs.work[customer]
+  candidates = List.filled_by(quotas.size, rep => Size(rep)).filter(rep => quotas[rep].share > 0.0)
+  candidates.min_by(rep => {
+    overload = min(loads[rep] - quotas[rep].band.high, 0) + work
+    F64(work) * costs.km_from(rep, customer) + F64(overload) * costs.imbalance_km()
+  }) else panic("someone has capacity")
+}
+
+fn reachable_goals(quotas: [Quota], fixed_loads: [Int], movable_work: Int) -> List<Goal> {
+  level = fill_level(quotas, fixed_loads, movable_work)
+  var needed = 0
+  for rep, quota in quotas { needed += max(quota.band.low - fixed_loads[rep], 0) }
+
+  List.filled_by(quotas.size, rep => {
+    Quota { share, band } = quotas[rep]
+    fixed_load = fixed_loads[rep]
+    fair_load = level * share
+
+    // If there's too little work to bring everyone up to the band, everyone falls short alike.
+    slack = F64(band.high - band.low) / 4.0
+    (low, high) = if needed > movable_work {
+      (whole((fair_load - slack).floor()), whole((fair_load + slack).ceil()))
+    } else {
+      (band.low, band.high)
+    }
+
+    Goal {
+      fixed_load,
+      fair_load: max(fair_load, F64(fixed_load)),
+      band: Band { low: min(low, high), high: max(max(low, high), fixed_load) },
+    }
+  })
+}
+
+// Returns the fraction of a share that everyone can be topped up to with the movable work.
+fn fill_level(quotas: [Quota], fixed_loads: [Int], movable_work: Int) -> F64 {
+  var low = 0.0, high = 1.0
+  for _ in 0..60 {
+    level = (low + high) / 2.0
+    var poured = 0.0
+    for rep, quota in quotas {
+      poured += max(level * quota.share - F64(fixed_loads[rep]), 0.0)
+    }
+
+    if poured > F64(movable_work) { high = level } else { low = level }
+  }
+
+  high
+}
+
+fn whole(load: F64) -> Int {
+  load.to_int() else panic("a load is within the total workload")
+}

@@ -1,0 +1,34 @@
+import ./balance
+import ./customers
+import ./roster { Account, Quantity }
+import ./samples { account, rep }
+
+// Three representatives, 100 km apart, with a band of 10%.
+fn goals_for(accounts: [Account]) -> Goals {
+  reps = [rep(0.0), rep(100.0), rep(200.0)]
+  grouped = customers.group(accounts)
+  Goals.new(Costs.new(reps, accounts, grouped), balance.quotas(reps, accounts, 10), grouped.locks)
+}
+
+fn between(low: Quantity, high: Quantity) -> Band { Band { low: low.units, high: high.units } }
+
+test "the band is kept when it's within reach, even if one representative is past it" {
+  goals =
+    goals_for([account(0.0, 112, :locked(0)), account(0.0, 90), account(0.0, 98), account(0.0, 0)])
+  expect goals.movable == [2, 1]
+  expect goals.of_rep.map(goal => goal.band)
+    == [between(90, 112), between(90, 110), between(90, 110)]
+  expect goals.of_rep.map(goal => goal.is_open()) == [false, true, true]
+}
+
+test "a customer that's too large for anyone is placed first, and the others share what's left" {
+  goals = goals_for([account(190.0, 200), account(0.0, 50), account(0.0, 50)])
+  expect goals.fixed == [2, none, none]
+  expect goals.of_rep.map(goal => goal.fair_load.round()) == [500_000.0, 500_000.0, 2_000_000.0]
+  expect goals.of_rep[0].band.miss(450_000) == 0 and goals.of_rep[0].band.miss(440_000) > 0
+}
+
+test "two such customers don't go to one representative" {
+  expect goals_for([account(190.0, 140), account(190.0, 150), account(0.0, 10)]).fixed
+    == [1, 2, none]
+}
