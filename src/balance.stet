@@ -65,12 +65,13 @@ fn band(work: Int, capacity: Int, team: Int, tolerance: Tolerance) -> Band {
 }
 
 // What one representative should have. The share is only approximate, so nothing is judged by it.
-pub data Quota { share: F64, band: Band }
+pub data Quota { has_capacity: Bool, share: F64, band: Band }
 
 pub fn quotas(reps: [Rep], accounts: [Account], tolerance: Tolerance) -> List<Quota> {
   work = accounts.sum(account => account.workload.units)
   team = reps.sum(rep => rep.capacity.units)
   reps.map(rep => Quota {
+    has_capacity: rep.capacity > 0,
     share: F64(work) * F64(rep.capacity.units) / F64(team),
     band: band(work, rep.capacity.units, team, tolerance),
   })

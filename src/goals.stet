@@ -3,6 +3,7 @@ import ./balance { Band, Quota }
 import ./costs { Costs }
 
 pub data Goal {
+  has_capacity: Bool,
   fixed_load: Int,
   fair_load: F64,  // The share, or less if others' fixed loads leave too little work for that.
   band: Band,      // The allowed band, unless that's plainly out of reach.
@@ -46,7 +47,7 @@ pub fn Goals.new(costs: Costs, quotas: [Quota], locks: [Size?]) -> Goals {
 
 fn least_overloaded(costs: Costs, customer: Size, quotas: [Quota], loads: [Int]) -> Size {
   work = costs.work[customer]
-  candidates = List.filled_by(quotas.size, rep => Size(rep)).filter(rep => quotas[rep].share > 0.0)
+  candidates = List.filled_by(quotas.size, rep => Size(rep)).filter(rep => quotas[rep].has_capacity)
   candidates.min_by(rep => {
     overload = min(loads[rep] - quotas[rep].band.high, 0) + work
     F64(work) * costs.km_from(rep, customer) + F64(overload) * costs.imbalance_km()
@@ -59,7 +60,7 @@ fn reachable_goals(quotas: [Quota], fixed_loads: [Int], movable_work: Int) -> Li
   for rep, quota in quotas { needed += max(quota.band.low - fixed_loads[rep], 0) }
 
   List.filled_by(quotas.size, rep => {
-    Quota { share, band } = quotas[rep]
+    Quota { has_capacity, share, band } = quotas[rep]
     fixed_load = fixed_loads[rep]
     fair_load = level * share
 
@@ -72,6 +73,7 @@ fn reachable_goals(quotas: [Quota], fixed_loads: [Int], movable_work: Int) -> Li
     }
 
     Goal {
+      has_capacity,
       fixed_load,
       fair_load: max(fair_load, F64(fixed_load)),
       band: Band { low: min(low, high), high: max(max(low, high), fixed_load) },

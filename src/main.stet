@@ -38,14 +38,14 @@ fn load<T: Owned>(file: cli.File, parse: fn(Str) -> Sheet<T> fails input.BadInpu
 fn run(options: Options) -> u8 {
   reps = load(options.reps, text => input.read_reps(text))
   accounts = load(options.accounts, text => input.read_accounts(text, reps))
-  plan = planner.draw(reps, accounts) catch conflict {
+  drawing = planner.draw(reps, accounts, options.band) catch conflict {
     fail Failure.refused(
       "{options.accounts}: {accounts[conflict.account].id} is locked to a different representative than another branch of its customer"
     )
   }
 
-  verdict = balance.judge(plan, options.band)
-  output = report.describe(plan, verdict, options.band)
+  verdict = balance.judge(drawing.plan, options.band)
+  output = report.describe(drawing.plan, drawing.handicaps, verdict, options.band)
   io.with_stdout(add => add(output)) catch e {
     fail Failure.write_failed("the report is incomplete: {e.text()}")
   }

@@ -38,9 +38,9 @@ test "a balanced plan is described in full" with scenarios {
         Warning: 1 representative has more work than capacity.
 
         Territories
-        Rep  Accounts  Capacity  Workload  Off share  Travel km
-        Ann         2        20      20.5      +2.5%       33.4
-        Bob         2        20      19.5      -2.5%       33.4
+        Rep  Accounts  Capacity  Workload  Off share  Handicap km  Travel km
+        Ann         2        20      20.5      +2.5%          0.0       33.4
+        Bob         2        20      19.5      -2.5%          0.0       33.4
 
         Ann: a, b
         Bob: c, d

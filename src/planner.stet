@@ -1,19 +1,33 @@
 // Draws the territories.
+import ./balance { Tolerance }
+import ./costs { Costs }
 import ./customers
+import ./goals { Goals }
 import ./plan { Plan }
 import ./roster { Account, Rep }
+import ./rounding
+import ./transport
 
-pub fn draw(reps: [Rep], accounts: [Account]) -> Plan {
+pub data Drawing {
+  plan: Plan,
+  handicaps: List<F64?>,  // In km. Someone with no room for more work doesn't have one.
+}
+
+pub fn draw(reps: [Rep], accounts: [Account], tolerance: Tolerance) -> Drawing {
   claim if succeeds {
-    identical(result.reps, reps) and identical(result.accounts, accounts)
+    identical(result.plan.reps, reps) and identical(result.plan.accounts, accounts)
   }
 
   grouped = customers.group(accounts)
-  var proposed = List.filled(grouped.locks.size, Size(0))
-  for i, account in accounts {
-    proposed[grouped.of_account[i]] =
-      reps.find_min_by(rep => rep.base.km_to(account.place)) else panic("there's a representative")
-  }
+  distances = Costs.new(reps, accounts, grouped)
+  wanted = Goals.new(distances, balance.quotas(reps, accounts, tolerance), grouped.locks)
+  solution = transport.solve(distances, wanted)
+  proposed = rounding.round(distances, wanted, solution)
 
-  Plan.new(reps, accounts, grouped, proposed)
+  Drawing {
+    plan: Plan.new(reps, accounts, grouped, proposed),
+    handicaps: List.filled_by(reps.size, rep => {
+      if wanted.of_rep[rep].is_open() { solution.handicaps[rep] } else { none }
+    }),
+  }
 }

@@ -5,10 +5,10 @@ import ./balance { Tolerance, Verdict }
 import ./plan { Plan }
 import ./roster { Quantity }
 
-pub fn describe(plan: Plan, verdict: Verdict, tolerance: Tolerance) -> Text {
+pub fn describe(plan: Plan, handicaps: [F64?], verdict: Verdict, tolerance: Tolerance) -> Text {
   [
     summary(plan, verdict, tolerance),
-    territories(plan, verdict),
+    territories(plan, handicaps, verdict),
     travel(plan),
     changes(plan),
     imbalance(plan, verdict),
@@ -38,12 +38,12 @@ fn summary(plan: Plan, verdict: Verdict, tolerance: Tolerance) -> Text {
   text
 }
 
-fn territories(plan: Plan, verdict: Verdict) -> Text {
+fn territories(plan: Plan, handicaps: [F64?], verdict: Verdict) -> Text {
   var members = List.filled(plan.reps.size, List<Size>())
   for account, rep in plan.rep_of { members[rep].push(account) }
 
   var rows: List<List<Text>> = [
-    ["Rep", "Accounts", "Capacity", "Workload", "Off share", "Travel km"],
+    ["Rep", "Accounts", "Capacity", "Workload", "Off share", "Handicap km", "Travel km"],
   ]
   var listing = ""
   for at, rep in plan.reps {
@@ -55,6 +55,7 @@ fn territories(plan: Plan, verdict: Verdict) -> Text {
       amount(rep.capacity.units),
       amount(load),
       if share > 0.0 { "{signed(100.0 * (F64(load) - share) / share)}%" } else { "-" },
+      handicaps[at].map(handicap => signed(handicap)) else "-",
       km(trips(plan, members[at], account => plan.rep_of[account]).total_km),
     ])
 
