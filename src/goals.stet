@@ -16,6 +16,11 @@ pub data Goals {
   of_rep: List<Goal>,
   fixed: List<Size?>,   // For each customer, its representative if that's already settled.
   movable: List<Size>,  // The other customers that have any work, heaviest first.
+  movable_work: F64,
+}
+
+pub fn Goals.open_reps(self) -> List<Size> {
+  List.filled_by(@of_rep.size, rep => Size(rep)).filter(rep => @of_rep[rep].is_open())
 }
 
 pub fn Goals.new(costs: Costs, quotas: [Quota], locks: [Size?]) -> Goals {
@@ -41,8 +46,13 @@ pub fn Goals.new(costs: Costs, quotas: [Quota], locks: [Size?]) -> Goals {
     }
   }
 
-  of_rep = reachable_goals(quotas, fixed_loads, movable.sum(customer => costs.work[customer]))
-  Goals { of_rep, fixed, movable }
+  work = movable.sum(customer => costs.work[customer])
+  Goals {
+    of_rep: reachable_goals(quotas, fixed_loads, work),
+    fixed,
+    movable,
+    movable_work: F64(work),
+  }
 }
 
 fn least_overloaded(costs: Costs, customer: Size, quotas: [Quota], loads: [Int]) -> Size {

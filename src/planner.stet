@@ -4,6 +4,7 @@ import ./costs { Costs }
 import ./customers
 import ./goals { Goals }
 import ./plan { Plan }
+import ./repair
 import ./roster { Account, Rep }
 import ./rounding
 import ./transport
@@ -22,7 +23,8 @@ pub fn draw(reps: [Rep], accounts: [Account], tolerance: Tolerance) -> Drawing {
   distances = Costs.new(reps, accounts, grouped)
   wanted = Goals.new(distances, balance.quotas(reps, accounts, tolerance), grouped.locks)
   solution = transport.solve(distances, wanted)
-  proposed = rounding.round(distances, wanted, solution)
+  rounded = rounding.round(distances, wanted, solution)
+  proposed = repair.improve(distances, wanted, solution.handicaps, rounded)
 
   Drawing {
     plan: Plan.new(reps, accounts, grouped, proposed),

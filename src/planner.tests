@@ -1,4 +1,6 @@
-import ./samples { account, rep }
+import random
+import ./roster { Holder, Quantity }
+import ./samples { account, place, rep }
 
 // Returns `count` accounts of one unit each, evenly spaced along a road.
 fn road(count: Size, first_km: F64, step_km: F64) -> List<Account> {
@@ -34,4 +36,152 @@ test "a representative far from every account still gets a share" {
 test "someone with no capacity gets only locked accounts" {
   accounts = [account(0.0, 0), account(0.0, each(0, 1)), account(0.0, 0, :locked(0))]
   expect draw([rep(0.0, 0), rep(100.0)], accounts, 5).plan.rep_of == [1, 1, 0]
+}
+
+test "a swap balances what no single move can" {
+  accounts = [account(0.0, 6), account(10.0, 5), account(90.0, 5), account(100.0, 4)]
+  expect draw([rep(0.0), rep(100.0)], accounts, 0).plan.rep_of == [0, 1, 1, 0]
+}
+
+type Case { reps: List<Rep>, accounts: List<Account> }
+
+// A few accounts of uneven size, scattered over a square. Some are locked, and two are branches.
+fn small_case(seed: u64) -> Case {
+  var rng = random.new(seed), reps = List<Rep>(), accounts = List<Account>()
+  for _ in 0..2 + rng.below(2) {
+    base = place(100.0 * rng.float(), 100.0 * rng.float())
+    reps.push(Rep { id: "rep", base, capacity: Quantity(2 + rng.below(2)) })
+  }
+
+  for i in 0..5 + rng.below(4) {
+    accounts.push(Account {
+      id: "account",
+      customer: if i == 1 or i == 2 { "chain" } else { none },
+      place: place(100.0 * rng.float(), 100.0 * rng.float()),
+      workload: Quantity(1 + rng.below(30)),
+      holder: if i < 2 and rng.below(3) == 0 { :locked(rng.below(reps.size)) } else { :nobody },
+    })
+  }
+
+  Case { reps, accounts }
+}
+
+// Checks the spec's rules directly, with a band of 5%.
+fn Case.allows(self, rep_of: [Size]) -> Bool {
+  if rep_of[1] != rep_of[2] { return false }
+  var loads = List.filled(@reps.size, 0)
+  for i, each_account in @accounts {
+    if each_account.holder is :locked(owner) and owner != rep_of[i] { return false }
+    loads[rep_of[i]] += each_account.workload.units
+  }
+
+  team = @reps.sum(member => member.capacity.units)
+  for i, member in @reps {
+    share = loads.sum() * member.capacity.units
+    if (loads[i] * team - share).abs() * 20 > share { return false }
+  }
+
+  true
+}
+
+fn Case.travel(self, rep_of: [Size]) -> F64 {
+  var total = 0.0
+  for i, each_account in @accounts {
+    total += F64(each_account.workload) * @reps[rep_of[i]].base.km_to(each_account.place)
+  }
+
+  total
+}
+
+// Tries every plan, and returns the least travel of a balanced one.
+fn Case.least_travel(self) -> F64? {
+  var least: F64? = none, rep_of = List.filled(@accounts.size, Size(0))
+  loop {
+    if @allows(rep_of) { least = min(least else F64.infinity(), @travel(rep_of)) }
+    digit = rep_of.find_where(owner => owner < @reps.size - 1) else return least
+    rep_of[..digit].fill(0)
+    rep_of[digit] += 1
+  }
+}
+
+// The search is a heuristic, so this pins down how good it is.
+test "nearly as good as trying every plan" {
+  var solvable = 0, solved = 0, extra_travel = 0.0
+  for seed in 0..400 {
+    case = small_case(u64(seed))
+    least = case.least_travel() else continue
+    solvable += 1
+    rep_of = draw(case.reps, case.accounts, 5).plan.rep_of
+    if case.allows(rep_of) {
+      solved += 1
+      extra_travel += case.travel(rep_of) / least - 1.0
+    }
+  }
+
+  expect solvable > 150 and solved * 100 >= solvable * 98
+  expect extra_travel / F64(solved) < 0.01
+}
+
+test "a crowded map is balanced, within 1% of the least travel that's possible" {
+  var rng = random.new(each(1, 2, 3))
+  reps = List.filled_by(12, _ => {
+    Rep { id: "rep", base: place(500.0 * rng.float(), 500.0 * rng.float()), capacity: 1 }
+  })
+
+  accounts = List.filled_by(1000, _ => Account {
+    ..account(0.0, Quantity(1 + rng.below(30))),
+    place: place(500.0 * rng.float().powi(2), 500.0 * rng.float().powi(2)),
+  })
+
+  drawing = draw(reps, accounts, 5)
+  expect balance.judge(drawing.plan, 5).is_balanced()
+
+  // By duality, any handicaps at all give a lower bound on the travel of a balanced plan.
+  handicaps = drawing.handicaps.filter_map(handicap => handicap)
+  share = F64(accounts.sum(each_account => each_account.workload)) / 12.0
+  var bound = 0.0
+  for handicap in handicaps { bound -= max(0.95 * handicap, 1.05 * handicap) * share }
+  for each_account in accounts {
+    var nearest = F64.infinity()
+    for at, member in reps {
+      nearest = min(nearest, member.base.km_to(each_account.place) + handicaps[at])
+    }
+
+    bound += F64(each_account.workload) * nearest
+  }
+
+  expect bound <= Case { reps, accounts }.travel(drawing.plan.rep_of) < 1.01 * bound
+}
+
+// Few values, so that ties are common, and extreme ones.
+table Spot  | east_km: F64 {
+  here      | 0.0
+  next_door | 0.0001
+  near      | 10.0
+  opposite  | 20_015.0
+}
+
+table Load | amount: Quantity {
+  zero     | 0
+  least    | 0.0001
+  one      | 1
+  few      | 3
+  huge     | 1_000_000_000
+}
+
+test "any input gets a plan, and someone with no capacity gets only locked accounts" (
+  bases: [(Spot, Load); 3],
+  rows: List<(Spot, Load, u8)>,
+  tolerance: Tolerance,
+) {
+  reps = [rep(5.0)] + bases.map(((spot, load)) => rep(spot.east_km, load.amount))
+  accounts = rows.first_items(12).map(((spot, load, pick)) => {
+    owner = Int(pick) % reps.size
+    holders: [Holder] = [:nobody, :held(owner), :locked(owner)]
+    account(spot.east_km, load.amount, holders[Int(pick) % 3])
+  })
+
+  for at, owner in draw(reps, accounts, tolerance).plan.rep_of {
+    expect reps[owner].capacity > 0 or accounts[at].holder == :locked(owner)
+  }
 }

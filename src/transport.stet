@@ -32,14 +32,13 @@ pub fn solve(costs: Costs, goals: Goals) -> Solution {
   }
 
   if goals.movable.is_empty() { return solution }
-  work = F64(goals.movable.sum(customer => costs.work[customer]))
-  aims = goals.of_rep.map(goal => aim(goal, work / F64(goals.movable.size)))
+  aims = goals.of_rep.map(goal => aim(goal, goals.movable_work / F64(goals.movable.size)))
 
   // An F32 holds seven digits of a distance.
   finest = max(finest_smoothing * costs.typical_km, 1e-6 * costs.longest_km)
   while solution.smoothing > finest {
     solution.smoothing /= 2.0
-    solution.fit(costs, goals, aims, work)
+    solution.fit(costs, goals, aims)
   }
 
   solution
@@ -56,7 +55,7 @@ fn aim(goal: Goal, average_work: F64) -> Aim {
 }
 
 // Adjusts the handicaps until the loads fit, at the present smoothing.
-fn Solution.fit(edit self, costs: Costs, goals: Goals, aims: [Aim], work: F64) {
+fn Solution.fit(edit self, costs: Costs, goals: Goals, aims: [Aim]) {
   var kernel = Kernel.new(self, costs, goals)
   for _ in 0..max_rounds {
     if kernel.has_drifted(self) { kernel = Kernel.new(self, costs, goals) }
@@ -68,7 +67,7 @@ fn Solution.fit(edit self, costs: Costs, goals: Goals, aims: [Aim], work: F64) {
       worst = max(worst, change.abs())
     }
 
-    @center(goals, aims, work)
+    @center(goals, aims)
     if worst < precision { return }
   }
 }
@@ -83,19 +82,14 @@ fn adjustment(handicap: F64, load: F64, range: Aim) -> F64 {
 
 // Adding the same to every handicap changes no load. This picks the offset at which those above 0
 // can be at the top of their ranges and those below 0 at the bottom, with all the work given out.
-fn Solution.center(edit self, goals: Goals, aims: [Aim], work: F64) {
-  var open = List<Size>(), given = 0.0, offset = 0.0
-  for rep, goal in goals.of_rep {
-    if goal.is_open() {
-      open.push(rep)
-      given += aims[rep].low
-    }
-  }
-
+fn Solution.center(edit self, goals: Goals, aims: [Aim]) {
+  open = goals.open_reps()
+  var given = 0.0, offset = 0.0
+  for rep in open { given += aims[rep].low }
   for rep in open.sorted_by(rep => -@handicaps[rep]) {
     offset = @handicaps[rep]
     given += aims[rep].high - aims[rep].low
-    if given >= work { break }
+    if given >= goals.movable_work { break }
   }
 
   for rep in open { @handicaps[rep] -= offset }

@@ -1,0 +1,219 @@
+// Mends a rounded plan by moving and swapping customers between neighboring territories.
+//
+// Each representative has a price, in km, for every unit of work outside the band. A trade is made
+// if it lowers travel plus those charges. Whoever is still outside then has the price raised, until
+// it's worth pushing the problem onto a neighbor, who passes it on to someone with room. If no
+// price is high enough, a few random trades shake the territory loose. The best plan seen is kept.
+import random
+import ./costs { Costs }
+import ./goals { Goals }
+
+// How many territories each one trades with, and how many customers each side offers.
+const neighbor_count = 12
+const offer_count = 24
+
+// A price rises by a random fraction up to this, so that neighbors don't stay in a stalemate.
+const most_price_growth = 0.6
+
+// The search gives up after this many rounds with no better plan, or `max_rounds` in all.
+const patience = 200
+const max_rounds = 2000
+
+// Takes a representative for each customer, and returns a better choice if it finds one.
+pub fn improve(costs: Costs, goals: Goals, handicaps: [F64], rounded: [Size]) -> List<Size> {
+  if goals.movable.is_empty() { return rounded }
+  neighbors = find_neighbors(costs, goals, handicaps, rounded)
+
+  // A handicap is what the transport problem paid for its last unit of balance.
+  var prices = handicaps.map(handicap => handicap.abs() + 0.05 * costs.typical_km)
+  var state = State.new(costs, goals, rounded), best = copy state, best_round = 0
+  var unsettled = List.filled(costs.rep_count, true)
+  var rng = random.new(1)  // The seed is fixed, so that the same input gives the same plan.
+  for round in 0..max_rounds {
+    state.settle(neighbors, prices, edit unsettled, may_unbalance: true)
+    if state.is_better_than(best) { (best, best_round) = (copy state, round) }
+    if state.total_miss() == 0 or round - best_round >= patience { break }
+    for rep in 0..costs.rep_count {
+      if state.miss(rep) == 0 { continue }
+      unsettled[rep] = true
+      prices[rep] *= 1.0 + most_price_growth * rng.float()
+      if prices[rep] > 100.0 * costs.imbalance_km() {
+        prices[rep] = costs.imbalance_km()
+        state.shake(rep, neighbors[rep], edit rng, edit unsettled)
+      }
+    }
+  }
+
+  // Finally, take every trade that saves travel at no cost in balance.
+  prices.fill(costs.imbalance_km())
+  unsettled.fill(true)
+  best.settle(neighbors, prices, edit unsettled, may_unbalance: false)
+  best.rep_of
+}
+
+// Two territories are as close as the customer that's nearest to their border.
+fn find_neighbors(
+  costs: Costs,
+  goals: Goals,
+  handicaps: [F64],
+  rep_of: [Size],
+) -> List<List<Size>> {
+  var gaps = List.filled(costs.rep_count, List.filled(costs.rep_count, F64.infinity()))
+  for customer in goals.movable {
+    own = rep_of[customer]
+    own_km = costs.km_from(own, customer) + handicaps[own]
+    for other, km in costs.row(customer) {
+      gaps[own][other] = min(gaps[own][other], F64(km) + handicaps[other] - own_km)
+    }
+  }
+
+  open = goals.open_reps()
+  List.filled_by(costs.rep_count, rep => {
+    var others = open.filter(other => other != rep and goals.of_rep[rep].is_open())
+    others.sort_by(other => min(gaps[rep][other], gaps[other][rep]))
+    others.truncate(neighbor_count)
+    others
+  })
+}
+
+type State {
+  costs: read Costs,
+  goals: read Goals,
+  rep_of: List<Size>,
+  members: List<List<Size>>,  // Each representative's movable customers.
+  loads: List<Int>,
+  travel: F64,     // Work times km, summed over the movable customers.
+  surcharge: Int,  // Added to any miss, so that even the smallest is worth a trade.
+}
+
+fn State.new(costs: Costs, goals: Goals, rep_of: [Size]) -> State {
+  var members = List.filled(costs.rep_count, List<Size>()), travel = 0.0
+  var loads = goals.of_rep.map(goal => goal.fixed_load)
+  for customer in goals.movable {
+    rep = rep_of[customer]
+    members[rep].push(customer)
+    loads[rep] += costs.work[customer]
+    travel += F64(costs.work[customer]) * costs.km_from(rep, customer)
+  }
+
+  median_work = costs.work[goals.movable[goals.movable.size / 2]]
+  State { costs, goals, rep_of, members, loads, travel, surcharge: median_work / 20 }
+}
+
+fn State.miss(self, rep: Size) -> Int { @miss_at(rep, @loads[rep]) }
+
+fn State.miss_at(self, rep: Size, load: Int) -> Int {
+  outside_by = @goals.of_rep[rep].band.miss(load)
+  if outside_by > 0 { outside_by + @surcharge } else { 0 }
+}
+
+fn State.total_miss(self) -> Int {
+  var total = 0
+  for rep in 0..@loads.size { total += @miss(rep) }
+  total
+}
+
+// Balance comes first. But if it's out of reach, a sliver of it isn't worth any amount of travel.
+fn State.is_better_than(self, other: State) -> Bool { @rank() < other.rank() }
+
+fn State.rank(self) -> (Bool, F64) {
+  (@total_miss() > 0, @travel + F64(@total_miss()) * @costs.imbalance_km())
+}
+
+// Trades until no unsettled representative has a trade that's worth making.
+fn State.settle(
+  edit self,
+  neighbors: [List<Size>],
+  prices: [F64],
+  edit unsettled: [Bool],
+  may_unbalance: Bool,
+) {
+  while unsettled.has(true) {
+    for rep in 0..unsettled.size {
+      if not replace(edit unsettled[rep], false) { continue }
+      for other in neighbors[rep] {
+        while @best_trade(rep, other, prices, may_unbalance) is some(trade) {
+          @make(trade, rep, other, edit unsettled)
+        }
+      }
+    }
+  }
+}
+
+fn State.shake(
+  edit self,
+  rep: Size,
+  neighbors: [Size],
+  edit rng: random.Rng,
+  edit unsettled: [Bool],
+) {
+  for _ in 0..2 {
+    other = rng.choice(neighbors) else return
+    (gifts, returns) = (@offers(rep, other), @offers(other, rep))
+    trade = Trade { given: gifts[rng.below(gifts.size)], taken: returns[rng.below(returns.size)] }
+    @make(trade, rep, other, edit unsettled)
+  }
+}
+
+// A customer that one side could hand over, or nothing, which makes the trade a plain move.
+type Offer { customer: Size?, work: Int, extra_km: F64 }
+type Trade { given: Offer, taken: Offer }
+
+fn Offer.extra_travel(self) -> F64 { F64(@work) * @extra_km }
+
+fn State.best_trade(self, rep: Size, other: Size, prices: [F64], may_unbalance: Bool) -> Trade? {
+  miss_now = @miss(rep) + @miss(other)
+  charge_now = prices[rep] * F64(@miss(rep)) + prices[other] * F64(@miss(other))
+
+  // A gain has to be more than rounding error, or trades could go around in a circle forever.
+  var best: Trade? = none
+  var best_cost = charge_now - 1e-12 * (charge_now + @goals.movable_work * @costs.longest_km)
+  returns = @offers(other, rep)
+  for given in @offers(rep, other) {
+    for taken in returns {
+      travel = given.extra_travel() + taken.extra_travel()
+      if travel >= best_cost { continue }
+      miss = @miss_at(rep, @loads[rep] - given.work + taken.work)
+      other_miss = @miss_at(other, @loads[other] + given.work - taken.work)
+      cost = travel + prices[rep] * F64(miss) + prices[other] * F64(other_miss)
+      if cost < best_cost and (may_unbalance or miss + other_miss <= miss_now) {
+        (best, best_cost) = (Trade { given, taken }, cost)
+      }
+    }
+  }
+
+  best
+}
+
+// Returns the giver's customers that are nearest to the taker's side, and an offer of nothing.
+fn State.offers(self, giver: Size, taker: Size) -> List<Offer> {
+  var nearest = List<Offer>()
+  for customer in @members[giver] {
+    extra_km = @costs.km_from(taker, customer) - @costs.km_from(giver, customer)
+    if nearest.size == offer_count and extra_km >= nearest[offer_count - 1].extra_km { continue }
+    at = nearest.partition_point(offer => offer.extra_km <= extra_km)
+    nearest.insert(at, Offer { customer, work: @costs.work[customer], extra_km })
+    nearest.truncate(offer_count)
+  }
+
+  nearest.push(Offer { customer: none, work: 0, extra_km: 0.0 })
+  nearest
+}
+
+fn State.make(edit self, trade: Trade, rep: Size, other: Size, edit unsettled: [Bool]) {
+  @hand_over(trade.given, rep, other)
+  @hand_over(trade.taken, other, rep)
+  unsettled[rep] = true
+  unsettled[other] = true
+}
+
+fn State.hand_over(edit self, offer: Offer, giver: Size, taker: Size) {
+  customer = offer.customer else return
+  at = @members[giver].find(customer) else panic("only a member is offered")
+  _ = @members[giver].swap_remove(at)
+  @members[taker].push(customer)
+  @rep_of[customer] = taker
+  @loads[giver] -= offer.work
+  @loads[taker] += offer.work
+  @travel += offer.extra_travel()
+}
