@@ -1,14 +1,20 @@
 // What it costs, in km for each unit of work, to serve each customer from each base.
+import math
+import parallel
 import ./customers { Customers }
 import ./roster { Account, Rep }
 
 // Distances below a meter don't matter, and would make the solver's scales collapse.
 const least_km = 0.001
 
+// Changing hands counts as this fraction of the typical distance, so that near ties stay put.
+const handover = 0.02
+
 pub type Costs {
   pub readonly rep_count: Size,
-  pub readonly work: List<Int>,  // Each customer's workload.
-  pub readonly typical_km: F64,  // The average distance to the nearest base.
+  pub readonly work: List<Int>,     // Each customer's workload.
+  pub readonly today: List<Size?>,  // Who has each customer now, if one person has all of it.
+  pub readonly typical_km: F64,     // From an account to the nearest base, on average.
   pub readonly longest_km: F64,
   km: List<F32>,  // A row for each customer.
 }
@@ -18,34 +24,45 @@ pub fn Costs.new(reps: [Rep], accounts: [Account], grouped: Customers) -> Costs 
   var branches = List.filled(grouped.locks.size, List<Size>())
   for account, customer in grouped.of_account { branches[customer].push(account) }
   work = branches.map(members => members.sum(at => accounts[at].workload.units))
+  typical_km = typical_distance(reps, accounts)
 
   var km = List.filled(work.size * reps.size, F32(0))
   km.parallel_chunks(reps.size, (start, edit row) => {
     customer = start / reps.size
     for at in branches[customer] {
+      account = accounts[at]
       part = if work[customer] == 0 {
         1.0 / F64(branches[customer].size)
       } else {
-        F64(accounts[at].workload.units) / F64(work[customer])
+        F64(account.workload.units) / F64(work[customer])
       }
 
       for rep in 0..reps.size {
-        row[rep] += F32(part * reps[rep].base.km_to(accounts[at].place))
+        handover_km = if account.holder.rep() == rep { 0.0 } else { handover * typical_km }
+        row[rep] += F32(part * (reps[rep].base.km_to(account.place) + handover_km))
       }
     }
   })
 
-  var typical_km = 0.0
-  for row in km.chunks(reps.size) { typical_km += F64(lowest(row)) / F64(work.size) }
   var longest_km = least_km
   for distance in km { longest_km = max(longest_km, F64(distance)) }
-  Costs { rep_count: reps.size, work, typical_km: max(typical_km, least_km), longest_km, km }
+  today = branches.map(members => {
+    first = accounts[members[0]].holder.rep()
+    if members.all(at => accounts[at].holder.rep() == first) { first } else { none }
+  })
+
+  Costs { rep_count: reps.size, work, today, typical_km, longest_km, km }
 }
 
-fn lowest(row: [F32]) -> F32 {
-  var least = row[0]
-  for distance in row { least = min(least, distance) }
-  least
+fn typical_distance(reps: [Rep], accounts: [Account]) -> F64 {
+  if accounts.is_empty() { return least_km }
+  distances = parallel.map(accounts, account => {
+    var nearest = F64.infinity()
+    for rep in reps { nearest = min(nearest, rep.base.km_to(account.place)) }
+    nearest
+  })
+
+  max(math.sum(distances) / F64(accounts.size), least_km)
 }
 
 pub fn Costs.row(self, customer: Size) -> [F32] {

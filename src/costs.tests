@@ -7,5 +7,5 @@ test "a customer is as far as its branches, weighted by their work" {
   expect costs.work == [40_000, 0]
   expect costs.row(0).map(km => km.round()) == [25.0, 75.0]
   expect costs.row(1).map(km => km.round()) == [20.0, 80.0]
-  expect costs.typical_km.is_near(22.5, 0.001) and costs.longest_km.is_near(80.0, 0.001)
+  expect costs.typical_km.is_near(10.0, 0.001) and costs.longest_km.is_near(80.2, 0.001)
 }

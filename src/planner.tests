@@ -93,12 +93,12 @@ fn Case.travel(self, rep_of: [Size]) -> F64 {
   total
 }
 
-// Tries every plan, and returns the least travel of a balanced one.
-fn Case.least_travel(self) -> F64? {
-  var least: F64? = none, rep_of = List.filled(@accounts.size, Size(0))
+// Tries every plan, and returns the balanced ones.
+fn Case.balanced_plans(self) -> List<List<Size>> {
+  var plans = List<List<Size>>(), rep_of = List.filled(@accounts.size, Size(0))
   loop {
-    if @allows(rep_of) { least = min(least else F64.infinity(), @travel(rep_of)) }
-    digit = rep_of.find_where(owner => owner < @reps.size - 1) else return least
+    if @allows(rep_of) { plans.push(rep_of) }
+    digit = rep_of.find_where(owner => owner < @reps.size - 1) else return plans
     rep_of[..digit].fill(0)
     rep_of[digit] += 1
   }
@@ -109,17 +109,40 @@ test "nearly as good as trying every plan" {
   var solvable = 0, solved = 0, extra_travel = 0.0
   for seed in 0..400 {
     case = small_case(u64(seed))
-    least = case.least_travel() else continue
+    best = case.balanced_plans().min_by(rep_of => case.travel(rep_of)) else continue
     solvable += 1
     rep_of = draw(case.reps, case.accounts, 5).plan.rep_of
     if case.allows(rep_of) {
       solved += 1
-      extra_travel += case.travel(rep_of) / least - 1.0
+      extra_travel += case.travel(rep_of) / case.travel(best) - 1.0
     }
   }
 
   expect solvable > 150 and solved * 100 >= solvable * 98
   expect extra_travel / F64(solved) < 0.01
+}
+
+test "if today's plan is balanced, so is the new one, with no more travel" {
+  for seed in 0..400 {
+    case = small_case(u64(seed))
+    plans = case.balanced_plans().sorted_by(rep_of => case.travel(rep_of))
+    for today in plans.first_items(2) + plans.last_items(1) {
+      var accounts = copy case.accounts
+      for i, owner in today {
+        if accounts[i].holder is :nobody { accounts[i].holder = :held(owner) }
+      }
+
+      rep_of = draw(case.reps, accounts, 5).plan.rep_of
+      expect case.allows(rep_of) and case.travel(rep_of) <= case.travel(today)
+    }
+  }
+}
+
+test "an account changes hands to save real distance, but not a trifle" {
+  trifle = [account(49.9, 1, :held(1)), account(50.1, 1, :held(0))]
+  expect draw([rep(0.0), rep(100.0)], trifle, 5).plan.changes() == []
+  real = [account(48.0, 1, :held(1)), account(52.0, 1, :held(0))]
+  expect draw([rep(0.0), rep(100.0)], real, 5).plan.changes() == [0, 1]
 }
 
 test "a crowded map is balanced, within 1% of the least travel that's possible" {

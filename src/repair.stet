@@ -26,7 +26,10 @@ pub fn improve(costs: Costs, goals: Goals, handicaps: [F64], rounded: [Size]) ->
 
   // A handicap is what the transport problem paid for its last unit of balance.
   var prices = handicaps.map(handicap => handicap.abs() + 0.05 * costs.typical_km)
-  var state = State.new(costs, goals, rounded), best = copy state, best_round = 0
+  var state = State.new(costs, goals, rounded)
+
+  // Today's plan is the one to beat, so that a good one is never traded for a worse one.
+  var best = State.new(costs, goals, keeping_today(costs, goals, rounded)), best_round = 0
   var unsettled = List.filled(costs.rep_count, true)
   var rng = random.new(1)  // The seed is fixed, so that the same input gives the same plan.
   for round in 0..max_rounds {
@@ -49,6 +52,15 @@ pub fn improve(costs: Costs, goals: Goals, handicaps: [F64], rounded: [Size]) ->
   unsettled.fill(true)
   best.settle(neighbors, prices, edit unsettled, may_unbalance: false)
   best.rep_of
+}
+
+fn keeping_today(costs: Costs, goals: Goals, rounded: [Size]) -> List<Size> {
+  var rep_of = copy rounded
+  for customer in goals.movable {
+    if costs.today[customer] is some(rep) and goals.of_rep[rep].is_open() { rep_of[customer] = rep }
+  }
+
+  rep_of
 }
 
 // Two territories are as close as the customer that's nearest to their border.
