@@ -2,6 +2,7 @@
 import math
 import parallel
 import ./customers { Customers }
+import ./geo { Place }
 import ./roster { Account, Rep }
 
 // Distances below a meter don't matter, and would make the solver's scales collapse.
@@ -9,6 +10,10 @@ const least_km = 0.001
 
 // Changing hands counts as this fraction of the typical distance, so that near ties stay put.
 const handover = 0.02
+
+// Bases in one office are spread around a circle whose radius is this fraction of that distance.
+// It's at most half of `handover`, so that spreading them never makes an account change hands.
+const office_radius = 0.009
 
 pub type Costs {
   pub readonly rep_count: Size,
@@ -25,6 +30,7 @@ pub fn Costs.new(reps: [Rep], accounts: [Account], grouped: Customers) -> Costs 
   for account, customer in grouped.of_account { branches[customer].push(account) }
   work = branches.map(members => members.sum(at => accounts[at].workload.units))
   typical_km = typical_distance(reps, accounts)
+  bases = spread_out(reps, office_radius * typical_km)
 
   var km = List.filled(work.size * reps.size, F32(0))
   km.parallel_chunks(reps.size, (start, edit row) => {
@@ -39,7 +45,7 @@ pub fn Costs.new(reps: [Rep], accounts: [Account], grouped: Customers) -> Costs 
 
       for rep in 0..reps.size {
         handover_km = if account.holder.rep() == rep { 0.0 } else { handover * typical_km }
-        row[rep] += F32(part * (reps[rep].base.km_to(account.place) + handover_km))
+        row[rep] += F32(part * (bases[rep].km_to(account.place) + handover_km))
       }
     }
   })
@@ -63,6 +69,17 @@ fn typical_distance(reps: [Rep], accounts: [Account]) -> F64 {
   })
 
   max(math.sum(distances) / F64(accounts.size), least_km)
+}
+
+// From a shared office every account is a tie, and the territories would be mixed together. Facing
+// each representative a different way gives each one a wedge.
+fn spread_out(reps: [Rep], radius_km: F64) -> List<Place> {
+  List.filled_by(reps.size, at => {
+    base = reps[at].base
+    before = reps[..at].count(other => other.base.km_to(base) < radius_km)
+    sharing = before + reps[at..].count(other => other.base.km_to(base) < radius_km)
+    if sharing == 1 { base } else { base.moved(radius_km, math.tau * F64(before) / F64(sharing)) }
+  })
 }
 
 pub fn Costs.row(self, customer: Size) -> [F32] {

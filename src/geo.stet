@@ -20,6 +20,26 @@ pub fn Place.km_to(self, other: Place) -> F64 {
   2.0 * earth_radius_km * min(half_chord, 1.0).asin()
 }
 
+// Returns the place that's `km` away, at `heading` radians counterclockwise from east.
+pub fn Place.moved(self, km: F64, heading: F64) -> Place {
+  longitude = @y.atan2(@x)
+  east = Place { x: -longitude.sin(), y: longitude.cos(), z: 0.0 }
+  north = Place { x: -@z * east.y, y: @z * east.x, z: @x * east.y - @y * east.x }
+  angle = km / earth_radius_km
+  (stay, eastward, northward) =
+    (angle.cos(), angle.sin() * heading.cos(), angle.sin() * heading.sin())
+  Place {
+    x: stay * @x + eastward * east.x + northward * north.x,
+    y: stay * @y + eastward * east.y + northward * north.y,
+    z: stay * @z + northward * north.z,
+  }
+}
+
+test "a move covers its distance, even from a pole" (heading: u8) {
+  start = Place.at(each(-90.0, 0.0, 47.0), 123.0)
+  expect start.km_to(start.moved(25.0, F64(heading))).to_fixed(3) == "25.000"
+}
+
 test "known distances" {
   london = Place.at(51.5074, -0.1278)
   expect london.km_to(london) == 0.0

@@ -1,3 +1,4 @@
+import math
 import random
 import ./roster { Holder, Quantity }
 import ./samples { account, place, rep }
@@ -143,6 +144,28 @@ test "an account changes hands to save real distance, but not a trifle" {
   expect draw([rep(0.0), rep(100.0)], trifle, 5).plan.changes() == []
   real = [account(48.0, 1, :held(1)), account(52.0, 1, :held(0))]
   expect draw([rep(0.0), rep(100.0)], real, 5).plan.changes() == [0, 1]
+}
+
+// Accounts in order around a circle.
+fn ring(count: Size) -> List<Account> {
+  List.filled_by(count, i => {
+    angle = math.tau * F64(i) / F64(count)
+    Account { ..account(0.0), place: place(50.0 * angle.cos(), 50.0 * angle.sin()) }
+  })
+}
+
+test "representatives who share an office get a wedge each" {
+  team = each(2, 3, 6)
+  rep_of = draw(List.filled(team, rep(0.0)), ring(120), 5).plan.rep_of
+  var borders = 0
+  for i, owner in rep_of { borders += Int(owner != rep_of[(i + 1) % rep_of.size]) }
+  expect borders == team
+}
+
+test "representatives who share an office don't trade for nothing" {
+  var accounts = ring(120)
+  for i, edit each_account in accounts { each_account.holder = :held((i / 40 + 1) % 3) }
+  expect draw(List.filled(3, rep(0.0)), accounts, 5).plan.changes() == []
 }
 
 test "a crowded map is balanced, within 1% of the least travel that's possible" {
