@@ -1,5 +1,5 @@
 // These tests run the real main on a simulated machine.
-import server/scenarios { CommandResult, run_command }
+import server/scenarios { CommandResult, check_all_or_nothing, read_file, run_command }
 
 const two_reps = "id,lat,lon,capacity\nAnn,0,0,20\nBob,0,1,20\n"
 
@@ -101,4 +101,29 @@ test "an id can't send codes to the terminal" with scenarios {
   with_files("{header}a\u{1b}[2J,0,0,1,,\u{1b}[2J,\n", () => {
     expect not run_command("accounts reps").stdout.contains("\u{1b}")
   })
+}
+
+test "--out saves every account's representative" with scenarios {
+  with_files("{header}\"a,1\",0,0.1,1,,Bob,\n=b,0,0.9,1,,Cy,\nc,0,1,0,,,\n", () => {
+    expect run_command("accounts reps --out plan") == run_command("accounts reps")
+    expect read_file("plan")
+      == "\u{feff}id,rep,previous_rep,km\r\n\"a,1\",Ann,Bob,11.1\r\n"
+        + "\"'=b\",\"Bob\",\"Cy\",\"11.1\"\r\nc,Bob,,0.0\r\n"
+    expect run_command("accounts reps --out missing/plan").exit_code == 3
+  })
+}
+
+test "--out never replaces an input" with scenarios {
+  with_files(header, () => {
+    expect run_command("accounts reps --out ./accounts") == refusal("--out would replace accounts")
+    expect run_command("accounts reps --out reps") == refusal("--out would replace reps")
+    expect read_file("accounts") == header and read_file("reps") == two_reps
+  })
+}
+
+test "whatever fails, --out is saved whole or not at all" with scenarios {
+  with_files(
+    "{header}a,0,0,1,,,\nb,0,1,1,,,\n",
+    () => check_all_or_nothing("accounts reps --out plan"),
+  )
 }

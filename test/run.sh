@@ -23,6 +23,13 @@ printf 'id,lat,lon,workload\na,0,0.1,5\nb,0,0.9,5\n' > accounts.csv
 expect_exit 0 "$PROGRAM" accounts.csv reps.csv
 expect_text out 'Ann: a'
 
+expect_exit 0 "$PROGRAM" accounts.csv reps.csv --out plan.csv
+expect_text plan.csv 'b,Bob,,11.1'
+
+ln -s accounts.csv link.csv
+expect_exit 2 "$PROGRAM" accounts.csv reps.csv --out link.csv
+expect_text err 'would replace accounts.csv'
+
 expect_exit 2 "$PROGRAM" missing reps.csv
 expect_text err 'no such file or folder'
 
