@@ -4,6 +4,7 @@
 // exp(-(distance + handicap) / smoothing). Someone with too much work gets a higher handicap, and
 // someone with too little a lower one. The smoothing starts as wide as the map, where loads settle
 // in a few rounds, and is then halved until only the customers on a border are still split.
+import parallel
 import ./costs { Costs }
 import ./goals { Goal, Goals }
 
@@ -123,33 +124,20 @@ pub fn Solution.add_pulls(
 
 // The pulls at some recent handicaps. With them, a round needs no exponential for each customer,
 // and can skip the customers that only one representative pulls.
-type Kernel {
-  handicaps: List<F64>,
-  unsplit_loads: List<F64>,
-  splits: List<Split> = [],
-  pulls: List<Pull> = [],
-}
+type Kernel { handicaps: List<F64>, blocks: List<Block> }
+
+// One core's job. Its size is fixed, so that sums are the same on any number of cores.
+type Block { unsplit_loads: List<F64>, splits: List<Split> = [], pulls: List<Pull> = [] }
+const block_size = 1024
 
 type Split { work: F64, start: Size, end: Size }
 
 fn Kernel.new(solution: Solution, costs: Costs, goals: Goals) -> Kernel {
-  var kernel = Kernel {
-    handicaps: solution.handicaps,
-    unsplit_loads: List.filled(costs.rep_count, 0.0),
-  }
+  blocks = parallel.filled_by(goals.movable.size.ceil_div(block_size), at => {
+    Block.new(solution, costs, goals, goals.movable[at * block_size..].first_items(block_size))
+  })
 
-  for customer in goals.movable {
-    (work, start) = (F64(costs.work[customer]), kernel.pulls.size)
-    solution.add_pulls(costs, goals, customer, edit kernel.pulls)
-    if kernel.pulls.size == start + 1 {
-      kernel.unsplit_loads[Int(kernel.pulls[start].rep)] += work
-      kernel.pulls.truncate(start)
-    } else {
-      kernel.splits.push(Split { work, start, end: kernel.pulls.size })
-    }
-  }
-
-  kernel
+  Kernel { handicaps: solution.handicaps, blocks }
 }
 
 fn Kernel.has_drifted(self, solution: Solution) -> Bool {
@@ -169,6 +157,32 @@ fn Kernel.loads(self, solution: Solution) -> List<F64> {
     ((first_change + @handicaps[rep] - solution.handicaps[rep]) / solution.smoothing).exp()
   })
 
+  var loads = List.filled(boosts.size, 0.0)
+  for part in parallel.map(@blocks, block => block.loads(boosts)) {
+    for rep, load in part { loads[rep] += load }
+  }
+
+  loads
+}
+
+fn Block.new(solution: Solution, costs: Costs, goals: Goals, customers: [Size]) -> Block {
+  var block = Block { unsplit_loads: List.filled(costs.rep_count, 0.0) }
+  for customer in customers {
+    (work, start) = (F64(costs.work[customer]), block.pulls.size)
+    solution.add_pulls(costs, goals, customer, edit block.pulls)
+    if block.pulls.size == start + 1 {
+      block.unsplit_loads[Int(block.pulls[start].rep)] += work
+      block.pulls.truncate(start)
+    } else {
+      block.splits.push(Split { work, start, end: block.pulls.size })
+    }
+  }
+
+  block
+}
+
+// `boosts` says how much stronger each representative's pulls are than when the block was made.
+fn Block.loads(self, boosts: [F64]) -> List<F64> {
   var drawn = List.filled(boosts.size, 0.0)
   for split in @splits {
     pulls = @pulls[split.start..split.end]

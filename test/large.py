@@ -1,0 +1,76 @@
+#!/usr/bin/env python3
+"""Plans a national sales force with the built program, and checks the result independently."""
+import csv
+import os
+import random
+import subprocess
+from collections import Counter
+
+ACCOUNTS, REPS = 20_000, 100
+rng = random.Random(1)
+cities = [(rng.uniform(30, 48), rng.uniform(-122, -72)) for _ in range(40)]
+
+
+def place():
+    lat, lon = rng.choice(cities)
+    spread = rng.choice([0.3, 3])
+    return {"lat": rng.gauss(lat, spread), "lon": rng.gauss(lon, spread)}
+
+
+def write(name, rows):
+    with open(name, "w", newline="") as file:
+        writer = csv.DictWriter(file, rows[0].keys())
+        writer.writeheader()
+        writer.writerows(rows)
+
+
+def plan():
+    command = [os.environ["PROGRAM"], "accounts.csv", "reps.csv", "--band", "2", "--out", "plan.csv"]
+    report = subprocess.run(command, check=True, capture_output=True, text=True).stdout
+    with open("plan.csv", encoding="utf-8-sig", newline="") as file:
+        return report, list(csv.DictReader(file))
+
+
+reps = [{"id": f"R{i}", **place(), "capacity": rng.choice([2000, 4000])} for i in range(REPS)]
+accounts = [
+    {
+        "id": f"A{i}",
+        **place(),
+        "workload": 1 + int(rng.lognormvariate(2, 1)),
+        "customer": f"C{i // 50}" if i % 50 < 3 else "",
+        "rep": f"R{rng.randrange(REPS + 5)}" if i % 25 else f"R{rng.randrange(REPS)}",
+        "locked": "no" if i % 25 else "yes",
+    }
+    for i in range(ACCOUNTS)
+]
+write("reps.csv", reps)
+write("accounts.csv", accounts)
+
+report, rows = plan()
+assert report.startswith("Balanced")
+assert [row["id"] for row in rows] == [account["id"] for account in accounts]
+
+loads, owners, moved = Counter(), {}, []
+for account, row in zip(accounts, rows):
+    loads[row["rep"]] += account["workload"]
+    if account["customer"]:
+        assert owners.setdefault(account["customer"], row["rep"]) == row["rep"]
+    if row["rep"] != account["rep"]:
+        assert account["locked"] == "no"
+        moved.append(account["id"])
+
+work, team = sum(loads.values()), sum(rep["capacity"] for rep in reps)
+assert set(loads) == {rep["id"] for rep in reps}
+for rep in reps:
+    assert abs(loads[rep["id"]] * team - work * rep["capacity"]) * 50 <= work * rep["capacity"]
+
+listed = report.split("Accounts that change hands")[1].split("\n\n")[0].splitlines()[2:]
+assert [line.split()[0] for line in listed] == moved
+
+assert plan() == (report, rows), "the same input gave a different plan"
+
+# Planning again, with the new plan as today's, leaves almost everything where it is.
+write("accounts.csv", [{**account, "rep": row["rep"]} for account, row in zip(accounts, rows)])
+report, rows = plan()
+assert report.startswith("Balanced")
+assert sum(row["rep"] != row["previous_rep"] for row in rows) < ACCOUNTS / 100
