@@ -4,13 +4,11 @@ import ./costs { Costs }
 
 pub data Goal {
   has_capacity: Bool,
+  is_open: Bool,  // Whether to give this representative any customers besides the fixed ones.
   fixed_load: Int,
   fair_load: F64,  // The share, or less if others' fixed loads leave too little work for that.
   band: Band,      // The allowed band, unless that's plainly out of reach.
 }
-
-// Whether this representative should get any customers besides the fixed ones.
-pub fn Goal.is_open(self) -> Bool { @band.high > @fixed_load }
 
 pub data Goals {
   of_rep: List<Goal>,
@@ -20,7 +18,7 @@ pub data Goals {
 }
 
 pub fn Goals.open_reps(self) -> List<Size> {
-  List.filled_by(@of_rep.size, rep => Size(rep)).filter(rep => @of_rep[rep].is_open())
+  List.filled_by(@of_rep.size, rep => Size(rep)).filter(rep => @of_rep[rep].is_open)
 }
 
 pub fn Goals.new(costs: Costs, quotas: [Quota], locks: [Size?]) -> Goals {
@@ -69,7 +67,7 @@ fn reachable_goals(quotas: [Quota], fixed_loads: [Int], movable_work: Int) -> Li
   var needed = 0
   for rep, quota in quotas { needed += max(quota.band.low - fixed_loads[rep], 0) }
 
-  List.filled_by(quotas.size, rep => {
+  var goals = List.filled_by(quotas.size, rep => {
     Quota { has_capacity, share, band } = quotas[rep]
     fixed_load = fixed_loads[rep]
     fair_load = level * share
@@ -84,11 +82,19 @@ fn reachable_goals(quotas: [Quota], fixed_loads: [Int], movable_work: Int) -> Li
 
     Goal {
       has_capacity,
+      is_open: max(low, high) > fixed_load or fair_load > F64(fixed_load),
       fixed_load,
       fair_load: max(fair_load, F64(fixed_load)),
       band: Band { low: min(low, high), high: max(max(low, high), fixed_load) },
     }
   })
+
+  // The movable work can be too little to show in a float, and someone still has to take it.
+  if movable_work > 0 and not goals.any(goal => goal.is_open) {
+    for edit goal in goals { goal.is_open = goal.has_capacity }
+  }
+
+  goals
 }
 
 // Returns the fraction of a share that everyone can be topped up to with the movable work.

@@ -18,7 +18,7 @@ test "the band is kept when it's within reach, even if one representative is pas
   expect goals.movable == [2, 1]
   expect goals.of_rep.map(goal => goal.band)
     == [between(90, 112), between(90, 110), between(90, 110)]
-  expect goals.of_rep.map(goal => goal.is_open()) == [false, true, true]
+  expect goals.of_rep.map(goal => goal.is_open) == [false, true, true]
 }
 
 test "a customer that's too large for anyone is placed first, and the others share what's left" {

@@ -29,7 +29,7 @@ pub fn draw(reps: [Rep], accounts: [Account], tolerance: Tolerance) -> Drawing {
   Drawing {
     plan: Plan.new(reps, accounts, grouped, proposed),
     handicaps: List.filled_by(reps.size, rep => {
-      if wanted.of_rep[rep].is_open() { solution.handicaps[rep] } else { none }
+      if wanted.of_rep[rep].is_open { solution.handicaps[rep] } else { none }
     }),
   }
 }

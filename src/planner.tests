@@ -1,6 +1,6 @@
 import math
 import random
-import ./roster { Holder, Quantity }
+import ./roster { Amount, Holder, Quantity }
 import ./samples { account, place, rep }
 
 // Returns `count` accounts of one unit each, evenly spaced along a road.
@@ -37,6 +37,12 @@ test "a representative far from every account still gets a share" {
 test "someone with no capacity gets only locked accounts" {
   accounts = [account(0.0, 0), account(0.0, each(0, 1)), account(0.0, 0, :locked(0))]
   expect draw([rep(0.0, 0), rep(100.0)], accounts, 5).plan.rep_of == [1, 1, 0]
+}
+
+test "a last account gets a representative even if nobody has room for it" {
+  (full, last): (Amount, Amount) = each((10, 1), (0.001, 0.0001), (333_333_333_333.3333, 0.0001))
+  accounts = [0, 1, 2].map(owner => account(0.0, full, :locked(owner))) + [account(0.0, last)]
+  expect sizes(draw([rep(0.0), rep(1.0), rep(2.0)], accounts, each(0, 5))).sorted() == [1, 1, 2]
 }
 
 test "a swap balances what no single move can" {

@@ -57,7 +57,7 @@ pub fn improve(costs: Costs, goals: Goals, handicaps: [F64], rounded: [Size]) ->
 fn keeping_today(costs: Costs, goals: Goals, rounded: [Size]) -> List<Size> {
   var rep_of = copy rounded
   for customer in goals.movable {
-    if costs.today[customer] is some(rep) and goals.of_rep[rep].is_open() { rep_of[customer] = rep }
+    if costs.today[customer] is some(rep) and goals.of_rep[rep].is_open { rep_of[customer] = rep }
   }
 
   rep_of
@@ -81,7 +81,7 @@ fn find_neighbors(
 
   open = goals.open_reps()
   List.filled_by(costs.rep_count, rep => {
-    var others = open.filter(other => other != rep and goals.of_rep[rep].is_open())
+    var others = open.filter(other => other != rep and goals.of_rep[rep].is_open)
     others.sort_by(other => min(gaps[rep][other], gaps[other][rep]))
     others.truncate(neighbor_count)
     others

@@ -62,7 +62,7 @@ fn Solution.fit(edit self, costs: Costs, goals: Goals, aims: [Aim]) {
     if kernel.has_drifted(self) { kernel = Kernel.new(self, costs, goals) }
     var worst = 0.0
     for rep, load in kernel.loads(self) {
-      if not goals.of_rep[rep].is_open() { continue }
+      if not goals.of_rep[rep].is_open { continue }
       change = adjustment(@handicaps[rep] / @smoothing, load, aims[rep])
       @handicaps[rep] += change * @smoothing
       worst = max(worst, change.abs())
@@ -111,12 +111,12 @@ pub fn Solution.add_pulls(
   var nearest = F64.infinity()
   for rep, goal in goals.of_rep {
     km = F64(row[rep]) + @handicaps[rep]
-    if km < nearest and goal.is_open() { nearest = km }
+    if km < nearest and goal.is_open { nearest = km }
   }
 
   for rep, goal in goals.of_rep {
     extra = F64(row[rep]) + @handicaps[rep] - nearest
-    if extra < cutoff * @smoothing and goal.is_open() {
+    if extra < cutoff * @smoothing and goal.is_open {
       pulls.push(Pull { rep: u32(rep), strength: F32((-extra / @smoothing).exp()) })
     }
   }
