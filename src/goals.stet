@@ -45,8 +45,10 @@ pub fn Goals.new(costs: Costs, quotas: [Quota], locks: [Size?]) -> Goals {
   }
 
   work = movable.sum(customer => costs.work[customer])
+  var step = 0
+  for each_work in costs.work { step = step.gcd(each_work) }
   Goals {
-    of_rep: reachable_goals(quotas, fixed_loads, work),
+    of_rep: reachable_goals(quotas, fixed_loads, work, max(step, 1)),
     fixed,
     movable,
     movable_work: F64(work),
@@ -62,7 +64,13 @@ fn least_overloaded(costs: Costs, customer: Size, quotas: [Quota], loads: [Int])
   }) else panic("someone has capacity")
 }
 
-fn reachable_goals(quotas: [Quota], fixed_loads: [Int], movable_work: Int) -> List<Goal> {
+// Every load is a multiple of `step`.
+fn reachable_goals(
+  quotas: [Quota],
+  fixed_loads: [Int],
+  movable_work: Int,
+  step: Int,
+) -> List<Goal> {
   level = fill_level(quotas, fixed_loads, movable_work)
   var needed = 0
   for rep, quota in quotas { needed += max(quota.band.low - fixed_loads[rep], 0) }
@@ -74,12 +82,14 @@ fn reachable_goals(quotas: [Quota], fixed_loads: [Int], movable_work: Int) -> Li
 
     // If there's too little work to bring everyone up to the band, everyone falls short alike.
     slack = F64(band.high - band.low) / 4.0
-    (low, high) = if needed > movable_work {
+    (least, most) = if needed > movable_work {
       (whole((fair_load - slack).floor()), whole((fair_load + slack).ceil()))
     } else {
       (band.low, band.high)
     }
 
+    // If no possible load is in the band, these cross, and the goal is the nearest on either side.
+    (low, high) = (least.ceil_div(step) * step, most.floor_div(step) * step)
     Goal {
       has_capacity,
       is_open: max(low, high) > fixed_load or fair_load > F64(fixed_load),

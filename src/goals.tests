@@ -22,7 +22,7 @@ test "the band is kept when it's within reach, even if one representative is pas
 }
 
 test "a customer that's too large for anyone is placed first, and the others share what's left" {
-  goals = goals_for([account(190.0, 200), account(0.0, 50), account(0.0, 50)])
+  goals = goals_for([account(190.0, 200), account(0.0, 49), account(0.0, 51)])
   expect goals.fixed == [2, none, none]
   expect goals.of_rep.map(goal => goal.fair_load.round()) == [500_000.0, 500_000.0, 2_000_000.0]
   expect goals.of_rep[0].band.miss(450_000) == 0 and goals.of_rep[0].band.miss(440_000) > 0
@@ -31,4 +31,10 @@ test "a customer that's too large for anyone is placed first, and the others sha
 test "two such customers don't go to one representative" {
   expect goals_for([account(190.0, 140), account(190.0, 150), account(0.0, 10)]).fixed
     == [1, 2, none]
+}
+
+test "a band is narrowed to the loads that are possible, or else widened to the nearest ones" {
+  expect goals_for(List.filled(30, account(0.0, 7))).of_rep[0].band == between(63, 77)
+  expect goals_for(List.filled(31, account(0.0, 7))).of_rep[0].band == between(70, 77)
+  expect goals_for(List.filled(7, account(0.0, 7))).of_rep[0].band == between(14, 21)
 }
