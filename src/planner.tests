@@ -174,6 +174,28 @@ test "representatives who share an office don't trade for nothing" {
   expect draw(List.filled(3, rep(0.0)), accounts, 5).plan.changes() == []
 }
 
+test "work crosses an ocean only when it has to" {
+  var rng = random.new(each(1, 2, 3)), reps = List<Rep>(), accounts = List<Account>()
+  for (shore_km, count) in [(0.0, 408), (5000.0, 392)] {
+    for _ in 0..20 {
+      reps.push(Rep { ..rep(0.0), base: place(shore_km + 99.0 * rng.float(), 99.0 * rng.float()) })
+    }
+
+    for _ in 0..count {
+      site = place(shore_km + 99.0 * rng.float(), 99.0 * rng.float())
+      accounts.push(Account { ..account(0.0), place: site })
+    }
+  }
+
+  // A share is 20 accounts. A band of 5% allows 19 to 21, and one of 4% only 20.
+  (tolerance, needed): (Tolerance, Int) = each((5, 0), (4, 8))
+  drawn = draw(reps, accounts, tolerance).plan
+  expect balance.judge(drawn, tolerance).is_balanced()
+  var crossings = 0
+  for at, owner in drawn.rep_of { crossings += Int((at < 408) != (owner < 20)) }
+  expect crossings == needed
+}
+
 test "a crowded map is balanced, within 1% of the least travel that's possible" {
   var rng = random.new(each(1, 2, 3))
   reps = List.filled_by(12, _ => {

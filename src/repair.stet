@@ -47,8 +47,15 @@ pub fn improve(costs: Costs, goals: Goals, handicaps: [F64], rounded: [Size]) ->
     }
   }
 
-  // Finally, take every trade that saves travel at no cost in balance.
+  // A whole region can be too full or too empty, and then its neighbors are no help.
   prices.fill(costs.imbalance_km())
+  for rep in goals.open_reps() {
+    while best.miss(rep) > 0 and best.distant_trade(rep, prices) is some(trade) {
+      best.make(trade, edit unsettled)
+    }
+  }
+
+  // Finally, take every trade that saves travel at no cost in balance.
   unsettled.fill(true)
   best.settle(neighbors, prices, edit unsettled, may_unbalance: false)
   best.rep_of
@@ -145,7 +152,7 @@ fn State.settle(
       if not replace(edit unsettled[rep], false) { continue }
       for other in neighbors[rep] {
         while @best_trade(rep, other, prices, may_unbalance) is some(trade) {
-          @make(trade, rep, other, edit unsettled)
+          @make(trade, edit unsettled)
         }
       }
     }
@@ -162,14 +169,20 @@ fn State.shake(
   for _ in 0..2 {
     other = rng.choice(neighbors) else return
     (gifts, returns) = (@offers(rep, other), @offers(other, rep))
-    trade = Trade { given: gifts[rng.below(gifts.size)], taken: returns[rng.below(returns.size)] }
-    @make(trade, rep, other, edit unsettled)
+    trade = Trade {
+      rep,
+      other,
+      given: gifts[rng.below(gifts.size)],
+      taken: returns[rng.below(returns.size)],
+    }
+
+    @make(trade, edit unsettled)
   }
 }
 
 // A customer that one side could hand over, or nothing, which makes the trade a plain move.
 type Offer { customer: Size?, work: Int, extra_km: F64 }
-type Trade { given: Offer, taken: Offer }
+type Trade { rep: Size, other: Size, given: Offer, taken: Offer }
 
 fn Offer.extra_travel(self) -> F64 { F64(@work) * @extra_km }
 
@@ -189,12 +202,26 @@ fn State.best_trade(self, rep: Size, other: Size, prices: [F64], may_unbalance: 
       other_miss = @miss_at(other, @loads[other] + given.work - taken.work)
       cost = travel + prices[rep] * F64(miss) + prices[other] * F64(other_miss)
       if cost < best_cost and (may_unbalance or miss + other_miss <= miss_now) {
-        (best, best_cost) = (Trade { given, taken }, cost)
+        (best, best_cost) = (Trade { rep, other, given, taken }, cost)
       }
     }
   }
 
   best
+}
+
+// Looks among all the territories for a trade that brings `rep` nearer its band and takes the other
+// side no farther from its own. Returns the one with the least travel.
+fn State.distant_trade(self, rep: Size, prices: [F64]) -> Trade? {
+  @goals.open_reps()
+    .filter(other => other != rep)
+    .filter_map(other => @best_trade(rep, other, prices, may_unbalance: false))
+    .filter(trade => {
+      shift = trade.given.work - trade.taken.work
+      @miss_at(rep, @loads[rep] - shift) < @miss(rep)
+        and @miss_at(trade.other, @loads[trade.other] + shift) <= @miss(trade.other)
+    })
+    .min_by(trade => trade.given.extra_travel() + trade.taken.extra_travel())
 }
 
 // Returns the giver's customers that are nearest to the taker's side, and an offer of nothing.
@@ -212,7 +239,8 @@ fn State.offers(self, giver: Size, taker: Size) -> List<Offer> {
   nearest
 }
 
-fn State.make(edit self, trade: Trade, rep: Size, other: Size, edit unsettled: [Bool]) {
+fn State.make(edit self, trade: Trade, edit unsettled: [Bool]) {
+  (rep, other) = (trade.rep, trade.other)
   @hand_over(trade.given, rep, other)
   @hand_over(trade.taken, other, rep)
   unsettled[rep] = true

@@ -33,7 +33,7 @@ pub fn solve(costs: Costs, goals: Goals) -> Solution {
   }
 
   if goals.movable.is_empty() { return solution }
-  aims = goals.of_rep.map(goal => aim(goal, goals.movable_work / F64(goals.movable.size)))
+  aims = goals.of_rep.map(goal => aim(goal))
 
   // An F32 holds seven digits of a distance.
   finest = max(finest_smoothing * costs.typical_km, 1e-6 * costs.longest_km)
@@ -45,13 +45,11 @@ pub fn solve(costs: Costs, goals: Goals) -> Solution {
   solution
 }
 
-// Stays a little inside the band, to leave room for rounding. The range always has the fair load in
-// it, so all the ranges can be met at once.
-fn aim(goal: Goal, average_work: F64) -> Aim {
-  error = average_work / 2.0 + precision * goal.fair_load
-  margin = min(error, F64(goal.band.high - goal.band.low) / 4.0)
-  low = min(F64(goal.band.low) + margin, goal.fair_load)
-  high = max(F64(goal.band.high) - margin, goal.fair_load)
+// The range always has the fair load in it, so all the ranges can be met at once. It leaves no
+// margin for rounding, since a margin can send work across an ocean when it could have stayed.
+fn aim(goal: Goal) -> Aim {
+  low = min(F64(goal.band.low), goal.fair_load)
+  high = max(F64(goal.band.high), goal.fair_load)
   Aim { low: max(low - F64(goal.fixed_load), 0.0), high: high - F64(goal.fixed_load) }
 }
 
