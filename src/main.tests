@@ -65,7 +65,7 @@ test "a balanced plan is described in full" with scenarios {
 }
 
 test "a plan that isn't balanced says so, and exits with 1" with scenarios {
-  with_files("{header}a,0,0.9,15,,Ann,yes\nb,0,0.9,5,,Bob,\n", () => {
+  with_files("{header}a,0,0.9,9,Acme,Ann,yes\nc,0,0.9,6,Acme,Ann,\nb,0,0.9,5,,Bob,\n", () => {
     narrow = run_command("accounts reps --band 49.99")
     expect narrow.exit_code == 1
     expect narrow.stdout.starts_with("NOT balanced: 2 workloads are more than 49.99% off share.\n")
@@ -73,9 +73,9 @@ test "a plan that isn't balanced says so, and exits with 1" with scenarios {
       Accounts that change hands: 0
 
       Imbalance that remains
-      Rep  Workload  Locked          Allowed   Outside by
-      Ann        15      15  5.001 to 14.999   0.001 over
-      Bob         5       0  5.001 to 14.999  0.001 under
+      Rep  Workload  Locked  Largest customer          Allowed   Outside by
+      Ann        15       9                15  5.001 to 14.999   0.001 over
+      Bob         5       0                 5  5.001 to 14.999  0.001 under
 
       """)
     expect run_command("accounts reps --band 50").exit_code == 0

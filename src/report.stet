@@ -135,12 +135,24 @@ fn changes(plan: Plan) -> Text {
 fn imbalance(plan: Plan, verdict: Verdict) -> Text {
   if verdict.is_balanced() { return "Imbalance that remains: none\n" }
 
-  var locked = List.filled(plan.reps.size, 0)
-  for account in plan.accounts {
-    if account.holder is :locked(rep) { locked[rep] += account.workload.units }
+  // Locks and large customers are the usual causes.
+  var locked = List.filled(plan.reps.size, 0), largest = List.filled(plan.reps.size, 0)
+  var by_customer = Map<Text, Int>()
+  for at, account in plan.accounts {
+    rep = plan.rep_of[at]
+    var work = account.workload.units
+    if account.holder is :locked(_) { locked[rep] += work }
+    if account.customer is some(name) {
+      work += by_customer.get(name) else 0
+      by_customer[name] = work
+    }
+
+    largest[rep] = max(largest[rep], work)
   }
 
-  var rows: List<List<Text>> = [["Rep", "Workload", "Locked", "Allowed", "Outside by"]]
+  var rows: List<List<Text>> = [
+    ["Rep", "Workload", "Locked", "Largest customer", "Allowed", "Outside by"],
+  ]
   for rep in verdict.outside {
     band = verdict.quotas[rep].band
     load = verdict.loads[rep]
@@ -148,6 +160,7 @@ fn imbalance(plan: Plan, verdict: Verdict) -> Text {
       plan.reps[rep].id,
       amount(load),
       amount(locked[rep]),
+      amount(largest[rep]),
       if band.low <= band.high {
         "{amount(band.low)} to {amount(band.high)}"
       } else {
