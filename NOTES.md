@@ -17,3 +17,28 @@
    Otherwise everyone who is outside it is named.
 5. The accounts that are listed as changing hands are exactly those whose representative changes.
 6. My input files are never changed.
+
+## Other rules
+- The edges of the band are inside it.
+- Workloads and capacities have at most 4 decimals, and each column adds up to at most a trillion.
+  Anything else is refused, and never rounded.
+- Column names, customers and representatives match in any case. Account ids have to match exactly.
+  Spaces around a value don't count, and rows of blank cells are skipped.
+- An unknown column is ignored, and named on standard error in case it's a misspelling.
+- `locked` also accepts `y`, `true` and `1`, and `no`, `n`, `false`, `0` or a blank, in any case.
+- One locked branch holds its whole customer. Its other branches move to join it.
+- An account whose `rep` isn't among the representatives gets a new one, and the old one is shown as
+  departed. If that account is locked, or a locked account has no `rep`, the input is refused.
+- An account that nobody had counts as changing hands.
+- Someone with a capacity of 0 gets only locked customers. A team with no capacity is refused.
+- Unless balance needs it, an account doesn't change hands to save less than about 2% of the average
+  distance from an account to its nearest base.
+- Representatives who share a base get a wedge each, unless they already have the accounts.
+- If locks or very large customers leave too little work to bring everyone up to the band, the
+  shortfall is spread over the others in proportion to capacity.
+- A plan that isn't balanced is still printed and saved.
+- The handicaps are the transport problem's, so an account that repair traded, or that stayed where
+  it is today, may not be with its nearest handicapped base. Someone with no room for more work has
+  none.
+- The same input always gives the same plan.
+- In `--out`, a cell that a spreadsheet would run as a formula gets a `'` before it.
