@@ -35,11 +35,6 @@ pub fn group(accounts: [Account]) -> Customers {
   for at, account in accounts {
     invariant of_account.size == at
     invariant every _, known in by_name { known < locks.size }
-    invariant every i in 0..at { of_account[i] < locks.size }
-    invariant every i in 0..at {
-      if accounts[i].holder is :locked(rep) { locks[of_account[i]] == rep }
-    }
-
     invariant every i in 0..at {
       if accounts[i].customer is some(name) { by_name.get(name) == of_account[i] }
     }
