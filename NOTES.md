@@ -1,14 +1,5 @@
 # Notes
 
-## Open questions
-- **Is a capacity a share or a ceiling?** The spec doesn't say what the band is centered on. Here
-  capacities divide up the work that there is, so a team with too much work can be balanced with
-  everyone over capacity. The report warns when anyone is over.
-- **How wide is the band?** The spec gives no width. It's 5% either side of a share, unless `--band`
-  says otherwise.
-- **What if two branches of one customer are locked to different representatives?** No plan can keep
-  both rules, so the input is refused.
-
 ## Rules that must always hold
 1. Every account has exactly one representative, who is on the team.
 2. A locked account never moves.
@@ -19,7 +10,9 @@
 6. My input files are never changed.
 
 ## Other rules
-- The edges of the band are inside it.
+- A capacity sets a share, and isn't a ceiling. So a team with too much work can be balanced with
+  everyone over capacity. The report warns when anyone is over.
+- The band is 5% either side of a share, unless `--band` says otherwise. Its edges are inside it.
 - Workloads and capacities have at most 4 decimals, and each column adds up to at most a trillion.
   Anything else is refused, and never rounded.
 - Column names, customers and representatives match in any case. Account ids have to match exactly.
@@ -27,6 +20,7 @@
 - An unknown column is ignored, and named on standard error in case it's a misspelling.
 - `locked` also accepts `y`, `true` and `1`, and `no`, `n`, `false`, `0` or a blank, in any case.
 - One locked branch holds its whole customer. Its other branches move to join it.
+- If branches of one customer are locked to different representatives, the input is refused.
 - An account whose `rep` isn't among the representatives gets a new one, and the old one is shown as
   departed. If that account is locked, or a locked account has no `rep`, the input is refused.
 - An account that nobody had counts as changing hands.
