@@ -3,8 +3,8 @@ import server/scenarios { CommandResult, check_all_or_nothing, read_file, run_co
 
 const two_reps = "id,lat,lon,capacity\nAnn,0,0,20\nBob,0,1,20\n"
 
-fn with_files(accounts: [u8], scene: fn()) {
-  scenarios.run(main, autostart: false, files: [("accounts", accounts), ("reps", two_reps)], scene)
+fn with_files(accounts: [u8], scene: fn(), reps: [u8] = two_reps) {
+  scenarios.run(main, autostart: false, files: [("accounts", accounts), ("reps", reps)], scene)
 }
 
 fn refusal(message: Str) -> CommandResult {
@@ -126,4 +126,201 @@ test "whatever fails, --out is saved whole or not at all" with scenarios {
     "{header}a,0,0,1,,,\nb,0,1,1,,,\n",
     () => check_all_or_nothing("accounts reps --out plan"),
   )
+}
+
+// The work is balanced today, but only because Bob has c, which is near Ann. So his handicap draws
+// everything east of c to him.
+const lopsided = "a,0,0.05,10,,Ann,\nb,0,0.1,10,,Ann,\nc,0,0.15,10,,Bob,\nd,0,0.9,10,,Bob,\n"
+
+test "a dormant account isn't handed to a farther base" with scenarios {
+  with_files("{header}{lopsided}z,0,0.2,0,,Ann,\n", () => {
+    expect run_command("accounts reps") == CommandResult {
+      stdout: """
+        Balanced: every workload is within 5% of its share.
+        5 accounts (0 locked), 2 representatives.
+
+        Territories
+        Rep  Accounts  Capacity  Workload  Off share  Handicap km  Travel km
+        Ann         3        20        20       0.0%          0.0       38.9
+        Bob         2        20        20       0.0%        -83.4      105.6
+
+        Ann: a, b, z
+        Bob: c, d
+
+        Travel
+                 Accounts  Total km  Average km, by workload
+        Today           5     144.6                     30.6
+        Planned         5     144.6                     30.6
+
+        Accounts that change hands: 0
+
+        Imbalance that remains: none
+
+        """,
+    }
+  })
+}
+
+test "a dormant account stays when balance moves a working one" with scenarios {
+  rows = "a,0,0.05,10,,Ann,\nb,0,0.1,10,,Ann,\nc,0,0.15,10,,Ann,\nd,0,0.9,10,,Bob,\n"
+  with_files("{header}{rows}z,0,0.2,0,,Ann,\n", () => {
+    expect run_command("accounts reps") == CommandResult {
+      stdout: """
+        Balanced: every workload is within 5% of its share.
+        5 accounts (0 locked), 2 representatives.
+
+        Territories
+        Rep  Accounts  Capacity  Workload  Off share  Handicap km  Travel km
+        Ann         3        20        20       0.0%          0.0       38.9
+        Bob         2        20        20       0.0%        -83.6      105.6
+
+        Ann: a, b, z
+        Bob: c, d
+
+        Travel
+                 Accounts  Total km  Average km, by workload
+        Today           5      66.7                     11.1
+        Planned         5     144.6                     30.6
+
+        Accounts that change hands: 1
+        Account  From  To   Workload
+        c        Ann   Bob        10
+
+        Imbalance that remains: none
+
+        """,
+    }
+  })
+}
+
+test "a dormant account leaves for a base that's really nearer, but not for a trifle"
+    with scenarios {
+  rows = "tie,0,0.5004,0,,Ann,\nfar,0,0.8,0,,Ann,\nhome,0,0.02,0,,Bob,\ninside,0,0.3,0,,Bob,\n"
+  with_files("{header}{lopsided}{rows}", () => {
+    expect run_command("accounts reps") == CommandResult {
+      stdout: """
+        Balanced: every workload is within 5% of its share.
+        8 accounts (0 locked), 2 representatives.
+
+        Territories
+        Rep  Accounts  Capacity  Workload  Off share  Handicap km  Travel km
+        Ann         4        20        20       0.0%          0.0       74.5
+        Bob         4        20        20       0.0%        -83.4      205.7
+
+        Ann: a, b, tie, home
+        Bob: c, d, far, inside
+
+        Travel
+                 Accounts  Total km  Average km, by workload
+        Today           8     453.7                     30.6
+        Planned         8     280.3                     30.6
+
+        Accounts that change hands: 2
+        Account  From  To   Workload
+        far      Ann   Bob         0
+        home     Bob   Ann         0
+
+        Imbalance that remains: none
+
+        """,
+    }
+  })
+}
+
+test "a dormant customer's distance is the average of its branches'" with scenarios {
+  with_files("{header}{lopsided}x,0,0.2,0,Acme,Ann,\ny,0,0.6,0,Acme,Ann,\n", () => {
+    expect run_command("accounts reps") == CommandResult {
+      stdout: """
+        Balanced: every workload is within 5% of its share.
+        6 accounts (0 locked), 2 representatives.
+
+        Territories
+        Rep  Accounts  Capacity  Workload  Off share  Handicap km  Travel km
+        Ann         4        20        20       0.0%          0.0      105.6
+        Bob         2        20        20       0.0%        -83.4      105.6
+
+        Ann: a, b, x, y
+        Bob: c, d
+
+        Travel
+                 Accounts  Total km  Average km, by workload
+        Today           6     211.3                     30.6
+        Planned         6     211.3                     30.6
+
+        Accounts that change hands: 0
+
+        Imbalance that remains: none
+
+        """,
+    }
+  })
+}
+
+test "a dormant branch follows its customer's working branch" with scenarios {
+  rows = "a,0,0.05,10,,Ann,\nb,0,0.1,10,,Ann,\nc,0,0.15,10,,Bob,\nd,0,0.9,10,Acme,Bob,\n"
+  with_files("{header}{rows}z,0,0.2,0,Acme,Ann,\n", () => {
+    expect run_command("accounts reps") == CommandResult {
+      stdout: """
+        Balanced: every workload is within 5% of its share.
+        5 accounts (0 locked), 2 representatives.
+
+        Territories
+        Rep  Accounts  Capacity  Workload  Off share  Handicap km  Travel km
+        Ann         2        20        20       0.0%          0.0       16.7
+        Bob         3        20        20       0.0%        -83.4      194.6
+
+        Ann: a, b
+        Bob: c, d, z
+
+        Travel
+                 Accounts  Total km  Average km, by workload
+        Today           5     144.6                     30.6
+        Planned         5     211.3                     30.6
+
+        Accounts that change hands: 1
+        Account  From  To   Workload
+        z        Ann   Bob         0
+
+        Imbalance that remains: none
+
+        """,
+    }
+  })
+}
+
+test "a dormant account is placed by the handicaps if nobody can keep it" with scenarios {
+  rows = "new,0,0.2,0,,,\nleft,0,0.25,0,,Dev,\nidle,0,0.3,0,,Cleo,\nkept,0,0.95,0,,Ann,yes\n"
+  with_files("{header}{lopsided}{rows}", () => {
+    expect run_command("accounts reps") == CommandResult {
+      stdout: """
+        Balanced: every workload is within 5% of its share.
+        8 accounts (1 locked), 3 representatives.
+
+        Territories
+        Rep   Accounts  Capacity  Workload  Off share  Handicap km  Travel km
+        Ann          3        20        20       0.0%          0.0      122.3
+        Bob          5        20        20       0.0%        -83.4      355.8
+        Cleo         0         0         0          -            -        0.0
+
+        Ann: a, b, kept
+        Bob: c, d, new, left, idle
+        Cleo: no accounts
+
+        Travel
+                                Accounts  Total km  Average km, by workload
+        Today                          6     227.9                     30.6
+        Planned, same accounts         6     305.8                     30.6
+        Planned                        8     478.1                     30.6
+
+        Accounts that change hands: 3
+        Account  From            To   Workload
+        new      (nobody)        Bob         0
+        left     Dev (departed)  Bob         0
+        idle     Cleo            Bob         0
+
+        Imbalance that remains: none
+
+        """,
+    }
+  }, reps: "{two_reps}Cleo,0,0.3,0\n")
 }
