@@ -14,6 +14,11 @@ pub spec fn are_branches(a: Account, b: Account) -> Bool {
   a.customer is not none and a.customer == b.customer
 }
 
+// The positions of all the accounts of one account's customer, including its own.
+pub spec fn branches_of(accounts: [Account], at: Int) -> [Int] {
+  range_list(0, accounts.size).filter(i => i == at or are_branches(accounts[i], accounts[at]))
+}
+
 // Branches share a customer, and a locked account's customer has that lock.
 pub spec fn Customers.describes(self, accounts: [Account]) -> Bool {
   @of_account.size == accounts.size

@@ -1,6 +1,6 @@
 // A plan gives every account a representative. No plan can be made that breaks the rules below, so
 // the search that proposes one doesn't have to be trusted.
-import ./customers { Customers, are_branches }
+import ./customers { Customers, are_branches, branches_of }
 import ./roster { Account, Rep }
 
 pub type Plan {
@@ -23,6 +23,28 @@ pub type Plan {
       if are_branches(@accounts[i], @accounts[j]) { @rep_of[i] == @rep_of[j] }
     }
   }
+
+  // No dormant customer changes hands for nothing.
+  claim every i in 0..@accounts.size {
+    may_go_to(@rep_of[i], @reps, @accounts, branches_of(@accounts, i))
+  }
+
+// A customer with no work, wholly with one representative who has capacity, never leaves for a base
+// that's no nearer.
+spec fn may_go_to(after: Int, reps: [Rep], accounts: [Account], branches: [Size]) -> Bool {
+  every before in 0..reps.size {
+    is_dormant_with_one =
+      every at in branches { accounts[at].workload == 0 and accounts[at].holder.rep() == before }
+    if is_dormant_with_one and reps[before].capacity > 0 and after != before {
+      average_km(reps[after], accounts, branches) < average_km(reps[before], accounts, branches)
+    }
+  }
+}
+
+// The real distance from a base to a customer, with no handicap.
+fn average_km(rep: Rep, accounts: [Account], branches: [Size]) -> F64 {
+  branches.sum(at => rep.base.km_to(accounts[at].place)) / F64(branches.size)
+}
 
 // `proposed` has a representative for each customer. A lock overrides it.
 pub fn Plan.new(reps: [Rep], accounts: [Account], grouped: Customers, proposed: [Size]) -> Plan {

@@ -259,3 +259,71 @@ test "any input gets a plan, and someone with no capacity gets only locked accou
     expect reps[owner].capacity > 0 or accounts[at].holder == :locked(owner)
   }
 }
+
+// For each account that was moved although its whole customer is dormant and could have stayed,
+// returns the distance saved, as a fraction of the average from an account to its nearest base.
+fn Case.dormant_savings(self, rep_of: [Size]) -> List<F64> {
+  typical_km = @accounts.sum(each_account => {
+    @reps.map(member => member.base.km_to(each_account.place)).min() else panic("there's a team")
+  }) / F64(@accounts.size)
+
+  var savings = List<F64>()
+  for at, moved in @accounts {
+    before = moved.holder.rep() else continue
+    if before == rep_of[at] or @reps[before].capacity == 0 { continue }
+    var branches: List<Account> = [moved]
+    if moved.customer is not none {
+      branches = @accounts.filter(other => other.customer == moved.customer)
+    }
+
+    if branches.any(other => other.workload > 0 or other.holder.rep() != before) { continue }
+    saved_km = branches.sum(other => {
+      @reps[before].base.km_to(other.place) - @reps[rep_of[at]].base.km_to(other.place)
+    })
+
+    savings.push(saved_km / F64(branches.size) / typical_km)
+  }
+
+  savings
+}
+
+test "a dormant customer changes hands only to save 2% of the typical distance" {
+  var savings = List<F64>()
+  for seed in 0..200 {
+    var case = small_case(u64(seed)), rng = random.new(u64(1000 + seed))
+
+    // One more representative, who shares an office, and may have no capacity.
+    case.reps.push(Rep { ..case.reps[0], capacity: Quantity(rng.below(3)) })
+    for customer in 0..20 {
+      holder: Holder = :held(rng.below(case.reps.size))
+      for _ in 0..1 + rng.below(3) {
+        site = place(100.0 * rng.float(), 100.0 * rng.float())
+        case.accounts.push(Account {
+          ..account(0.0, 0, holder),
+          customer: "{customer}",
+          place: site,
+        })
+      }
+    }
+
+    savings.append(case.dormant_savings(draw(case.reps, case.accounts, 5).plan.rep_of))
+  }
+
+  // The upper limit shows that a saving just past the margin is still taken.
+  least = savings.min() else panic("some dormant customers move")
+  expect 0.02 <= least < 0.025
+}
+
+test "nor does it change hands for less where distances are tied or extreme" (
+  bases: [(Spot, Load); 3],
+  rows: List<(Spot, Load, u8)>,
+) {
+  reps = [rep(5.0)] + bases.map(((spot, load)) => rep(spot.east_km, load.amount))
+  accounts = rows.first_items(12).map(((spot, load, pick)) => Account {
+    ..account(spot.east_km, load.amount, :held(Int(pick) % reps.size)),
+    customer: if pick % 3 == 0 { "chain" } else { none },
+  })
+
+  rep_of = draw(reps, accounts, 5).plan.rep_of
+  expect Case { reps, accounts }.dormant_savings(rep_of).all(saving => saving >= 0.02)
+}
