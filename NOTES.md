@@ -8,6 +8,8 @@
    Otherwise everyone who is outside it is named.
 5. The accounts that are listed as changing hands are exactly those whose representative changes.
 6. My input files are never changed.
+7. A customer with no work, wholly with one representative who has capacity, never leaves for a base
+   that's no nearer.
 
 ## Other rules
 - A capacity sets a share, and isn't a ceiling. So a team with too much work can be balanced with
@@ -27,6 +29,11 @@
 - Someone with a capacity of 0 gets only locked customers. A team with no capacity is refused.
 - Unless balance needs it, an account doesn't change hands to save less than about 2% of the average
   distance from an account to its nearest base.
+- A dormant customer is one whose accounts all have a workload of 0. Unless it's locked, it goes to
+  the nearest handicapped base that has capacity. But if it's wholly with one representative who has
+  capacity, it stays unless that base is really nearer by that 2%: without handicaps, and averaged
+  over its branches.
+- A dormant branch follows its customer's working or locked branches.
 - Representatives who share a base get a wedge each, unless they already have the accounts.
 - If locks or very large customers leave too little work to bring everyone up to the band, the
   shortfall is spread over the others in proportion to capacity.

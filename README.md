@@ -50,6 +50,9 @@ Both files are UTF-8 CSV with a header row, and the columns may be in any order.
 These are proved of every plan, for the accounts and representatives as they were read:
 - Every account has exactly one representative.
 - A locked account never moves, and the branches of one customer stay together.
+- A customer with no work, wholly with one representative who has capacity, never leaves for a base
+  that's no nearer, on average over its branches. Working out that distance is only tested, and so is
+  the margin that a move has to save.
 - A plan is judged balanced exactly when every workload is within the band, in exact arithmetic. The
   representatives who are found to be outside it are exactly those who are.
 - The accounts that are found to change hands are exactly those whose representative changes.

@@ -7,7 +7,7 @@ fn outside(capacities: [Amount], workloads: [Amount], tolerance: Tolerance) -> L
   accounts = workloads.map(workload => account(0.0, workload))
   reps = capacities.map(capacity => rep(0.0, capacity))
   proposed = List.filled_by(accounts.size, i => Size(i))
-  judge(Plan.new(reps, accounts, customers.group(accounts), proposed), tolerance).outside
+  judge(Plan.new(reps, accounts, customers.group(accounts), proposed, 1.0), tolerance).outside
 }
 
 test "the edge of the band is inside it, and the least bit more is outside" {

@@ -26,8 +26,7 @@ pub type Costs {
 
 // A customer's distance is the average of its branches', weighted by their workloads.
 pub fn Costs.new(reps: [Rep], accounts: [Account], grouped: Customers) -> Costs {
-  var branches = List.filled(grouped.locks.size, List<Size>())
-  for account, customer in grouped.of_account { branches[customer].push(account) }
+  branches = grouped.branches()
   work = branches.map(members => members.sum(at => accounts[at].workload.units))
   typical_km = typical_distance(reps, accounts)
   bases = spread_out(reps, office_radius * typical_km)
@@ -87,6 +86,9 @@ pub fn Costs.row(self, customer: Size) -> [F32] {
 }
 
 pub fn Costs.km_from(self, rep: Size, customer: Size) -> F64 { F64(@row(customer)[rep]) }
+
+// The least saving that's worth a change of hands.
+pub fn Costs.handover_km(self) -> F64 { handover * @typical_km }
 
 // How much travel it's worth to put right one unit of imbalance. It's more than any move can cost.
 pub fn Costs.imbalance_km(self) -> F64 { 4.0 * @longest_km }

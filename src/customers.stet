@@ -19,7 +19,8 @@ pub spec fn branches_of(accounts: [Account], at: Int) -> [Int] {
   range_list(0, accounts.size).filter(i => i == at or are_branches(accounts[i], accounts[at]))
 }
 
-// Branches share a customer, and a locked account's customer has that lock.
+// Two accounts share a customer exactly when they're branches, and a customer has a lock exactly
+// when one of its accounts does.
 pub spec fn Customers.describes(self, accounts: [Account]) -> Bool {
   @of_account.size == accounts.size
     and every i in 0..accounts.size {
@@ -28,7 +29,14 @@ pub spec fn Customers.describes(self, accounts: [Account]) -> Bool {
     }
     and every i in 0..accounts.size {
       every j in 0..accounts.size {
-        if are_branches(accounts[i], accounts[j]) { @of_account[i] == @of_account[j] }
+        (@of_account[i] == @of_account[j]) == (i == j or are_branches(accounts[i], accounts[j]))
+      }
+    }
+    and every customer in 0..@locks.size {
+      if @locks[customer] is some(rep) {
+        any i in 0..accounts.size {
+          @of_account[i] == customer and accounts[i].holder == :locked(rep)
+        }
       }
     }
 }
@@ -40,8 +48,35 @@ pub fn group(accounts: [Account]) -> Customers {
   for at, account in accounts {
     invariant of_account.size == at
     invariant every _, known in by_name { known < locks.size }
+    invariant every name, known in by_name {
+      every other, same in by_name {
+        if known == same { name == other }
+      }
+    }
+
     invariant every i in 0..at {
       if accounts[i].customer is some(name) { by_name.get(name) == of_account[i] }
+    }
+
+    invariant every i in 0..at { of_account[i] < locks.size }
+    invariant every i in 0..at {
+      every name, known in by_name {
+        if of_account[i] == known { accounts[i].customer == name }
+      }
+    }
+
+    invariant every i in 0..at {
+      every j in 0..at {
+        if of_account[i] == of_account[j] { i == j or are_branches(accounts[i], accounts[j]) }
+      }
+    }
+
+    invariant every known in 0..locks.size {
+      if locks[known] is some(rep) {
+        any i in 0..at {
+          of_account[i] == known and accounts[i].holder == :locked(rep)
+        }
+      }
     }
 
     var customer: Size = locks.size
@@ -56,4 +91,16 @@ pub fn group(accounts: [Account]) -> Customers {
   }
 
   Customers { of_account, locks }
+}
+
+// Returns the positions of each customer's accounts.
+pub fn Customers.branches(self) -> List<List<Size>> {
+  claim result.size == @locks.size
+  claim every customer in 0..@locks.size {
+    result[customer] == range_list(0, @of_account.size).filter(i => @of_account[i] == customer)
+  }
+
+  var branches = List.filled(@locks.size, List<Size>())
+  for account, customer in @of_account { branches[customer].push(account) }
+  branches
 }

@@ -33,8 +33,10 @@ pub type Plan {
 // that's no nearer.
 spec fn may_go_to(after: Int, reps: [Rep], accounts: [Account], branches: [Size]) -> Bool {
   every before in 0..reps.size {
-    is_dormant_with_one =
-      every at in branches { accounts[at].workload == 0 and accounts[at].holder.rep() == before }
+    is_dormant_with_one = every at in branches {
+      accounts[at].workload == 0 and accounts[at].holder.rep() == before
+    }
+
     if is_dormant_with_one and reps[before].capacity > 0 and after != before {
       average_km(reps[after], accounts, branches) < average_km(reps[before], accounts, branches)
     }
@@ -43,17 +45,75 @@ spec fn may_go_to(after: Int, reps: [Rep], accounts: [Account], branches: [Size]
 
 // The real distance from a base to a customer, with no handicap.
 fn average_km(rep: Rep, accounts: [Account], branches: [Size]) -> F64 {
+  proved require every at in branches { at < accounts.size }
+  claim never panics
+  claim terminates
+
   branches.sum(at => rep.base.km_to(accounts[at].place)) / F64(branches.size)
 }
 
-// `proposed` has a representative for each customer. A lock overrides it.
-pub fn Plan.new(reps: [Rep], accounts: [Account], grouped: Customers, proposed: [Size]) -> Plan {
+// `proposed` has a representative for each customer. A lock overrides it, and a dormant customer
+// that can stay where it is follows it only to save at least `handover_km`.
+pub fn Plan.new(
+  reps: [Rep],
+  accounts: [Account],
+  grouped: Customers,
+  proposed: [Size],
+  handover_km: F64,
+) -> Plan {
+  require handover_km > 0.0
   proved require grouped.describes(accounts)
   claim identical(result.reps, reps), identical(result.accounts, accounts)
 
-  rep_of = grouped.of_account.map(customer => grouped.locks[customer] else proposed[customer])
+  branches = grouped.branches()
+  chosen = List.filled_by(branches.size, customer => {
+    grouped.locks[customer]
+      else stay_or_move(reps, accounts, branches[customer], proposed[customer], handover_km)
+  })
+
+  prove every i in 0..accounts.size {
+    branches[grouped.of_account[i]] == branches_of(accounts, i)
+  } by {
+    filter_same(
+      range_list(0, accounts.size),
+      j => grouped.of_account[j] == grouped.of_account[i],
+      j => j == i or are_branches(accounts[j], accounts[i]),
+    )
+  }
+
+  prove every i in 0..accounts.size { branches_of(accounts, i).has(i) }
+  prove every i in 0..accounts.size {
+    if grouped.locks[grouped.of_account[i]] is some(rep) {
+      any j in branches_of(accounts, i) { accounts[j].holder == :locked(rep) }
+    }
+  }
+
+  rep_of = grouped.of_account.map(customer => chosen[customer])
   if rep_of.any(rep => rep >= reps.size) { panic("only representatives on the team are proposed") }
   Plan { reps, accounts, rep_of }
+}
+
+// Balance never needs a customer with no work, so only real distance is a reason to move one. The
+// search's costs won't do here, since they spread out the bases in a shared office.
+fn stay_or_move(
+  reps: [Rep],
+  accounts: [Account],
+  branches: [Size],
+  proposed: Size,
+  handover_km: F64,
+) -> Size {
+  require handover_km > 0.0
+  proved require every at in branches { at < accounts.size }
+  claim may_go_to(result, reps, accounts, branches)
+
+  today = accounts[branches[0]].holder.rep() else return proposed
+  can_stay = reps[today].capacity > 0
+    and branches.all(at => accounts[at].workload == 0 and accounts[at].holder.rep() == today)
+  if not can_stay { return proposed }
+
+  saving_km =
+    average_km(reps[today], accounts, branches) - average_km(reps[proposed], accounts, branches)
+  if saving_km >= handover_km { proposed } else { today }
 }
 
 // Returns the positions of the accounts that change hands, including those that nobody had.

@@ -1,3 +1,4 @@
+import ./roster { Holder }
 import ./samples { account, branch, rep }
 
 test "a lock overrides the proposal, and brings the other branches along" {
@@ -8,7 +9,35 @@ test "a lock overrides the proposal, and brings the other branches along" {
     account(0.0, 1, :departed("Cy")),
     account(0.0),
   ]
-  plan = Plan.new([rep(0.0), rep(1.0)], accounts, customers.group(accounts), [0, 0, 0, 1])
+  plan = Plan.new([rep(0.0), rep(1.0)], accounts, customers.group(accounts), [0, 0, 0, 1], 1.0)
   expect plan.rep_of == [1, 1, 0, 0, 1]
   expect plan.changes() == [0, 3, 4]
+}
+
+// Returns who gets a customer with these branches when the representative at 100 km is proposed,
+// and a handover has to save 2 km. The third representative has no capacity.
+fn owner(branches: [Account]) -> Size {
+  accounts = branches.map(each_branch => Account { ..each_branch, customer: "chain" })
+  reps = [rep(0.0), rep(100.0), rep(0.0, 0), rep(0.0)]
+  Plan.new(reps, accounts, customers.group(accounts), [1], 2.0).rep_of[0]
+}
+
+test "a dormant customer follows the proposal only if its branches save enough on average" {
+  expect owner([account(50.99, 0, :held(0))]) == 0
+  expect owner([account(51.01, 0, :held(0))]) == 1
+  expect owner([account(90.0, 0, :held(0)), account(11.98, 0, :held(0))]) == 0
+  expect owner([account(90.0, 0, :held(0)), account(12.02, 0, :held(0))]) == 1
+}
+
+test "a dormant customer follows the proposal if it's shared, or has nobody who can keep it" {
+  holder: Holder = each(:nobody, :departed("Cy"), :held(2))
+  expect owner([account(0.0, 0, holder)]) == 1
+  expect owner([account(0.0, 0, :held(0)), account(0.0, 0, holder)]) == 1
+  expect owner([account(0.0, 0, :held(0)), account(0.0, 0, :held(3))]) == 1
+}
+
+test "a dormant branch follows a working or a locked one" {
+  expect owner([account(0.0, 0, :held(0)), account(0.0, 0.0001, :held(0))]) == 1
+  expect owner([account(100.0, 0, :held(0)), account(100.0, 0, :locked(0))]) == 0
+  expect owner([account(0.0, 0, :held(0)), account(0.0, 0, :locked(1))]) == 1
 }

@@ -27,7 +27,7 @@ pub fn draw(reps: [Rep], accounts: [Account], tolerance: Tolerance) -> Drawing {
   proposed = repair.improve(distances, wanted, solution.handicaps, rounded)
 
   Drawing {
-    plan: Plan.new(reps, accounts, grouped, proposed),
+    plan: Plan.new(reps, accounts, grouped, proposed, distances.handover_km()),
     handicaps: List.filled_by(reps.size, rep => {
       if wanted.of_rep[rep].is_open { solution.handicaps[rep] } else { none }
     }),
