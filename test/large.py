@@ -5,6 +5,7 @@ import os
 import random
 import subprocess
 from collections import Counter
+from math import asin, cos, radians, sin, sqrt
 
 ACCOUNTS, REPS = 20_000, 100
 rng = random.Random(1)
@@ -74,3 +75,21 @@ write("accounts.csv", [{**account, "rep": row["rep"]} for account, row in zip(ac
 report, rows = plan()
 assert report.startswith("Balanced")
 assert sum(row["rep"] != row["previous_rep"] for row in rows) < ACCOUNTS / 100
+
+
+def km(a, b):
+    north, east = radians(a["lat"] - b["lat"]), radians(a["lon"] - b["lon"])
+    shrink = cos(radians(a["lat"])) * cos(radians(b["lat"]))
+    return 2 * 6371.0088 * asin(sqrt(sin(north / 2) ** 2 + shrink * sin(east / 2) ** 2))
+
+
+# Dormant accounts that are with their nearest bases stay there, whatever the handicaps.
+dormant = [
+    {"id": f"D{i}", **place(), "workload": 0, "customer": "", "locked": "no"} for i in range(2000)
+]
+for account in dormant:
+    account["rep"] = min(reps, key=lambda rep: km(rep, account))["id"]
+write("accounts.csv", accounts + dormant)
+report, rows = plan()
+assert report.startswith("Balanced")
+assert [row["rep"] for row in rows[ACCOUNTS:]] == [account["rep"] for account in dormant]
