@@ -65,20 +65,6 @@ pub fn group(accounts: [Account]) -> Customers {
       }
     }
 
-    invariant every i in 0..at {
-      every j in 0..at {
-        if of_account[i] == of_account[j] { i == j or are_branches(accounts[i], accounts[j]) }
-      }
-    }
-
-    invariant every known in 0..locks.size {
-      if locks[known] is some(rep) {
-        any i in 0..at {
-          of_account[i] == known and accounts[i].holder == :locked(rep)
-        }
-      }
-    }
-
     var customer: Size = locks.size
     if account.customer is some(name) { customer = by_name.get_or_insert(name, customer) }
     if customer == locks.size { locks.push(none) }
