@@ -57,6 +57,9 @@ These are proved of every plan, for the accounts and representatives as they wer
   representatives who are found to be outside it are exactly those who are.
 - The accounts that are found to change hands are exactly those whose representative changes.
 
+It's also proved that the planner refuses a list exactly when two branches of one customer are
+locked to different representatives.
+
 That each chosen representative is on the team is checked on every run.
 
 The rest is only tested: reading the files, printing the report and `--out`, the exit code, that an

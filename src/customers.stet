@@ -19,6 +19,17 @@ pub spec fn branches_of(accounts: [Account], at: Int) -> [Int] {
   range_list(0, accounts.size).filter(i => i == at or are_branches(accounts[i], accounts[at]))
 }
 
+// No plan could keep both of these accounts where they're locked, and their customer together.
+pub spec fn locks_clash(a: Account, b: Account) -> Bool {
+  are_branches(a, b) and a.holder is :locked(one) and b.holder is :locked(other) and one != other
+}
+
+pub spec fn has_lock_conflict(accounts: [Account]) -> Bool {
+  any later in 0..accounts.size {
+    any earlier in 0..later { locks_clash(accounts[earlier], accounts[later]) }
+  }
+}
+
 // Two accounts share a customer exactly when they're branches, and a customer has a lock exactly
 // when one of its accounts does.
 pub spec fn Customers.describes(self, accounts: [Account]) -> Bool {
@@ -43,6 +54,12 @@ pub spec fn Customers.describes(self, accounts: [Account]) -> Bool {
 
 pub fn group(accounts: [Account]) -> Customers {
   claim if succeeds { result.describes(accounts) }
+
+  // A list is refused only for locks that really conflict, and one of those is named.
+  claim fails == has_lock_conflict(accounts)
+  claim if fails LockConflict { account: named } {
+    named < accounts.size and any i in 0..named { locks_clash(accounts[i], accounts[named]) }
+  }
 
   var of_account = List<Size>(), locks = List<Size?>(), by_name = Map<Text, Size>()
   for at, account in accounts {

@@ -19,6 +19,8 @@ pub fn draw(reps: [Rep], accounts: [Account], tolerance: Tolerance) -> Drawing {
     identical(result.plan.reps, reps) and identical(result.plan.accounts, accounts)
   }
 
+  claim fails == customers.has_lock_conflict(accounts)
+
   grouped = customers.group(accounts)
   distances = Costs.new(reps, accounts, grouped)
   wanted = Goals.new(distances, balance.quotas(reps, accounts, tolerance), grouped.locks)
