@@ -60,7 +60,9 @@ These are proved of every plan, for the accounts and representatives as they wer
 It's also proved that the planner refuses a list exactly when two branches of one customer are
 locked to different representatives.
 
-That each chosen representative is on the team is checked on every run.
+Two rules are checked on every run: each chosen representative is on the team, and someone with a
+capacity of 0 gets only the customers that are locked to them. It's proved that no plan breaks
+either, since the program would stop first. That the search never makes it stop is only tested.
 
 The rest is only tested: reading the files, printing the report and `--out`, the exit code, that an
 input is never replaced, distances, and that the search ends with a good plan. The search is a

@@ -4,7 +4,7 @@ import ./samples { account, rep }
 
 // Returns who is outside the band when each representative has one account.
 fn outside(capacities: [Amount], workloads: [Amount], tolerance: Tolerance) -> List<Size> {
-  accounts = workloads.map(workload => account(0.0, workload))
+  accounts = List.filled_by(workloads.size, i => account(0.0, workloads[i], :locked(i)))
   reps = capacities.map(capacity => rep(0.0, capacity))
   proposed = List.filled_by(accounts.size, i => Size(i))
   judge(Plan.new(reps, accounts, customers.group(accounts), proposed, 1.0), tolerance).outside

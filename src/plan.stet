@@ -24,6 +24,13 @@ pub type Plan {
     }
   }
 
+  // Someone with no capacity gets only the customers that are locked to them.
+  claim every i in 0..@accounts.size {
+    if @reps[@rep_of[i]].capacity == 0 {
+      any j in branches_of(@accounts, i) { @accounts[j].holder == :locked(@rep_of[i]) }
+    }
+  }
+
   // No dormant customer changes hands for nothing.
   claim every i in 0..@accounts.size {
     may_go_to(@rep_of[i], @reps, @accounts, branches_of(@accounts, i))
@@ -65,6 +72,12 @@ pub fn Plan.new(
   proved require grouped.describes(accounts)
   claim identical(result.reps, reps), identical(result.accounts, accounts)
 
+  for customer, lock in grouped.locks {
+    if lock is none and reps[proposed[customer]].capacity == 0 {
+      panic("only representatives with capacity are proposed")
+    }
+  }
+
   branches = grouped.branches()
   chosen = List.filled_by(branches.size, customer => {
     grouped.locks[customer]
@@ -105,6 +118,7 @@ fn stay_or_move(
   require handover_km > 0.0
   proved require every at in branches { at < accounts.size }
   claim may_go_to(result, reps, accounts, branches)
+  claim result == proposed or reps[result].capacity > 0
 
   today = accounts[branches[0]].holder.rep() else return proposed
   can_stay = reps[today].capacity > 0

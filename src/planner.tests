@@ -1,7 +1,7 @@
 import math
 import random
 import ./roster { Amount, Holder, Quantity }
-import ./samples { account, place, rep }
+import ./samples { account, branch, place, rep }
 
 // Returns `count` accounts of one unit each, evenly spaced along a road.
 fn road(count: Size, first_km: F64, step_km: F64) -> List<Account> {
@@ -37,6 +37,11 @@ test "a representative far from every account still gets a share" {
 test "someone with no capacity gets only locked accounts" {
   accounts = [account(0.0, 0), account(0.0, each(0, 1)), account(0.0, 0, :locked(0))]
   expect draw([rep(0.0, 0), rep(100.0)], accounts, 5).plan.rep_of == [1, 1, 0]
+}
+
+test "someone with no capacity gets a locked customer's other branches, and loses the rest" {
+  accounts = [branch("a", :held(1)), branch("a", :locked(0)), branch("b", :held(0)), branch("b")]
+  expect draw([rep(0.0, 0), rep(100.0)], accounts, each(0, 100)).plan.rep_of == [0, 0, 1, 1]
 }
 
 test "a last account gets a representative even if nobody has room for it" {
