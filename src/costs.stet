@@ -12,7 +12,6 @@ const least_km = 0.001
 const handover = 0.02
 
 // Bases in one office are spread around a circle whose radius is this fraction of that distance.
-// It's at most half of `handover`, so that spreading them never makes an account change hands.
 const office_radius = 0.009
 
 pub type Costs {
@@ -30,6 +29,7 @@ pub fn Costs.new(reps: [Rep], accounts: [Account], grouped: Customers) -> Costs 
   work = branches.map(members => members.sum(at => accounts[at].workload.units))
   typical_km = typical_distance(reps, accounts)
   bases = spread_out(reps, office_radius * typical_km)
+  spread_km = List.filled_by(reps.size, rep => bases[rep].km_to(reps[rep].base))
 
   var km = List.filled(work.size * reps.size, F32(0))
   km.parallel_chunks(reps.size, (start, edit row) => {
@@ -43,7 +43,14 @@ pub fn Costs.new(reps: [Rep], accounts: [Account], grouped: Customers) -> Costs 
       }
 
       for rep in 0..reps.size {
-        handover_km = if account.holder.rep() == rep { 0.0 } else { handover * typical_km }
+        // Spreading out an office mustn't pay for any part of a handover, so a handover is also
+        // charged the most that it could save at either end.
+        handover_km = match account.holder.rep() {
+          none => handover * typical_km
+          some(holder) if holder == rep => 0.0
+          some(holder) => handover * typical_km + spread_km[holder] + spread_km[rep]
+        }
+
         row[rep] += F32(part * (bases[rep].km_to(account.place) + handover_km))
       }
     }

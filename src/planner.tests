@@ -165,12 +165,24 @@ fn ring(count: Size) -> List<Account> {
   })
 }
 
+// How many times the representative changes, going once around a ring.
+fn borders(rep_of: [Size]) -> Int {
+  var count = 0
+  for i, owner in rep_of { count += Int(owner != rep_of[(i + 1) % rep_of.size]) }
+  count
+}
+
 test "representatives who share an office get a wedge each" {
   team = each(2, 3, 6)
   rep_of = draw(List.filled(team, rep(0.0)), ring(120), 5).plan.rep_of
-  var borders = 0
-  for i, owner in rep_of { borders += Int(owner != rep_of[(i + 1) % rep_of.size]) }
-  expect borders == team
+  expect borders(rep_of) == team
+}
+
+test "newcomers to an office get a wedge each of the accounts that one person has" {
+  accounts = ring(120).map(each_account => Account { ..each_account, holder: :held(0) })
+  team = each(2, 3, 6)
+  rep_of = draw(List.filled(team, rep(0.0)), accounts, 5).plan.rep_of
+  expect borders(rep_of) == team
 }
 
 test "representatives who share an office don't trade for nothing" {
