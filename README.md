@@ -53,6 +53,9 @@ These are proved of every plan, for the accounts and representatives as they wer
 - A customer with no work, wholly with one representative who has capacity, never leaves for a base
   that's no nearer, on average over its branches. Working out that distance is only tested, and so is
   the margin that a move has to save.
+- Nor does a customer with work, wholly with one representative, if both representatives would be
+  within the band without that move. Its distance is weighted by its branches' work, and again the
+  distance and the margin are only tested.
 - A plan is judged balanced exactly when every workload is within the band, in exact arithmetic. The
   representatives who are found to be outside it are exactly those who are.
 - The accounts that are found to change hands are exactly those whose representative changes.

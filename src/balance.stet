@@ -34,15 +34,19 @@ spec fn is_near_share(
   -allowed <= gap * 10_000 <= allowed
 }
 
-spec fn load_of(plan: Plan, rep: Int) -> Int {
+pub spec fn load_of(plan: Plan, rep: Int) -> Int {
   range_list(0, plan.accounts.size).sum(i => {
     if plan.rep_of[i] == rep { plan.accounts[i].workload.units } else { 0 }
   })
 }
 
 pub spec fn has_fair_load(plan: Plan, rep: Int, tolerance: Tolerance) -> Bool {
+  is_fair_load(plan, rep, load_of(plan, rep), tolerance)
+}
+
+pub spec fn is_fair_load(plan: Plan, rep: Int, load: Int, tolerance: Tolerance) -> Bool {
   is_near_share(
-    load_of(plan, rep),
+    load,
     plan.accounts.sum(account => account.workload.units),
     plan.reps[rep].capacity.units,
     plan.reps.sum(each_rep => each_rep.capacity.units),
@@ -94,7 +98,20 @@ pub data Verdict {
 
 pub fn Verdict.is_balanced(self) -> Bool { @outside.is_empty() }
 
+// The verdict's figures are this plan's, at this tolerance.
+pub spec fn Verdict.describes(self, plan: Plan, tolerance: Tolerance) -> Bool {
+  @loads.size == plan.reps.size
+    and @quotas.size == plan.reps.size
+    and every rep in 0..plan.reps.size {
+      @loads[rep] == load_of(plan, rep) and every load: Int {
+        (@quotas[rep].band.low <= load <= @quotas[rep].band.high)
+          == is_fair_load(plan, rep, load, tolerance)
+      }
+    }
+}
+
 pub fn judge(plan: Plan, tolerance: Tolerance) -> Verdict {
+  claim result.describes(plan, tolerance)
   claim result.is_balanced()
     == every rep in 0..plan.reps.size { has_fair_load(plan, rep, tolerance) }
   claim every rep in 0..plan.reps.size {

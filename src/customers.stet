@@ -107,3 +107,22 @@ pub fn Customers.branches(self) -> List<List<Size>> {
   for account, customer in @of_account { branches[customer].push(account) }
   branches
 }
+
+// What `Customers.branches` lists for an account's customer are that account's branches.
+pub proof fn lists_branches(grouped: Customers, accounts: [Account], branches: [List<Size>]) {
+  require grouped.describes(accounts), branches.size == grouped.locks.size
+  require every customer in 0..branches.size {
+    branches[customer]
+      == range_list(0, accounts.size).filter(i => grouped.of_account[i] == customer)
+  }
+
+  claim every i in 0..accounts.size {
+    branches[grouped.of_account[i]] == branches_of(accounts, i)
+  } by {
+    filter_same(
+      range_list(0, accounts.size),
+      j => grouped.of_account[j] == grouped.of_account[i],
+      j => j == i or are_branches(accounts[j], accounts[i]),
+    )
+  }
+}

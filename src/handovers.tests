@@ -1,11 +1,9 @@
 // Tests the rule that, unless balance needs it, a customer with work doesn't change hands to save
 // less than 2% of the typical distance. The measures here use nothing of the search's.
 import random
-import ./balance
-import ./plan { Plan }
 import ./planner
-import ./roster { Account, Quantity, Rep }
-import ./samples { account, place, rep }
+import ./roster { Quantity }
+import ./samples { account, branch, place, rep }
 
 // The search's distances are F32s, so a saving of 2% can show as a hair less.
 const least_saving = 0.01999
@@ -32,7 +30,8 @@ fn saved_km(drawn: Plan, moved: [Size]) -> F64 {
 }
 
 // A team with its bases in `offices` places, and accounts that are each with their nearest base,
-// give or take `error_km`. So there are many near ties, on both sides of the margin.
+// give or take `error_km`. So there are many near ties, on both sides of the margin. Each
+// capacity is the work that its representative has, so today's plan is exactly balanced.
 fn drawn_map(
   seed: Int,
   team: Size,
@@ -44,7 +43,7 @@ fn drawn_map(
   for at in 0..team {
     site = place(100.0 * rng.float(), 100.0 * rng.float())
     base = if at < offices { site } else { reps[at % offices].base }
-    reps.push(Rep { id: "rep", base, capacity: Quantity(2 + rng.below(2)) })
+    reps.push(Rep { id: "rep", base, capacity: 0 })
   }
 
   for _ in 0..team * per_rep {
@@ -55,10 +54,9 @@ fn drawn_map(
     }
 
     holder = guesses.find_min_by(km => km) else panic("there's a team")
-    accounts.push(Account {
-      ..account(0.0, Quantity(1 + rng.below(30)), :held(holder)),
-      place: site,
-    })
+    workload = Quantity(1 + rng.below(30))
+    accounts.push(Account { ..account(0.0, workload, :held(holder)), place: site })
+    reps[holder].capacity += workload
   }
 
   (reps, accounts)
@@ -82,13 +80,7 @@ test "if today's plan is balanced, the changes together save at least the margin
   offices = each(2, 4)
   var savings = List<F64>()
   for seed in 0..60 {
-    var (reps, accounts) = drawn_map(seed, 4, offices, 12, 3.0)
-
-    // Today's plan is exactly balanced if everyone's capacity is what they have.
-    for at, edit member in reps {
-      member.capacity = accounts.filter(held => held.holder == :held(at)).sum(held => held.workload)
-    }
-
+    (reps, accounts) = drawn_map(seed, 4, offices, 12, 3.0)
     drawn = planner.draw(reps, accounts, 20).plan
     expect balance.judge(drawn, 20).is_balanced()
     if not drawn.changes().is_empty() {
@@ -99,4 +91,105 @@ test "if today's plan is balanced, the changes together save at least the margin
   // The upper limit shows that a saving near the margin is still taken.
   least = savings.min() else panic("some accounts move")
   expect least_saving <= least < 0.04
+}
+
+// Returns each account's representative once this proposal's needless handovers are undone. The
+// bases are 100 km apart, and a handover has to save 2 km.
+fn kept(team: Size, accounts: [Account], proposed: [Size], tolerance: Tolerance) -> List<Size> {
+  reps = List.filled_by(team, at => rep(100.0 * F64(at)))
+  undo_needless(reps, accounts, customers.group(accounts), proposed, tolerance, 2.0).rep_of
+}
+
+test "a handover is undone if it saves too little, and both sides stay within the band" {
+  others = [account(0.0, 9), account(100.0, 9)]
+  expect kept(2, others + [account(50.99, 2, :held(0))], [0, 1, 1], 10) == [0, 1, 0]
+  expect kept(2, others + [account(51.01, 2, :held(0))], [0, 1, 1], 10) == [0, 1, 1]
+
+  // Either side's band is enough to keep it.
+  moved = account(0.0, 1, :held(0))
+  for (first, second, third) in [(11, 10, 8), (10, 8, 11)] {
+    loads = [first, second, third].map(load => account(0.0, Quantity(load)))
+    expect kept(3, loads + [moved], [0, 1, 2, 1], 10) == [0, 1, 2, 1]
+  }
+}
+
+test "a customer's saving is weighted by its branches' work" {
+  (near, far): (Quantity, Quantity) = each((3, 1), (1, 3))
+  accounts = [
+    Account { ..branch("a", :held(0)), place: place(0.0), workload: near },
+    Account { ..branch("a", :held(0)), place: place(100.0), workload: far },
+  ]
+  expect kept(2, accounts, [1], 100) == if near > far { [0, 0] } else { [1, 1] }
+}
+
+test "undoing one handover can make room to undo another, but the room is used only once" {
+  chain = [
+    account(0.0, 10),
+    account(0.0, 10),
+    account(0.0, 8),
+    account(100.0, 1, :held(1)),
+    account(0.0, 1, :held(0)),
+  ]
+  expect kept(3, chain, [0, 1, 2, 2, 1], 20) == [0, 1, 2, 1, 0]
+
+  rivals = [account(0.0, 10), account(0.0, 8), account(0.0, 1, :held(0)), account(0.0, 1, :held(0))]
+  expect kept(2, rivals, [0, 1, 1, 1], 10) == [0, 1, 0, 1]
+}
+
+// True if taking back these moves would leave nobody farther outside the band.
+fn can_undo(drawn: Plan, moved: [Size], percent: Int) -> Bool {
+  var planned = List.filled(drawn.reps.size, 0)
+  for at, owner in drawn.rep_of { planned[owner] += drawn.accounts[at].workload.units }
+  var undone = copy planned
+  for at in moved {
+    undone[drawn.rep_of[at]] -= drawn.accounts[at].workload.units
+    undone[holder_of(drawn, at)] += drawn.accounts[at].workload.units
+  }
+
+  (work, team) = (planned.sum(), drawn.reps.sum(member => member.capacity.units))
+  for at, member in drawn.reps {
+    share = work * member.capacity.units
+    (gap_now, gap) = ((planned[at] * team - share).abs(), (undone[at] * team - share).abs())
+    if gap > gap_now and gap * 100 > share * percent { return false }
+  }
+
+  true
+}
+
+// This year's plan, when today's is last year's and a quarter of the workloads have changed since.
+fn replanned(seed: Int, team: Size, offices: Size, per_rep: Size, percent: Int) -> Plan {
+  var (reps, accounts) = drawn_map(seed, team, offices, per_rep, 10.0)
+  var rng = random.new(u64(1000 + seed))
+  for edit member in reps { member.capacity = Quantity(1 + rng.below(3)) }
+  for at, owner in planner.draw(reps, accounts, 20).plan.rep_of {
+    edit each_account = accounts[at]
+    each_account.holder = :held(owner)
+    if rng.below(4) == 0 { each_account.workload = Quantity(1 + rng.below(30)) }
+  }
+
+  planner.draw(reps, accounts, Tolerance(percent)).plan
+}
+
+// A team of more than 13 is too large for each territory to trade with all the others.
+table Shape    | team: Size | offices: Size | per_rep: Size | percent: Int | maps: Int {
+  few          | 3          | 3             | 40            | 20           | 30
+  two_offices  | 6          | 2             | 10            | 20           | 30
+  many         | 30         | 30            | 3             | 10           | 100
+  many_offices | 30         | 10            | 3             | 10           | 30
+}
+
+test "on drawn maps, no handover that balance can do without saves less than the margin" {
+  set_time_limit(120s)
+  shape = each(Shape.all)
+  var optional = 0
+  for seed in 0..shape.maps {
+    drawn = replanned(seed, shape.team, shape.offices, shape.per_rep, shape.percent)
+    least_km = least_saving * typical_km(drawn)
+    for at in drawn.changes().filter(at => can_undo(drawn, [at], shape.percent)) {
+      optional += 1
+      expect saved_km(drawn, [at]) >= least_km
+    }
+  }
+
+  expect optional >= 10
 }

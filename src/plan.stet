@@ -84,16 +84,7 @@ pub fn Plan.new(
       else stay_or_move(reps, accounts, branches[customer], proposed[customer], handover_km)
   })
 
-  prove every i in 0..accounts.size {
-    branches[grouped.of_account[i]] == branches_of(accounts, i)
-  } by {
-    filter_same(
-      range_list(0, accounts.size),
-      j => grouped.of_account[j] == grouped.of_account[i],
-      j => j == i or are_branches(accounts[j], accounts[i]),
-    )
-  }
-
+  proof customers.lists_branches(grouped, accounts, branches)
   prove every i in 0..accounts.size { branches_of(accounts, i).has(i) }
   prove every i in 0..accounts.size {
     if grouped.locks[grouped.of_account[i]] is some(rep) {

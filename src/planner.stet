@@ -3,6 +3,7 @@ import ./balance { Tolerance }
 import ./costs { Costs }
 import ./customers
 import ./goals { Goals }
+import ./handovers
 import ./plan { Plan }
 import ./repair
 import ./roster { Account, Rep }
@@ -19,6 +20,7 @@ pub fn draw(reps: [Rep], accounts: [Account], tolerance: Tolerance) -> Drawing {
     identical(result.plan.reps, reps) and identical(result.plan.accounts, accounts)
   }
 
+  claim if succeeds { handovers.has_no_needless_move(result.plan, tolerance) }
   claim fails == customers.has_lock_conflict(accounts)
 
   grouped = customers.group(accounts)
@@ -29,7 +31,14 @@ pub fn draw(reps: [Rep], accounts: [Account], tolerance: Tolerance) -> Drawing {
   proposed = repair.improve(distances, wanted, solution.handicaps, rounded)
 
   Drawing {
-    plan: Plan.new(reps, accounts, grouped, proposed, distances.handover_km()),
+    plan: handovers.undo_needless(
+      reps,
+      accounts,
+      grouped,
+      proposed,
+      tolerance,
+      distances.handover_km(),
+    ),
     handicaps: List.filled_by(reps.size, rep => {
       if wanted.of_rep[rep].is_open { solution.handicaps[rep] } else { none }
     }),

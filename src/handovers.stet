@@ -1,0 +1,177 @@
+// Takes back the handovers that save too little, and that balance turns out not to need.
+//
+// The search trades among neighbors. So a customer that it moved early on can be left with someone
+// farther away, after later trades have made room for it where it is today.
+import ./balance { Tolerance, Verdict, is_fair_load, load_of }
+import ./customers { Customers, branches_of }
+import ./plan { Plan }
+import ./roster { Account, Rep }
+
+// A customer with work, wholly with one representative, never leaves for a base that's no nearer if
+// both representatives would be within the band without that move.
+pub spec fn has_no_needless_move(plan: Plan, tolerance: Tolerance) -> Bool {
+  every i in 0..plan.accounts.size {
+    may_go_to(plan.rep_of[i], plan, tolerance, branches_of(plan.accounts, i))
+  }
+}
+
+spec fn may_go_to(after: Int, plan: Plan, tolerance: Tolerance, branches: [Size]) -> Bool {
+  work = branches.sum(at => plan.accounts[at].workload.units)
+  every before in 0..plan.reps.size {
+    is_with_one = every at in branches { plan.accounts[at].holder.rep() == before }
+    could_stay = is_fair_load(plan, before, load_of(plan, before) + work, tolerance)
+      and is_fair_load(plan, after, load_of(plan, after) - work, tolerance)
+    if is_with_one and work > 0 and after != before and could_stay {
+      weighted_km(plan.reps[after], plan.accounts, branches)
+        < weighted_km(plan.reps[before], plan.accounts, branches)
+    }
+  }
+}
+
+// The real distance from a base to a customer's branches, weighted by their workloads.
+fn weighted_km(rep: Rep, accounts: [Account], branches: [Size]) -> F64 {
+  proved require every at in branches { at < accounts.size }
+  claim never panics
+  claim terminates
+
+  branches.sum(at => F64(accounts[at].workload.units) * rep.base.km_to(accounts[at].place))
+    / branches.sum(at => F64(accounts[at].workload.units))
+}
+
+// Returns the proposed plan, less its needless handovers. Each round returns a customer to where it
+// is today and takes none away, so the rounds come to an end.
+pub fn undo_needless(
+  reps: [Rep],
+  accounts: [Account],
+  grouped: Customers,
+  take proposed: List<Size>,
+  tolerance: Tolerance,
+  handover_km: F64,
+) -> Plan {
+  require handover_km > 0.0
+  proved require grouped.describes(accounts)
+  claim identical(result.reps, reps), identical(result.accounts, accounts)
+  claim has_no_needless_move(result, tolerance)
+
+  branches = grouped.branches()
+  proof customers.lists_branches(grouped, accounts, branches)
+  loop {
+    drawn = Plan.new(reps, accounts, grouped, proposed, handover_km)
+    undone = needless_moves(drawn, branches, tolerance, handover_km)
+    if undone.is_empty() {
+      prove every i in 0..accounts.size {
+        may_go_to(drawn.rep_of[i], drawn, tolerance, branches_of(accounts, i))
+      } by {
+        spec members = branches[grouped.of_account[i]]
+        prove members.has(i)
+        prove drawn.rep_of[members[0]] == drawn.rep_of[i]
+        prove is_settled(members, drawn, tolerance)
+      }
+
+      return drawn
+    }
+
+    for move in undone { proposed[move.customer] = move.before }
+  }
+}
+
+spec fn is_settled(members: [Size], drawn: Plan, tolerance: Tolerance) -> Bool {
+  members.is_empty() or may_go_to(drawn.rep_of[members[0]], drawn, tolerance, members)
+}
+
+// Returns some moves that can all be undone together.
+fn needless_moves(
+  drawn: Plan,
+  branches: [List<Size>],
+  tolerance: Tolerance,
+  handover_km: F64,
+) -> List<Handover> {
+  require handover_km > 0.0
+  proved require every members in branches {
+    every at in members { at < drawn.accounts.size }
+  }
+
+  claim if result.is_empty() {
+    every members in branches { is_settled(members, drawn, tolerance) }
+  }
+
+  verdict = balance.judge(drawn, tolerance)
+  var loads = copy verdict.loads, undone = List<Handover>()
+  for customer, members in branches {
+    invariant if undone.is_empty() { loads == verdict.loads }
+    invariant if undone.is_empty() {
+      every i in 0..customer { is_settled(branches[i], drawn, tolerance) }
+    }
+
+    move = handover_of(drawn, customer, members) else continue
+    prove if move.saving_km >= handover_km { move.saving_km > 0.0 }
+    prove if move.saving_km >= handover_km { is_settled(members, drawn, tolerance) }
+    if move.saving_km >= handover_km { continue }
+    if shift_if_harmless(edit loads, verdict, move, move.work) {
+      undone.push(move)
+    } else {
+      spec gained = load_of(drawn, move.before) + move.work
+      spec left = load_of(drawn, move.after) - move.work
+      prove if undone.is_empty() {
+        not (verdict.quotas[move.before].band.low <= gained <= verdict.quotas[move.before].band.high
+          and verdict.quotas[move.after].band.low <= left <= verdict.quotas[move.after].band.high)
+      }
+
+      prove if undone.is_empty() {
+        not (is_fair_load(drawn, move.before, gained, tolerance)
+          and is_fair_load(drawn, move.after, left, tolerance))
+      }
+
+      prove if undone.is_empty() { is_settled(members, drawn, tolerance) }
+    }
+  }
+
+  undone
+}
+
+// A customer with work that a plan takes from the one representative who has all of it today.
+type Handover { customer: Size, before: Size, after: Size, work: Int, saving_km: F64 }
+
+fn handover_of(drawn: Plan, customer: Size, members: [Size]) -> Handover? {
+  proved require every at in members { at < drawn.accounts.size }
+  claim every tolerance: Tolerance {
+    if result is none { is_settled(members, drawn, tolerance) }
+  }
+
+  claim if result is some(move) {
+    members.size > 0
+      and move.before < drawn.reps.size
+      and drawn.accounts[members[0]].holder.rep() == move.before
+      and move.after == drawn.rep_of[members[0]]
+      and move.work == members.sum(at => drawn.accounts[at].workload.units)
+  }
+
+  claim if result is some(move) and move.saving_km > 0.0 {
+    weighted_km(drawn.reps[move.after], drawn.accounts, members)
+      < weighted_km(drawn.reps[move.before], drawn.accounts, members)
+  }
+
+  work = members.sum(at => drawn.accounts[at].workload.units)
+  if work == 0 { return none }
+  (before, after) = (try drawn.accounts[members[0]].holder.rep(), drawn.rep_of[members[0]])
+  is_with_one = members.all(at => drawn.accounts[at].holder.rep() == before)
+  if before == after or not is_with_one { return none }
+
+  saving_km = weighted_km(drawn.reps[before], drawn.accounts, members)
+    - weighted_km(drawn.reps[after], drawn.accounts, members)
+  Handover { customer, before, after, work, saving_km }
+}
+
+// Returns `work` to whoever a move took it from, unless that would leave either side farther
+// outside the band.
+fn shift_if_harmless(edit loads: List<Int>, verdict: Verdict, move: Handover, work: Int) -> Bool {
+  (gaining, losing) = (verdict.quotas[move.before].band, verdict.quotas[move.after].band)
+  is_harmless = gaining.miss(loads[move.before] + work) <= gaining.miss(loads[move.before])
+    and losing.miss(loads[move.after] - work) <= losing.miss(loads[move.after])
+  if is_harmless {
+    loads[move.before] += work
+    loads[move.after] -= work
+  }
+
+  is_harmless
+}
