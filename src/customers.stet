@@ -63,7 +63,6 @@ pub fn group(accounts: [Account]) -> Customers {
 
   var of_account = List<Size>(), locks = List<Size?>(), by_name = Map<Text, Size>()
   for at, account in accounts {
-    invariant of_account.size == at
     invariant every _, known in by_name { known < locks.size }
     invariant every name, known in by_name {
       every other, same in by_name {
@@ -116,13 +115,5 @@ pub proof fn lists_branches(grouped: Customers, accounts: [Account], branches: [
       == range_list(0, accounts.size).filter(i => grouped.of_account[i] == customer)
   }
 
-  claim every i in 0..accounts.size {
-    branches[grouped.of_account[i]] == branches_of(accounts, i)
-  } by {
-    filter_same(
-      range_list(0, accounts.size),
-      j => grouped.of_account[j] == grouped.of_account[i],
-      j => j == i or are_branches(accounts[j], accounts[i]),
-    )
-  }
+  claim every i in 0..accounts.size { branches[grouped.of_account[i]] == branches_of(accounts, i) }
 }

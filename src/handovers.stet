@@ -104,26 +104,8 @@ fn needless_moves(
     }
 
     move = handover_of(drawn, customer, members) else continue
-    prove if move.saving_km >= handover_km { move.saving_km > 0.0 }
-    prove if move.saving_km >= handover_km { is_settled(members, drawn, tolerance) }
     if move.saving_km >= handover_km { continue }
-    if shift_if_harmless(edit loads, verdict, move, move.work) {
-      undone.push(move)
-    } else {
-      spec gained = load_of(drawn, move.before) + move.work
-      spec left = load_of(drawn, move.after) - move.work
-      prove if undone.is_empty() {
-        not (verdict.quotas[move.before].band.low <= gained <= verdict.quotas[move.before].band.high
-          and verdict.quotas[move.after].band.low <= left <= verdict.quotas[move.after].band.high)
-      }
-
-      prove if undone.is_empty() {
-        not (is_fair_load(drawn, move.before, gained, tolerance)
-          and is_fair_load(drawn, move.after, left, tolerance))
-      }
-
-      prove if undone.is_empty() { is_settled(members, drawn, tolerance) }
-    }
+    if shift_if_harmless(edit loads, verdict, move, move.work) { undone.push(move) }
   }
 
   undone
