@@ -96,7 +96,7 @@ fn needless_moves(
   }
 
   verdict = balance.judge(drawn, tolerance)
-  var loads = copy verdict.loads, undone = List<Handover>()
+  var loads = copy verdict.loads, moves = List<Handover>(), undone = List<Handover>()
   for customer, members in branches {
     invariant if undone.is_empty() { loads == verdict.loads }
     invariant if undone.is_empty() {
@@ -104,8 +104,39 @@ fn needless_moves(
     }
 
     move = handover_of(drawn, customer, members) else continue
+    moves.push(move)
     if move.saving_km >= handover_km { continue }
     if shift_if_harmless(edit loads, verdict, move, move.work) { undone.push(move) }
+  }
+
+  if undone.is_empty() { needless_swaps(moves, verdict, handover_km) } else { undone }
+}
+
+// Returns pairs of opposite moves that together save too little, and can all be undone together.
+fn needless_swaps(moves: [Handover], verdict: Verdict, handover_km: F64) -> List<Handover> {
+  // Moves of the same work along one route are alike for balance. Trying only the worst of them in
+  // each round keeps two large territories from trying every pair of their customers.
+  var worst = Map<(Size, Size, Int), Handover>()
+  for move in moves {
+    edit known = worst.get_or_insert((move.before, move.after, move.work), move)
+    if move.saving_km < known.saving_km { known = move }
+  }
+
+  worst_first = worst.values().sorted_by(move => move.gain(handover_km))
+  by_route = worst_first.group_by(move => (move.before, move.after))
+  var loads = copy verdict.loads, undone = List<Handover>(), is_undone = Set<Size>()
+  for move in worst_first.filter(move => move.gain(handover_km) < 0.0) {
+    if is_undone.has(move.customer) { continue }
+    opposite = by_route.get((move.after, move.before)) else continue
+    for other in opposite {
+      if move.gain(handover_km) + other.gain(handover_km) >= 0.0 { break }
+      if is_undone.has(other.customer) { continue }
+      if shift_if_harmless(edit loads, verdict, move, move.work - other.work) {
+        undone.extend([move, other])
+        is_undone.extend([move.customer, other.customer])
+        break
+      }
+    }
   }
 
   undone
@@ -113,6 +144,9 @@ fn needless_moves(
 
 // A customer with work that a plan takes from the one representative who has all of it today.
 type Handover { customer: Size, before: Size, after: Size, work: Int, saving_km: F64 }
+
+// The travel that a move saves beyond the margin, in work times km.
+fn Handover.gain(self, handover_km: F64) -> F64 { F64(@work) * (@saving_km - handover_km) }
 
 fn handover_of(drawn: Plan, customer: Size, members: [Size]) -> Handover? {
   proved require every at in members { at < drawn.accounts.size }

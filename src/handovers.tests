@@ -136,6 +136,20 @@ test "undoing one handover can make room to undo another, but the room is used o
   expect kept(2, rivals, [0, 1, 1, 1], 10) == [0, 1, 0, 1]
 }
 
+test "a swap is undone if it saves too little, though neither half could be alone" {
+  // The second move saves 20 km, so the first may lose 16 before the two average less than 2.
+  (east, expected): (F64, List<Size>) = each((42.01, [1, 0]), (41.99, [0, 1]))
+  expect kept(2, [account(east, 1, :held(0)), account(40.0, 1, :held(1))], [1, 0], 0) == expected
+
+  // This swap loses 100 km, but balance needs it.
+  uneven = [account(0.0, 2, :held(0)), account(100.0, 1, :held(1)), account(0.0, 1)]
+  expect kept(2, uneven, [1, 0, 0], 0) == [1, 0, 0]
+
+  // Two moves can't both be paired with the same opposite one.
+  rivals = [account(0.0, 1, :held(0)), account(1.0, 1, :held(0)), account(100.0, 1, :held(1))]
+  expect kept(2, rivals + [account(0.0)], [1, 1, 0, 0], 0) == [0, 1, 1, 0]
+}
+
 // True if taking back these moves would leave nobody farther outside the band.
 fn can_undo(drawn: Plan, moved: [Size], percent: Int) -> Bool {
   var planned = List.filled(drawn.reps.size, 0)
@@ -154,6 +168,21 @@ fn can_undo(drawn: Plan, moved: [Size], percent: Int) -> Bool {
   }
 
   true
+}
+
+// Each account that changes hands, and each two that change places.
+fn moves_and_swaps(drawn: Plan) -> List<List<Size>> {
+  changes = drawn.changes()
+  var found = List<List<Size>>()
+  for count, at in changes {
+    found.push([at])
+    for other in changes[..count] {
+      route = (holder_of(drawn, at), drawn.rep_of[at])
+      if route == (drawn.rep_of[other], holder_of(drawn, other)) { found.push([at, other]) }
+    }
+  }
+
+  found
 }
 
 // This year's plan, when today's is last year's and a quarter of the workloads have changed since.
@@ -178,16 +207,16 @@ table Shape    | team: Size | offices: Size | per_rep: Size | percent: Int | map
   many_offices | 30         | 10            | 3             | 10           | 30
 }
 
-test "on drawn maps, no handover that balance can do without saves less than the margin" {
+test "on drawn maps, no move or swap that balance can do without saves less than the margin" {
   set_time_limit(120s)
   shape = each(Shape.all)
   var optional = 0
   for seed in 0..shape.maps {
     drawn = replanned(seed, shape.team, shape.offices, shape.per_rep, shape.percent)
     least_km = least_saving * typical_km(drawn)
-    for at in drawn.changes().filter(at => can_undo(drawn, [at], shape.percent)) {
+    for moved in moves_and_swaps(drawn).filter(moved => can_undo(drawn, moved, shape.percent)) {
       optional += 1
-      expect saved_km(drawn, [at]) >= least_km
+      expect saved_km(drawn, moved) >= least_km
     }
   }
 
