@@ -44,6 +44,10 @@ pub spec fn has_fair_load(plan: Plan, rep: Int, tolerance: Tolerance) -> Bool {
   is_fair_load(plan, rep, load_of(plan, rep), tolerance)
 }
 
+pub spec fn is_balanced(plan: Plan, tolerance: Tolerance) -> Bool {
+  every rep in 0..plan.reps.size { has_fair_load(plan, rep, tolerance) }
+}
+
 pub spec fn is_fair_load(plan: Plan, rep: Int, load: Int, tolerance: Tolerance) -> Bool {
   is_near_share(
     load,
@@ -102,6 +106,9 @@ pub fn Verdict.is_balanced(self) -> Bool { @outside.is_empty() }
 pub spec fn Verdict.describes(self, plan: Plan, tolerance: Tolerance) -> Bool {
   @loads.size == plan.reps.size
     and @quotas.size == plan.reps.size
+    and @outside
+      == range_list(0, plan.reps.size).filter(rep => not has_fair_load(plan, rep, tolerance))
+    and @is_balanced() == is_balanced(plan, tolerance)
     and every rep in 0..plan.reps.size {
       @loads[rep] == load_of(plan, rep) and every load: Int {
         (@quotas[rep].band.low <= load <= @quotas[rep].band.high)
@@ -122,6 +129,9 @@ pub fn judge(plan: Plan, tolerance: Tolerance) -> Verdict {
   actual = loads(plan)
   var outside = List<Size>()
   for rep in 0..plan.reps.size {
+    invariant outside
+      == range_list(0, rep).filter(each_rep => not has_fair_load(plan, each_rep, tolerance))
+
     if allowed[rep].band.miss(actual[rep]) > 0 { outside.push(rep) }
   }
 

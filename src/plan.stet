@@ -121,6 +121,18 @@ fn stay_or_move(
   if saving_km >= handover_km { proposed } else { today }
 }
 
+// Returns the positions of each representative's accounts.
+pub fn Plan.territories(self) -> List<List<Size>> {
+  claim result.size == @reps.size
+  claim every rep in 0..@reps.size {
+    result[rep] == range_list(0, @rep_of.size).filter(i => @rep_of[i] == rep)
+  }
+
+  var members = List.filled(@reps.size, List<Size>())
+  for account, rep in @rep_of { members[rep].push(account) }
+  members
+}
+
 // Returns the positions of the accounts that change hands, including those that nobody had.
 pub fn Plan.changes(self) -> List<Size> {
   claim every i in result { i < @accounts.size }
@@ -130,6 +142,9 @@ pub fn Plan.changes(self) -> List<Size> {
       :nobody | :departed(_) => true
     }
   }
+
+  // Each is listed once, in order.
+  claim result == range_list(0, @accounts.size).filter(i => @accounts[i].holder.rep() != @rep_of[i])
 
   var changes = List<Size>()
   for i, account in @accounts {

@@ -6,26 +6,45 @@ import ./plan { Plan }
 import ./roster { Quantity }
 
 pub fn describe(plan: Plan, handicaps: [F64?], verdict: Verdict, tolerance: Tolerance) -> Text {
+  proved require verdict.describes(plan, tolerance)
+
+  // The report calls a plan balanced exactly when it is.
+  claim if balance.is_balanced(plan, tolerance) {
+    result.starts_with("Balanced")
+  } else {
+    result.starts_with("NOT balanced")
+  }
+
+  // It has each of these tables whole. What's in their rows is claimed where those are made.
+  claim result.contains(figures(territory_rows(plan, handicaps, verdict)))
+  claim plan.changes().is_empty() or result.contains(change_table(change_rows(plan)))
+  claim verdict.is_balanced() or result.contains(figures(imbalance_rows(plan, verdict)))
+
   [
-    summary(plan, verdict, tolerance),
-    territories(plan, handicaps, verdict),
+    headline(verdict, tolerance) + summary(plan, verdict),
+    "Territories\n{figures(territory_rows(plan, handicaps, verdict))}",
+    listing(plan),
     travel(plan),
     changes(plan),
     imbalance(plan, verdict),
   ].join("\n")
 }
 
-fn summary(plan: Plan, verdict: Verdict, tolerance: Tolerance) -> Text {
+fn headline(verdict: Verdict, tolerance: Tolerance) -> Text {
+  claim result.starts_with(if verdict.is_balanced() { "Balanced" } else { "NOT balanced" })
+
   percent = "{tolerance.text().without_trailing_zeros()}%"
-  var text = if verdict.is_balanced() {
+  if verdict.is_balanced() {
     "Balanced: every workload is within {percent} of its share.\n"
   } else {
     workloads = verdict.outside.size.with_noun("workload is", "workloads are")
     "NOT balanced: {workloads} more than {percent} off share.\n"
   }
+}
 
+fn summary(plan: Plan, verdict: Verdict) -> Text {
   locked = plan.accounts.count(account => account.holder is :locked(_))
-  text.add("{plan.accounts.size.with_noun("account", "accounts")} ({locked} locked), ")
+  var text = "{plan.accounts.size.with_noun("account", "accounts")} ({locked} locked), "
   text.add("{plan.reps.size.with_noun("representative", "representatives")}.\n")
 
   var overloaded = 0
@@ -38,14 +57,21 @@ fn summary(plan: Plan, verdict: Verdict, tolerance: Tolerance) -> Text {
   text
 }
 
-fn territories(plan: Plan, handicaps: [F64?], verdict: Verdict) -> Text {
-  var members = List.filled(plan.reps.size, List<Size>())
-  for account, rep in plan.rep_of { members[rep].push(account) }
+fn territory_rows(plan: Plan, handicaps: [F64?], verdict: Verdict) -> List<List<Text>> {
+  // Below the header, each representative has a row with their own workload.
+  claim result.size == plan.reps.size + 1
+  claim every at, rep in plan.reps {
+    row = result[at + 1]
+    row.size == 7
+      and at < verdict.loads.size
+      and row[0] == rep.id
+      and row[3] == amount(verdict.loads[at])
+  }
 
   var rows: List<List<Text>> = [
     ["Rep", "Accounts", "Capacity", "Workload", "Off share", "Handicap km", "Travel km"],
   ]
-  var listing = ""
+  members = plan.territories()
   for at, rep in plan.reps {
     load = verdict.loads[at]
     share = verdict.quotas[at].share
@@ -58,13 +84,21 @@ fn territories(plan: Plan, handicaps: [F64?], verdict: Verdict) -> Text {
       handicaps[at].map(handicap => signed(handicap)) else "-",
       km(trips(plan, members[at], account => plan.rep_of[account]).total_km),
     ])
-
-    ids = members[at].map(account => plan.accounts[account].id)
-    line = "{rep.id}: {if ids.is_empty() { "no accounts" } else { ids.join(", ") }}"
-    listing.add("{printf.replace_control_chars(line)}\n")
   }
 
-  "Territories\n{figures(rows)}\n{listing}"
+  rows
+}
+
+// A line for each representative, with the ids of their accounts.
+fn listing(plan: Plan) -> Text {
+  var text = ""
+  for at, members in plan.territories() {
+    ids = members.map(account => plan.accounts[account].id)
+    line = "{plan.reps[at].id}: {if ids.is_empty() { "no accounts" } else { ids.join(", ") }}"
+    text.add("{printf.replace_control_chars(line)}\n")
+  }
+
+  text
 }
 
 // One trip from a base to each of some accounts. The average is weighted by workload.
@@ -113,12 +147,25 @@ fn travel_row(title: Str, plan: Plan, accounts: [Size], rep_of: fn(Size) -> Size
 }
 
 fn changes(plan: Plan) -> Text {
-  moved = plan.changes()
-  title = "Accounts that change hands: {moved.size}\n"
-  if moved.is_empty() { return title }
+  count = plan.changes().size
+  title = "Accounts that change hands: {count}\n"
+  if count == 0 { title } else { title + change_table(change_rows(plan)) }
+}
+
+fn change_table(rows: [List<Text>]) -> Text {
+  unicode.format_table(rows, [:left, :left, :left, :right])
+}
+
+fn change_rows(plan: Plan) -> List<List<Text>> {
+  // Below the header, each account that changes hands has a row, which says who gets it.
+  claim result.size == plan.changes().size + 1
+  claim every count, at in plan.changes() {
+    row = result[count + 1]
+    row.size == 4 and row[0] == plan.accounts[at].id and row[2] == plan.reps[plan.rep_of[at]].id
+  }
 
   var rows: List<List<Text>> = [["Account", "From", "To", "Workload"]]
-  for at in moved {
+  for at in plan.changes() {
     account = plan.accounts[at]
     from: Text = match account.holder {
       :nobody => "(nobody)"
@@ -129,11 +176,25 @@ fn changes(plan: Plan) -> Text {
     rows.push([account.id, from, plan.reps[plan.rep_of[at]].id, amount(account.workload.units)])
   }
 
-  title + unicode.format_table(rows, [:left, :left, :left, :right])
+  rows
 }
 
 fn imbalance(plan: Plan, verdict: Verdict) -> Text {
   if verdict.is_balanced() { return "Imbalance that remains: none\n" }
+  "Imbalance that remains\n{figures(imbalance_rows(plan, verdict))}"
+}
+
+fn imbalance_rows(plan: Plan, verdict: Verdict) -> List<List<Text>> {
+  // Below the header, everyone who is outside the band has a row with their own workload.
+  claim result.size == verdict.outside.size + 1
+  claim every count, rep in verdict.outside {
+    row = result[count + 1]
+    row.size == 6
+      and rep < plan.reps.size
+      and rep < verdict.loads.size
+      and row[0] == plan.reps[rep].id
+      and row[1] == amount(verdict.loads[rep])
+  }
 
   // Locks and large customers are the usual causes.
   var locked = List.filled(plan.reps.size, 0), largest = List.filled(plan.reps.size, 0)
@@ -170,7 +231,7 @@ fn imbalance(plan: Plan, verdict: Verdict) -> Text {
     ])
   }
 
-  "Imbalance that remains\n{figures(rows)}"
+  rows
 }
 
 // Lines up a table that has a name and then numbers in each row.
