@@ -38,6 +38,8 @@ fn load<T: Owned>(file: cli.File, parse: fn(Str) -> Sheet<T> fails input.BadInpu
 }
 
 fn refuse_to_replace(source: cli.File, out: cli.File) {
+  claim if succeeds { io.is_same_file(source.path(), out.path()) returned false }
+
   is_same = io.is_same_file(source.path(), out.path()) catch e {
     fail Failure.refused(e.unquoted())
   }
@@ -45,7 +47,70 @@ fn refuse_to_replace(source: cli.File, out: cli.File) {
   if is_same { fail Failure.refused("--out would replace {source}") }
 }
 
+fn save(out: cli.File, text: Str) {
+  claim never uses files except [io.save_or_print]
+  claim before io.save_or_print(path, _) { path == out.path() }
+  claim if succeeds { io.save_or_print returned _ }
+
+  io.save_or_print(out.path(), add => add(text)) catch e { fail Failure.write_failed(e.unquoted()) }
+}
+
+fn print_report(text: Str) {
+  claim if succeeds { io.printed() == text.bytes }
+
+  io.with_stdout(add => add(text)) catch e {
+    fail Failure.write_failed("the report is incomplete: {e.text()}")
+  }
+}
+
 fn run(options: Options) -> u8 {
+  // One plan is drawn from what was read. The exit code, the report and --out are all about it.
+  claim planner.draw.calls.size <= 1
+  claim never uses Stdout except [save, print_report]
+  claim before planner.draw(reps, accounts, _) {
+    any input.read_reps(_) returned sheet { identical(sheet.rows, reps) }
+      and any input.read_accounts(_, _) returned sheet { identical(sheet.rows, accounts) }
+  }
+
+  claim if succeeds {
+    any planner.draw(_, _, _) returned drawing {
+      result == if balance.is_balanced(drawing.plan, options.band) { 0 } else { 1 }
+    }
+  }
+
+  claim before print_report(text) {
+    any planner.draw(_, _, band) returned drawing {
+      band == options.band
+        and text == report.describe(
+          drawing.plan,
+          drawing.handicaps,
+          balance.judge(drawing.plan, band),
+          band,
+        )
+    }
+  }
+
+  claim before save(_, text) {
+    any planner.draw(_, _, _) returned drawing { text == export.assignments(drawing.plan) }
+  }
+
+  claim if succeeds {
+    print_report returned _ and (options.out is none or save returned _)
+  }
+
+  // Nothing is saved over an input.
+  claim never uses files except [files.read, save]
+  claim before save(out, _) {
+    options.out == out
+      and refuse_to_replace(options.accounts, out) returned _
+      and refuse_to_replace(options.reps, out) returned _
+  }
+
+  // Only these three refuse a run, so a plan that isn't balanced is still printed and saved.
+  claim if fails Failure.refused(_) {
+    refuse_to_replace failed _ or load failed _ or planner.draw failed _
+  }
+
   if options.out is some(out) {
     refuse_to_replace(options.accounts, out)
     refuse_to_replace(options.reps, out)
@@ -60,18 +125,10 @@ fn run(options: Options) -> u8 {
   }
 
   // This comes before the report, whose reader may stop early.
-  if options.out is some(out) {
-    io.save_or_print(out.path(), add => add(export.assignments(drawing.plan))) catch e {
-      fail Failure.write_failed(e.unquoted())
-    }
-  }
+  if options.out is some(out) { save(out, export.assignments(drawing.plan)) }
 
   verdict = balance.judge(drawing.plan, options.band)
-  output = report.describe(drawing.plan, drawing.handicaps, verdict, options.band)
-  io.with_stdout(add => add(output)) catch e {
-    fail Failure.write_failed("the report is incomplete: {e.text()}")
-  }
-
+  print_report(report.describe(drawing.plan, drawing.handicaps, verdict, options.band))
   if verdict.is_balanced() { 0 } else { 1 }
 }
 
@@ -81,6 +138,10 @@ fn report_error(exit_code: u8, message: Str) -> u8 {
 }
 
 fn main() -> u8 {
+  claim never uses files except [run]
+  claim every run(_) returned code { result == code }
+  claim if run failed _ { result == 2 or result == 3 }
+
   options = cli.read<Options>("territories") catch e { return cli.report(e) }
   run(options) catch failure {
     match failure {

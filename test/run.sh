@@ -30,6 +30,16 @@ ln -s accounts.csv link.csv
 expect_exit 2 "$PROGRAM" accounts.csv reps.csv --out link.csv
 expect_text err 'would replace accounts.csv'
 
+ln reps.csv hard.csv
+expect_exit 2 "$PROGRAM" accounts.csv reps.csv --out hard.csv
+expect_text err 'would replace reps.csv'
+
+# A report that was lost mustn't pass for a balanced plan.
+if [ -e /dev/full ]; then
+  expect_exit 3 sh -c '"$PROGRAM" accounts.csv reps.csv > /dev/full'
+  expect_text err 'the report is incomplete'
+fi
+
 expect_exit 2 "$PROGRAM" missing reps.csv
 expect_text err 'no such file or folder'
 
