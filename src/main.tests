@@ -1,5 +1,6 @@
 // These tests run the real main on a simulated machine.
 import server/scenarios { CommandResult, check_all_or_nothing, read_file, run_command }
+import ./model { Force, Outcome }
 
 const two_reps = "id,lat,lon,capacity\nAnn,0,0,20\nBob,0,1,20\n"
 
@@ -126,6 +127,36 @@ test "whatever fails, --out is saved whole or not at all" with scenarios {
     "{header}a,0,0,1,,,\nb,0,1,1,,,\n",
     () => check_all_or_nothing("accounts reps --out plan"),
   )
+}
+
+fn expect_lines(text: Str, expected: [Text]) {
+  lines = text.lines()
+  expect lines.size == expected.size
+  for at, line in lines {
+    // This shows both lines when they disagree.
+    if not model.agrees(line, expected[at]) { expect line == expected[at] }
+  }
+}
+
+test "the report, --out and the exit code agree with a plain model" (force: Force) with scenarios {
+  with_files(force.accounts_csv(), () => {
+    ran = run_command("accounts reps --band {force.percent()} --out plan")
+    expect read_file("accounts") == force.accounts_csv() and read_file("reps") == force.reps_csv()
+    if force.refusal() is some(reason) {
+      expect ran.exit_code == 2 and ran.stderr.contains(reason)
+      expect ran.stdout == "" and read_file("plan") is none
+      return
+    }
+
+    expect ran.stderr == ""
+    saved = read_file("plan") else panic("a plan is saved, whether or not it's balanced")
+    expect saved.starts_with("\u{feff}")
+    outcome = Outcome.of_saved(force, saved)
+    expect outcome.keeps_the_rules()
+    expect ran.exit_code == outcome.exit_code()
+    expect_lines(saved.replace(",", " "), outcome.saved_lines())
+    expect_lines(ran.stdout, outcome.report_lines())
+  }, reps: force.reps_csv())
 }
 
 // The work is balanced today, but only because Bob has c, which is near Ann. So his handicap draws

@@ -1,0 +1,284 @@
+// A small sales force for the tests to generate, and a plain model of what a run should say about
+// it. The model is written from README.md and NOTES.md, and calls none of the program's code.
+
+type Figure = Decimal(4)
+
+// Few values, so that ties and the edges of a band are common.
+table Load | units: Int {
+  zero     | 0
+  least    | 1
+  one      | 10_000
+  two      | 20_000
+  few      | 35_000
+  many     | 100_000
+}
+
+table Width | hundredths: Int {
+  exact     | 0
+  usual     | 500
+  odd       | 3333
+  half      | 5000
+  whole     | 10_000
+}
+
+type Seat = Size where it < 3
+type Holder = nobody | departed | held(Seat) | locked(Seat)
+type Chain = acme | zenith
+data Spot { north: u8, east: u8 }
+data Member { base: Spot, capacity: Load }
+data Row { site: Spot, work: Load, customer: Chain?, holder: Holder }
+type Rows = List<Row> where it.size <= 10
+
+pub data Force { team: [Member; 3], rows: Rows, band: Width }
+
+const names: List<Text> = ["Ann", "Bob", "Cleo"]
+
+fn figure(units: Int) -> Text { Figure.units(units).text().without_trailing_zeros() }
+
+fn Spot.degrees(self) -> (F64, F64) { (F64(@north) / 4.0 - 10.0, F64(@east) / 4.0 - 10.0) }
+
+fn Spot.cells(self) -> Text { "{@degrees().0},{@degrees().1}" }
+
+// The haversine formula.
+fn Spot.km_to(self, other: Spot) -> F64 {
+  ((lat, lon), (other_lat, other_lon)) = (@degrees(), other.degrees())
+  north = ((lat - other_lat).to_radians() / 2.0).sin()
+  east = ((lon - other_lon).to_radians() / 2.0).sin()
+  shrink = lat.to_radians().cos() * other_lat.to_radians().cos()
+  2.0 * 6371.0088 * (north * north + shrink * east * east).sqrt().asin()
+}
+
+fn Row.today(self) -> Size? {
+  if @holder is :held(seat) | :locked(seat) { seat } else { none }
+}
+
+// The `rep` cell.
+fn Row.holder_name(self) -> Text {
+  if @today() is some(seat) { names[seat] } else if @holder is :departed { "Dev" } else { "" }
+}
+
+pub fn Force.percent(self) -> Text { figure(@band.hundredths * 100) }
+
+pub fn Force.reps_csv(self) -> Text {
+  var text = "id,lat,lon,capacity\n"
+  for seat, member in @team {
+    text.add("{names[seat]},{member.base.cells()},{figure(member.capacity.units)}\n")
+  }
+
+  text
+}
+
+pub fn Force.accounts_csv(self) -> Text {
+  var text = "id,lat,lon,workload,customer,rep,locked\n"
+  for at, row in @rows {
+    customer = row.customer.map(chain => Text(chain.name)) else ""
+    text.add("a{at},{row.site.cells()},{figure(row.work.units)},")
+    text.add("{if at % 2 == 0 { customer } else { customer.upper_ascii() }},{row.holder_name()},")
+    text.add(if row.holder is :locked(_) { "yes\n" } else { "\n" })
+  }
+
+  text
+}
+
+fn Force.positions(self) -> List<Size> { List.filled_by(@rows.size, at => Size(at)) }
+
+// The accounts of one account's customer, including itself.
+fn Force.branches(self, at: Size) -> List<Size> {
+  @positions().filter(other => {
+    other == at or (@rows[at].customer is not none and @rows[at].customer == @rows[other].customer)
+  })
+}
+
+fn Force.is_locked_to(self, at: Size, seat: Size) -> Bool {
+  @branches(at).any(other => @rows[other].holder is :locked(owner) and owner == seat)
+}
+
+// Why the input has to be refused, if it does, in words that the message has.
+pub fn Force.refusal(self) -> Text? {
+  if @team.all(member => member.capacity is :zero) { return "no representative has any capacity" }
+  has_conflict = @positions().any(at => [0, 1, 2].count(seat => @is_locked_to(at, seat)) > 1)
+  if has_conflict { "is locked to a different representative" } else { none }
+}
+
+// A force, and who gets each of its accounts. The model takes that from --out.
+pub type Outcome { force: Force, owners: List<Size> }
+
+pub fn Outcome.of_saved(force: Force, saved: Str) -> Outcome {
+  owners: List<Size> = saved.lines()[1..].map(line => {
+    names.find(line.split(',').get(1) else "") else panic("{line} names nobody on the team")
+  })
+
+  Outcome { force, owners }
+}
+
+pub fn Outcome.keeps_the_rules(self) -> Bool {
+  @owners.size == @force.rows.size and @force.positions().all(at => {
+    owner = @owners[at]
+    @force.branches(at).all(other => @owners[other] == owner)
+      and [0, 1, 2].all(seat => seat == owner or not @force.is_locked_to(at, seat))
+      and (@force.team[owner].capacity is not :zero or @force.is_locked_to(at, owner))
+  })
+}
+
+fn Outcome.territory(self, seat: Size) -> List<Size> {
+  @force.positions().filter(at => @owners[at] == seat)
+}
+
+fn Outcome.work(self, accounts: [Size]) -> Int { accounts.sum(at => @force.rows[at].work.units) }
+
+fn Outcome.load(self, seat: Size) -> Int { @work(@territory(seat)) }
+
+// A share, as a numerator and a denominator.
+fn Outcome.share(self, seat: Size) -> (Int, Int) {
+  (
+    @work(@force.positions()) * @force.team[seat].capacity.units,
+    @force.team.sum(member => member.capacity.units),
+  )
+}
+
+fn Outcome.outside(self) -> List<Size> {
+  List.filled_by(3, seat => Size(seat)).filter(seat => {
+    (share, scale) = @share(seat)
+    (@load(seat) * scale - share).abs() * 10_000 > share * @force.band.hundredths
+  })
+}
+
+pub fn Outcome.exit_code(self) -> Int {
+  if @outside().is_empty() { 0 } else { 1 }
+}
+
+fn Outcome.km(self, at: Size, seat: Size) -> F64 {
+  @force.team[seat].base.km_to(@force.rows[at].site)
+}
+
+// In the lines below, ~N stands for N rounded to one decimal, and * for any one word.
+pub fn Outcome.saved_lines(self) -> List<Text> {
+  ["id rep previous_rep km"] + @force.positions().map(at => {
+    "a{at} {names[@owners[at]]} {@force.rows[at].holder_name()} ~{@km(at, @owners[at])}"
+  })
+}
+
+pub fn Outcome.report_lines(self) -> List<Text> {
+  sections = [@summary(), @territories(), @listing(), @travel(), @changes(), @imbalance()]
+  sections.join([""])
+}
+
+fn Outcome.summary(self) -> List<Text> {
+  (percent, outside) = (@force.percent(), @outside().size)
+  locked = @force.rows.count(row => row.holder is :locked(_))
+  over = [0, 1, 2].count(seat => @load(seat) > @force.team[seat].capacity.units)
+  var lines: List<Text> = [
+    match outside {
+      0 => "Balanced: every workload is within {percent}% of its share."
+      1 => "NOT balanced: 1 workload is more than {percent}% off share."
+      else => "NOT balanced: {outside} workloads are more than {percent}% off share."
+    },
+    "{@force.rows.size.with_noun("account")} ({locked} locked), 3 representatives.",
+  ]
+  if over == 1 {
+    lines.push("Warning: 1 representative has more work than capacity.")
+  }
+
+  if over > 1 {
+    lines.push("Warning: {over} representatives have more work than capacity.")
+  }
+
+  lines
+}
+
+fn Outcome.territories(self) -> List<Text> {
+  var lines: List<Text> = [
+    "Territories",
+    "Rep Accounts Capacity Workload Off share Handicap km Travel km",
+  ]
+  for seat, member in @force.team {
+    (accounts, (share, scale)) = (@territory(seat), @share(seat))
+    off = if share == 0 { "-" } else { "~{100.0 * F64(@load(seat) * scale - share) / F64(share)}" }
+    amounts = "{figure(member.capacity.units)} {figure(@load(seat))}"
+    lines.push(
+      "{names[seat]} {accounts.size} {amounts} {off} * ~{accounts.sum(at => @km(at, seat))}"
+    )
+  }
+
+  lines
+}
+
+fn Outcome.listing(self) -> List<Text> {
+  List.filled_by(3, seat => {
+    ids = @territory(seat).map(at => "a{at}")
+    "{names[seat]}: {if ids.is_empty() { "no accounts" } else { ids.join(", ") }}"
+  })
+}
+
+fn Outcome.travel(self) -> List<Text> {
+  covered = @force.positions().filter(at => @force.rows[at].today() is not none)
+  today = @force.positions().map(at => @force.rows[at].today() else @owners[at])
+  var lines: List<Text> = ["Travel", "Accounts Total km Average km, by workload"]
+  if covered.size > 0 { lines.push("Today {@trips(covered, today)}") }
+  if 0 < covered.size < @owners.size {
+    lines.push("Planned, same accounts {@trips(covered, @owners)}")
+  }
+
+  lines + ["Planned {@trips(@force.positions(), @owners)}"]
+}
+
+fn Outcome.trips(self, accounts: [Size], seats: [Size]) -> Text {
+  weighted_km = accounts.sum(at => F64(@work([at])) * @km(at, seats[at]))
+  average = if @work(accounts) == 0 { "-" } else { "~{weighted_km / F64(@work(accounts))}" }
+  "{accounts.size} ~{accounts.sum(at => @km(at, seats[at]))} {average}"
+}
+
+fn Outcome.changes(self) -> List<Text> {
+  moved = @force.positions().filter(at => @force.rows[at].today() != @owners[at])
+  var lines: List<Text> = ["Accounts that change hands: {moved.size}"]
+  if moved.size > 0 { lines.push("Account From To Workload") }
+  lines + moved.map(at => {
+    from: Text = match @force.rows[at].holder {
+      :nobody => "(nobody)"
+      :departed => "Dev (departed)"
+      :held(seat) | :locked(seat) => names[seat]
+    }
+
+    "a{at} {from} {names[@owners[at]]} {figure(@work([at]))}"
+  })
+}
+
+fn Outcome.imbalance(self) -> List<Text> {
+  if @outside().is_empty() { return ["Imbalance that remains: none"] }
+  var lines: List<Text> = [
+    "Imbalance that remains",
+    "Rep Workload Locked Largest customer Allowed Outside by",
+  ]
+  for seat in @outside() {
+    (load, (share, scale)) = (@load(seat), @share(seat))
+    locked = @work(@territory(seat).filter(at => @force.rows[at].holder is :locked(_)))
+    largest = @territory(seat).map(at => @work(@force.branches(at))).max() else 0
+    low = (share * (10_000 - @force.band.hundredths)).ceil_div(scale * 10_000)
+    high = share * (10_000 + @force.band.hundredths) / (scale * 10_000)
+    allowed = if low > high { "too narrow" } else { "{figure(low)} to {figure(high)}" }
+    miss = if load * scale < share {
+      "{figure(low - load)} under"
+    } else {
+      "{figure(load - high)} over"
+    }
+
+    lines.push("{names[seat]} {figure(load)} {figure(locked)} {figure(largest)} {allowed} {miss}")
+  }
+
+  lines
+}
+
+// Compares a line with the model's, word by word.
+pub fn agrees(line: Str, expected: Str) -> Bool {
+  (words, wanted) = (line.words().list(), expected.words().list())
+  words.size == wanted.size
+    and List
+      .filled_by(words.size, at => {
+        exact =
+          wanted[at].strip_prefix("~") else return wanted[at] == "*" or wanted[at] == words[at]
+        words[at].trim_suffix("%").to_float() is some(shown)
+          and exact.to_float() is some(value)
+          and (shown - value).abs() <= 0.050001
+      })
+      .all(is_same => is_same)
+}
