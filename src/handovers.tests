@@ -148,6 +148,8 @@ test "a swap is undone if it saves too little, though neither half could be alon
   // Two moves can't both be paired with the same opposite one.
   rivals = [account(0.0, 1, :held(0)), account(1.0, 1, :held(0)), account(100.0, 1, :held(1))]
   expect kept(2, rivals + [account(0.0)], [1, 1, 0, 0], 0) == [0, 1, 1, 0]
+  unequal = [account(0.0, 10, :held(0)), account(0.0, 11, :held(0)), account(100.0, 10, :held(1))]
+  expect kept(2, unequal + [account(0.0, 11)], [1, 1, 0, 0], 5) == [1, 0, 1, 0]
 }
 
 // True if taking back these moves would leave nobody farther outside the band.
