@@ -118,20 +118,25 @@ fn Case.balanced_plans(self) -> List<List<Size>> {
 
 // The search is a heuristic, so this pins down how good it is.
 test "nearly as good as trying every plan" {
-  var solvable = 0, solved = 0, extra_travel = 0.0
+  var solvable = 0, extra_travel = List<F64>()
   for seed in 0..400 {
     case = small_case(u64(seed))
     best = case.balanced_plans().min_by(rep_of => case.travel(rep_of)) else continue
     solvable += 1
     rep_of = draw(case.reps, case.accounts, 5).plan.rep_of
     if case.allows(rep_of) {
-      solved += 1
-      extra_travel += case.travel(rep_of) / case.travel(best) - 1.0
+      extra_travel.push(case.travel(rep_of) / case.travel(best) - 1.0)
     }
   }
 
+  solved = extra_travel.size
   expect solvable > 150 and solved * 100 >= solvable * 98
-  expect extra_travel / F64(solved) < 0.01
+  expect math.sum(extra_travel) / F64(solved) < 0.01
+
+  // The average hides a few lists that do far worse.
+  expect extra_travel.count(extra => extra < 1e-9) * 100 >= solved * 90
+  expect extra_travel.count(extra => extra > 0.05) * 100 <= solved * 4
+  expect extra_travel.all(extra => extra < 0.26)
 }
 
 test "if today's plan is balanced, so is the new one, with no more travel" {
