@@ -35,6 +35,22 @@ test "customers and representatives match in any case" {
   expect accounts.map(account => account.holder) == [:locked(1), :held(0), :departed("Cy")]
 }
 
+test "every spelling of a lock is read, in any case" {
+  (spellings, holder): (Str, Holder) =
+    each(("yes y true 1", :locked(1)), ("no n false 0 ", :held(1)))
+  for spelling in spellings.split(' ') {
+    rows = "a,0,0,1,,Bob,{spelling}\nb,0,0,1,,Bob, {spelling.upper_ascii()} \n"
+    accounts = read_accounts("{accounts_header}{rows}", team()).rows
+    expect accounts.map(account => account.holder) == [holder, holder]
+  }
+}
+
+test "a second column of locks can't hide the first" {
+  expect read_accounts("id,lat,lon,workload,Locked,locked\n", team()) fails BadInput {
+    message: "line 1: two columns have the same name",
+  }
+}
+
 test "bad representatives are refused" {
   expect read_reps("id,lat,lon\n") fails BadInput { message: "there's no capacity column" }
   expect reps_error(each("", "Ann,0,0,0")) == "no representative has any capacity"
