@@ -152,6 +152,44 @@ test "a swap is undone if it saves too little, though neither half could be alon
   expect kept(2, unequal + [account(0.0, 11)], [1, 1, 0, 0], 5) == [1, 0, 1, 0]
 }
 
+type Seat = Size where it < 3
+type Small = Int where 0 <= it <= 4
+
+data Proposal {
+  east: u8,
+  work: Small,
+  today: Seat,
+  proposed: Seat,
+  is_locked: Bool,
+  is_branch: Bool,
+}
+
+test "undoing only returns accounts, and leaves nobody farther outside the band" (
+  rows: List<Proposal>,
+  tolerance: Tolerance,
+) {
+  reps = [rep(0.0, 1), rep(100.0, 2), rep(200.0, 2)]
+  accounts = rows.map(row => Account {
+    ..account(
+      F64(row.east),
+      Quantity(row.work),
+      if row.is_locked { :locked(row.today) } else { :held(row.today) },
+    ),
+    customer: if row.is_branch { "{row.today}" } else { none },
+  })
+
+  grouped = customers.group(accounts)
+  proposed = grouped.branches().map(members => Size(rows[members[0]].proposed))
+  first = Plan.new(reps, accounts, grouped, proposed, 2.0)
+  last = undo_needless(reps, accounts, grouped, proposed, tolerance, 2.0)
+  for at, owner in last.rep_of { expect owner == first.rep_of[at] or owner == rows[at].today }
+
+  (before, after) = (balance.judge(first, tolerance), balance.judge(last, tolerance))
+  for at, quota in before.quotas {
+    expect quota.band.miss(after.loads[at]) <= quota.band.miss(before.loads[at])
+  }
+}
+
 // True if taking back these moves would leave nobody farther outside the band.
 fn can_undo(drawn: Plan, moved: [Size], percent: Int) -> Bool {
   var planned = List.filled(drawn.reps.size, 0)

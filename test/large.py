@@ -4,7 +4,7 @@ import csv
 import os
 import random
 import subprocess
-from collections import Counter
+from collections import Counter, defaultdict
 from math import asin, cos, radians, sin, sqrt
 
 ACCOUNTS, REPS = 20_000, 100
@@ -16,6 +16,12 @@ def place():
     lat, lon = rng.choice(cities)
     spread = rng.choice([0.3, 3])
     return {"lat": rng.gauss(lat, spread), "lon": rng.gauss(lon, spread)}
+
+
+def km(a, b):
+    north, east = radians(a["lat"] - b["lat"]), radians(a["lon"] - b["lon"])
+    shrink = cos(radians(a["lat"])) * cos(radians(b["lat"]))
+    return 2 * 6371.0088 * asin(sqrt(sin(north / 2) ** 2 + shrink * sin(east / 2) ** 2))
 
 
 def write(name, rows):
@@ -62,8 +68,29 @@ for account, row in zip(accounts, rows):
 
 work, team = sum(loads.values()), sum(rep["capacity"] for rep in reps)
 assert set(loads) == {rep["id"] for rep in reps}
+
+
+def fits(rep, load):
+    return abs(load * team - work * rep["capacity"]) * 50 <= work * rep["capacity"]
+
+
 for rep in reps:
-    assert abs(loads[rep["id"]] * team - work * rep["capacity"]) * 50 <= work * rep["capacity"]
+    assert fits(rep, loads[rep["id"]])
+
+# A customer that could have stayed, with both sides in the band, saves 2% of the typical distance.
+by_id, customers, optional = {rep["id"]: rep for rep in reps}, defaultdict(list), 0
+margin = 0.02 * sum(min(km(rep, account) for rep in reps) for account in accounts) / ACCOUNTS
+for account, row in zip(accounts, rows):
+    customers[account["customer"] or account["id"], row["rep"]].append(account)
+for (_, new), branches in customers.items():
+    old, size = branches[0]["rep"], sum(branch["workload"] for branch in branches)
+    if old == new or old not in by_id or any(branch["rep"] != old for branch in branches):
+        continue
+    if fits(by_id[old], loads[old] + size) and fits(by_id[new], loads[new] - size):
+        optional += 1
+        saved = sum(b["workload"] * (km(by_id[old], b) - km(by_id[new], b)) for b in branches)
+        assert saved >= margin * size
+assert optional > 100
 
 listed = report.split("Accounts that change hands")[1].split("\n\n")[0].splitlines()[2:]
 assert [line.split()[0] for line in listed] == moved
@@ -75,13 +102,6 @@ write("accounts.csv", [{**account, "rep": row["rep"]} for account, row in zip(ac
 report, rows = plan()
 assert report.startswith("Balanced")
 assert sum(row["rep"] != row["previous_rep"] for row in rows) < ACCOUNTS / 100
-
-
-def km(a, b):
-    north, east = radians(a["lat"] - b["lat"]), radians(a["lon"] - b["lon"])
-    shrink = cos(radians(a["lat"])) * cos(radians(b["lat"]))
-    return 2 * 6371.0088 * asin(sqrt(sin(north / 2) ** 2 + shrink * sin(east / 2) ** 2))
-
 
 # Dormant accounts that are with their nearest bases stay there, whatever the handicaps.
 dormant = [
