@@ -31,6 +31,9 @@
 - Unless balance needs it, an account doesn't change hands to save less than about 2% of the average
   distance from an account to its nearest base. To or from a shared office, the search may pass up a
   saving of as much as 6%.
+- For a customer with work, that saving is weighted by its branches' workloads. Balance doesn't need
+  a move, or a swap of two customers, if undoing it leaves neither representative farther outside
+  the band.
 - A dormant customer is one whose accounts all have a workload of 0. Unless it's locked, it goes to
   the nearest handicapped base that has capacity. But if it's wholly with one representative who has
   capacity, it stays unless that base is really nearer by that 2%: without handicaps, and averaged

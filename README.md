@@ -47,28 +47,51 @@ Both files are UTF-8 CSV with a header row, and the columns may be in any order.
 | accounts | `locked` (optional) | `yes` if it has to stay with `rep` |
 
 ## What's proved, and what's tested
-These are proved of every plan, for the accounts and representatives as they were read:
+The proofs start from the accounts and representatives as they were read. They cover the runs that
+finish, so that the program never crashes or hangs is only tested.
+
+**Proved of every plan:**
 - Every account has exactly one representative.
 - A locked account never moves, and the branches of one customer stay together.
 - A customer with no work, wholly with one representative who has capacity, never leaves for a base
-  that's no nearer, on average over its branches. Working out that distance is only tested, and so is
-  the margin that a move has to save.
+  that's no nearer, on average over its branches.
 - Nor does a customer with work, wholly with one representative, if both representatives would be
-  within the band without that move. Its distance is weighted by its branches' work, and again the
-  distance and the margin are only tested.
-- A plan is judged balanced exactly when every workload is within the band, in exact arithmetic. The
-  representatives who are found to be outside it are exactly those who are.
-- The accounts that are found to change hands are exactly those whose representative changes.
+  within the band without that move. Its distance is weighted by its branches' work.
 
-It's also proved that the planner refuses a list exactly when two branches of one customer are
-locked to different representatives.
+**Proved of every run:**
+- Once the files are read, a list is refused exactly when two branches of one customer are locked to
+  different representatives.
+- One plan is drawn, and the exit code, the report and `--out` are all about that plan.
+- Unless output fails, the exit code is 0 if every workload is within the band, in exact arithmetic,
+  and 1 if not. The report begins with "Balanced" or "NOT balanced" to match. A refusal or lost
+  output exits with 2 or 3.
+- The table of territories has a row for each representative, with their workload.
+- The table of changes has one row for each account whose representative changes, and for no other.
+  It names the new representative.
+- The table of imbalance has one row for each representative outside the band, and for no other,
+  with their workload.
+- The CSV for `--out` reads back as one row for each account, with its id, its representative and
+  its previous one.
+- Nothing is saved but `--out`, and that only after the system has said that it's neither input.
 
-Two rules are checked on every run: each chosen representative is on the team, and someone with a
-capacity of 0 gets only the customers that are locked to them. It's proved that no plan breaks
-either, since the program would stop first. That the search never makes it stop is only tested.
+**Checked on every run:** each chosen representative is on the team, and someone with a capacity of 0
+gets only the customers that are locked to them. It's proved that no plan breaks either rule, since
+the program would stop first. That the search never makes it stop is only tested.
 
-The rest is only tested: reading the files, printing the report and `--out`, the exit code, that an
-input is never replaced, distances, and that the search ends with a good plan.
+**Only tested:**
+- Reading the files and the command line, and which files are refused.
+- Writing a workload as digits, lining up the tables, and all of the report that isn't named above,
+  such as the lists of accounts, the counts, the shares and the travel.
+- That the CSV's text is what reaches the file, whole or not at all.
+- Distances and handicaps.
+- That a change of hands saves the full margin of 2%, unless balance needs it. That's tested for one
+  customer and for two that change places, on drawn maps with up to 30 representatives, and for one
+  customer on a list of 20,000 accounts. Nothing checks it for a customer that's split today, or
+  rules out a needless ring of three or more moves in a plan that had to change.
+- That the search ends with a good plan, as the next section describes.
+
+One test runs the command on generated files, with 3 representatives and up to 10 accounts. It
+compares the exit code, `--out` and every word of the report but the handicaps with a plain model.
 
 ## How good the search is
 The search is a heuristic, so **"NOT balanced" means that it found no balanced plan, and not that
