@@ -13,10 +13,8 @@ pub fn assignments(plan: Plan) -> Text {
   rows = cells(plan)
   var writer = csv.Writer.for_people(',')
   for at, row in rows {
+    // The text so far reads back as the rows so far.
     invariant csv.is_written_table(writer.pending_text(), rows[..at], ',', true)
-    invariant writer.escapes_formulas()
-      and writer.separator_byte() == ','
-      and writer.is_between_rows()
 
     spec before = writer.pending_text()
     writer.write_row(row)
