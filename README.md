@@ -83,7 +83,7 @@ the program would stop first. That the search never makes it stop is only tested
 - Writing a workload as digits, lining up the tables, and all of the report that isn't named above,
   such as the lists of accounts, the counts, the shares and the travel.
 - That the CSV's text is what reaches the file, whole or not at all.
-- Distances and handicaps.
+- Handicaps and distances, including the averages by which the rules above say "nearer".
 - That a change of hands saves the full margin of 2%, unless balance needs it. That's tested for one
   customer and for two that change places, on drawn maps with up to 30 representatives, and for one
   customer on a list of 20,000 accounts. Nothing checks it for a customer that's split today, or
