@@ -9,8 +9,8 @@
 5. The accounts that are listed as changing hands are exactly those whose representative changes.
 6. My input files are never changed.
 7. A customer with no work, wholly with one representative who has capacity, never leaves for a base
-   that's no nearer. Nor does one with work, if both representatives would be within the band without
-   that move.
+   that's no nearer. Nor does one with work, if both representatives would be within the band
+   without that move.
 
 ## Other rules
 - A capacity sets a share, and isn't a ceiling. So a team with too much work can be balanced with

@@ -31,7 +31,7 @@ The first run's report begins:
   couldn't be written.
 
 On four cores, 20,000 accounts and 100 representatives take about 2 seconds. 100,000 and 500 take
-15 to 25 seconds, and 560 MB.
+15 to 25 seconds, and 560 to 900 MB, depending on the map.
 
 ## Input
 Both files are UTF-8 CSV with a header row, and the columns may be in any order.
@@ -74,9 +74,9 @@ finish, so that the program never crashes or hangs is only tested.
   its previous one.
 - Nothing is saved but `--out`, and that only after the system has said that it's neither input.
 
-**Checked on every run:** each chosen representative is on the team, and someone with a capacity of 0
-gets only the customers that are locked to them. It's proved that no plan breaks either rule, since
-the program would stop first. That the search never makes it stop is only tested.
+**Checked on every run:** each chosen representative is on the team, and someone with a capacity of
+0 gets only the customers that are locked to them. It's proved that no plan breaks either rule,
+since the program would stop first. That the search never makes it stop is only tested.
 
 **Only tested:**
 - Reading the files and the command line, and which files are refused.
@@ -118,8 +118,8 @@ only 2 or 3 representatives and 5 to 8 accounts. It requires that:
 - at least 98% are balanced, and at least 90% of those get the least weighted travel
 - the excess averages under 1%, is above 5% for at most 4% of them, and is always under 26%
 
-That last limit holds only of those lists. Of 2,375 like them, measured by hand, 12 weren't balanced,
-96 had more than 5% of extra travel, and the worst had 109%.
+That last limit holds only of those lists. Of 2,375 like them, measured by hand, 12 weren't
+balanced, 96 had more than 5% of extra travel, and the worst had 109%.
 
 The tests also require the search to:
 - come within 1% of a lower bound on weighted travel, on three maps of 1,000 accounts and 12
