@@ -79,3 +79,14 @@ test "bad ids, locks and rows are refused" {
     == "line 2: the account is locked to Cy, who isn't a representative"
   expect accounts_error("a,0,0").starts_with("line 2: ")
 }
+
+test "a blank row is skipped, however many cells it has and wherever it is" {
+  blank = each(" ", ",,", ",,,,,,,,")
+  expect reps_error("Ann,0,0,1\n{blank}\n") == "accepted"
+  expect read_reps("{blank}\n{reps_header}Ann,0,0,1\nBob,0,1,1\n").rows == team()
+}
+
+test "unknown columns are ignored even if they have the same name" {
+  sheet = read_reps("id,lat,lon,capacity,Notes,notes\nAnn,0,0,1,a,b\nBob,0,1,1,,\n")
+  expect sheet.rows == team() and sheet.ignored_columns == ["notes"]
+}
