@@ -90,3 +90,41 @@ test "unknown columns are ignored even if they have the same name" {
   sheet = read_reps("id,lat,lon,capacity,Notes,notes\nAnn,0,0,1,a,b\nBob,0,1,1,,\n")
   expect sheet.rows == team() and sheet.ignored_columns == ["notes"]
 }
+
+// What people leave in a spreadsheet, around the data.
+type Heading = notes | region
+type Width = Size where it <= 9
+type Clutter = blank_row(u8, Width) | column(u8, Heading, Cells)
+type Cells = blank | filled
+
+const tidy = "{accounts_header}a,1,2,3,Acme,Bob,yes\nb,4,5,6,,Cy,\n"
+
+// Returns the tidy list with this clutter in it.
+fn cluttered(clutter: [Clutter]) -> Text {
+  var rows = tidy.lines().map(line => line.split(',').map(value => Text(value)))
+  for item in clutter {
+    :column(position, heading, cells) = item else continue
+    for at, edit row in rows {
+      value: Text = if at == 0 {
+        heading.name
+      } else if at == 1 and cells is :filled {
+        "x"
+      } else {
+        " "
+      }
+
+      row.insert(Int(position) % (row.size + 1), value)
+    }
+  }
+
+  for item in clutter {
+    :blank_row(position, width) = item else continue
+    rows.insert(Int(position) % (rows.size + 1), List.filled(width, Text(" ")))
+  }
+
+  rows.map(row => row.join(",")).join("\n")
+}
+
+test "blank rows and unknown columns change nothing that's read" (clutter: List<Clutter>) {
+  expect read_accounts(cluttered(clutter), team()).rows == read_accounts(tidy, team()).rows
+}
