@@ -19,8 +19,11 @@
 - Workloads and capacities have at most 4 decimals, and each column adds up to at most a trillion.
   Anything else is refused, and never rounded.
 - Column names, customers and representatives match in any case. Account ids have to match exactly.
-  Spaces around a value don't count, and rows of blank cells are skipped.
-- An unknown column is ignored, and named on standard error in case it's a misspelling.
+  Spaces around a value don't count, though one outside its quotes is refused.
+- Rows of blank cells are skipped, even above the header. Any other row is refused unless it has a
+  cell for each column.
+- An unknown column is ignored, and named on standard error in case it's a misspelling. A known one
+  is refused if it's there twice.
 - `locked` also accepts `y`, `true` and `1`, and `no`, `n`, `false`, `0` or a blank, in any case.
 - One locked branch holds its whole customer. Its other branches move to join it.
 - If branches of one customer are locked to different representatives, the input is refused.

@@ -47,55 +47,76 @@ pub fn read_accounts(text: Str, reps: [Rep]) -> Sheet<Account> {
   })
 }
 
+// A row of data, under the header's names.
+type Row { line: Size, names: [Text], cells: [Text] }
+
 fn read_sheet<T: Owned>(
   text: Str,
   required: [Str],
   optional: [Str],
-  read_row: fn(csv.Reader) -> T fails BadInput,
+  read_row: fn(Row) -> T fails BadInput,
 ) -> Sheet<T> {
-  {
-    var reader = csv.named_reader(text, ','), rows = List<T>()
-    reader.rename_columns(name => unicode.name_key(name))
-    for column in required {
-      if not reader.names.has(column) { fail BadInput { message: "there's no {column} column" } }
-    }
-
-    while reader.next() {
-      // Spreadsheets often export rows that hold only commas.
-      if reader.row.any(value => not value.is_blank()) { rows.push(read_row(reader)) }
-    }
-
-    ignored_columns =
-      reader.names.filter(name => not (name.is_empty() or required.has(name) or optional.has(name)))
-    Sheet { rows, ignored_columns }
-  } catch csv.ParseError(e) {
-    fail BadInput { message: "line {e.line}: {e.kind.message()}" }
+  var reader = csv.reader(text, ','), names = List<Text>(), rows = List<T>()
+  if next_row(edit reader) { names = reader.row.map(name => unicode.name_key(name)) }
+  for column in required {
+    if not names.has(column) { fail BadInput { message: "there's no {column} column" } }
   }
+
+  var ignored_columns = Set<Text>()
+  for at, name in names {
+    if required.has(name) or optional.has(name) {
+      if names[..at].has(name) { fail bad_csv(reader.line, :duplicate_column) }
+    } else if not name.is_empty() {
+      _ = ignored_columns.add(name)
+    }
+  }
+
+  while next_row(edit reader) {
+    if reader.row.size != names.size { fail bad_csv(reader.line, :wrong_cell_count) }
+    rows.push(read_row(Row { line: reader.line, names, cells: reader.row }))
+  }
+
+  Sheet { rows, ignored_columns: ignored_columns.keys() }
 }
 
-fn bad_row(row: csv.Reader, problem: Str) -> BadInput {
+// Moves to the next row that holds anything. Spreadsheets often export rows of only commas.
+fn next_row(edit reader: csv.Reader) -> Bool {
+  while reader.next() catch e { fail bad_csv(e.line, e.kind) } {
+    if reader.row.any(value => not value.is_blank()) { return true }
+  }
+
+  false
+}
+
+fn bad_csv(line: Size, kind: csv.ErrorKind) -> BadInput {
+  BadInput { message: "line {line}: {kind.message()}" }
+}
+
+fn bad_row(row: Row, problem: Str) -> BadInput {
   BadInput { message: "line {row.line}: {problem}" }
 }
 
 // An optional column that's left out reads as blank.
-fn cell(row: csv.Reader, column: Str) -> Text { unicode.trim(row.get(column) else "") }
+fn cell(row: Row, column: Str) -> Text {
+  unicode.trim(row.cells[row.names.find(column) else return ""])
+}
 
-fn read_id(row: csv.Reader) -> Text {
+fn read_id(row: Row) -> Text {
   id = cell(row, "id")
   if id.is_empty() { fail bad_row(row, "id is blank") }
   id
 }
 
-fn read_place(row: csv.Reader) -> Place {
+fn read_place(row: Row) -> Place {
   Place.at(read_degrees(row, "lat", 90.0), read_degrees(row, "lon", 180.0))
 }
 
-fn read_degrees(row: csv.Reader, column: Str, limit: F64) -> F64 {
+fn read_degrees(row: Row, column: Str, limit: F64) -> F64 {
   if cell(row, column).to_float() is some(degrees) and degrees.abs() <= limit { return degrees }
   fail bad_row(row, "{column} must be a number from -{limit} to {limit}")
 }
 
-fn read_amount(row: csv.Reader, column: Str) -> Amount {
+fn read_amount(row: Row, column: Str) -> Amount {
   if Quantity.read(cell(row, column)) is some(number) and Amount.of(number) is some(amount) {
     return amount
   }
@@ -103,7 +124,7 @@ fn read_amount(row: csv.Reader, column: Str) -> Amount {
   fail bad_row(row, "{column} must be a number from 0 to a trillion, with at most 4 decimals")
 }
 
-fn read_holder(row: csv.Reader, rep_positions: Map<Text, Size>) -> Holder {
+fn read_holder(row: Row, rep_positions: Map<Text, Size>) -> Holder {
   is_locked = match cell(row, "locked").lower_ascii() {
     "yes" | "y" | "true" | "1" => true
     "no" | "n" | "false" | "0" | "" => false

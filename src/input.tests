@@ -78,6 +78,9 @@ test "bad ids, locks and rows are refused" {
   expect accounts_error("a,0,0,1,,Cy,yes")
     == "line 2: the account is locked to Cy, who isn't a representative"
   expect accounts_error("a,0,0").starts_with("line 2: ")
+  expect accounts_error(",,\na,0,0,1,Acme, Inc,,")
+    == "line 3: a row has a different number of cells than the header"
+  expect accounts_error("a,0,0,1,\"Acme,,") == "line 2: a quote isn't closed"
 }
 
 test "a blank row is skipped, however many cells it has and wherever it is" {
