@@ -27,6 +27,13 @@ test "a misspelled column is pointed out" with scenarios {
   })
 }
 
+test "a column with no name is pointed out, unless it's empty" with scenarios {
+  with_files("id,lat,lon,workload,rep,,\na,0,0,1,Bob,yes,\n", () => {
+    expect run_command("accounts reps").stderr
+      == "territories: accounts: ignoring columns: column 6 (no name)\n"
+  })
+}
+
 const header = "id,lat,lon,workload,customer,rep,locked\n"
 
 test "a balanced plan is described in full" with scenarios {
