@@ -95,7 +95,12 @@ test "unknown columns are ignored even if they have the same name" {
 }
 
 // What people leave in a spreadsheet, around the data.
-type Heading = notes | region
+table Heading | text: Str {
+  notes       | "notes"
+  region      | "region"
+  nameless    | ""
+}
+
 type Width = Size where it <= 9
 type Clutter = blank_row(u8, Width) | column(u8, Heading, Cells)
 type Cells = blank | filled
@@ -109,7 +114,7 @@ fn cluttered(clutter: [Clutter]) -> Text {
     :column(position, heading, cells) = item else continue
     for at, edit row in rows {
       value: Text = if at == 0 {
-        heading.name
+        heading.text
       } else if at == 1 and cells is :filled {
         "x"
       } else {
@@ -130,4 +135,19 @@ fn cluttered(clutter: [Clutter]) -> Text {
 
 test "blank rows and unknown columns change nothing that's read" (clutter: List<Clutter>) {
   expect read_accounts(cluttered(clutter), team()).rows == read_accounts(tidy, team()).rows
+}
+
+test "every column whose values are dropped is pointed out, and so is every unknown name" (
+  clutter: List<Clutter>,
+) {
+  text = cluttered(clutter)
+  rows = text.lines().filter(line => not line.replace(",", "").is_blank())
+  (names, values) = (rows[0].split(',').list(), rows[1].split(',').list())
+  var expected = Set<Text>()
+  for at, name in names {
+    if name == "notes" or name == "region" { _ = expected.add(name) }
+    if name == "" and values[at] == "x" { _ = expected.add("column {at + 1} (no name)") }
+  }
+
+  expect read_accounts(text, team()).ignored_columns.sorted() == expected.keys().sorted()
 }
