@@ -22,8 +22,8 @@
   Spaces around a value don't count, though one outside its quotes is refused.
 - Rows of blank cells are skipped, even above the header. Any other row is refused unless it has a
   cell for each column.
-- An unknown column is ignored, and named on standard error in case it's a misspelling. A known one
-  is refused if it's there twice.
+- An unknown column is ignored, and named on standard error in case it's a misspelling. So is one
+  with no name, if it holds anything. A known one is refused if it's there twice.
 - `locked` also accepts `y`, `true` and `1`, and `no`, `n`, `false`, `0` or a blank, in any case.
 - One locked branch holds its whole customer. Its other branches move to join it.
 - If branches of one customer are locked to different representatives, the input is refused.

@@ -74,6 +74,13 @@ fn read_sheet<T: Owned>(
   while next_row(edit reader) {
     if reader.row.size != names.size { fail bad_csv(reader.line, :wrong_cell_count) }
     rows.push(read_row(Row { line: reader.line, names, cells: reader.row }))
+
+    // Trailing commas make nameless columns too, so only one that holds something is pointed out.
+    for at, value in reader.row {
+      if names[at].is_empty() and not value.is_blank() {
+        _ = ignored_columns.add("column {at + 1} (no name)")
+      }
+    }
   }
 
   Sheet { rows, ignored_columns: ignored_columns.keys() }
