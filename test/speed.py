@@ -41,4 +41,9 @@ def check(**shape):
 
 
 plain = seconds(seed=0, reps=4, band=5)
-check(seed=0, reps=4, band=5, chained=0.45)
+
+# Each of these has large territories, and a customer whose rounding leaves much to repair.
+for seed in range(2):
+    for reps in [2, 4]:
+        check(seed=seed, reps=reps, band=5, chained=0.45)
+        check(seed=seed, reps=reps, band=1, heavy=0.9)
