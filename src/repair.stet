@@ -12,6 +12,9 @@ import ./goals { Goals }
 const neighbor_count = 12
 const offer_count = 24
 
+// The most trades that two territories make before they look through all their customers again.
+const longest_run = 1024
+
 // A price rises by a random fraction up to this, so that neighbors don't stay in a stalemate.
 const most_price_growth = 0.6
 
@@ -151,11 +154,33 @@ fn State.settle(
     for rep in 0..unsettled.size {
       if not replace(edit unsettled[rep], false) { continue }
       for other in neighbors[rep] {
-        while @best_trade(rep, other, prices, may_unbalance) is some(trade) {
-          @make(trade, edit unsettled)
-        }
+        @settle_pair(rep, other, prices, edit unsettled, may_unbalance)
       }
     }
+  }
+}
+
+// Most pairs have no trade to make, but rounding a large customer can leave thousands. So each look
+// through their customers finds enough offers for twice as many trades as the last.
+fn State.settle_pair(
+  edit self,
+  rep: Size,
+  other: Size,
+  prices: [F64],
+  edit unsettled: [Bool],
+  may_unbalance: Bool,
+) {
+  var run: Size = 1
+  loop {
+    var border = @border(rep, other, offer_count + run - 1)
+    for _ in 0..run {
+      trade = @best_trade(border, prices, may_unbalance) else return
+      @make(trade, edit unsettled)
+      pass(trade.given, edit border.gifts, edit border.returns)
+      pass(trade.taken, edit border.returns, edit border.gifts)
+    }
+
+    run = min(2 * run, longest_run)
   }
 }
 
@@ -168,7 +193,8 @@ fn State.shake(
 ) {
   for _ in 0..2 {
     other = rng.choice(neighbors) else return
-    (gifts, returns) = (@offers(rep, other), @offers(other, rep))
+    border = @border(rep, other)
+    (gifts, returns) = (offers(border.gifts), offers(border.returns))
     trade = Trade {
       rep,
       other,
@@ -186,15 +212,19 @@ type Trade { rep: Size, other: Size, given: Offer, taken: Offer }
 
 fn Offer.extra_travel(self) -> F64 { F64(@work) * @extra_km }
 
-fn State.best_trade(self, rep: Size, other: Size, prices: [F64], may_unbalance: Bool) -> Trade? {
+// Each side's customers that are nearest to the other side, in order.
+type Border { rep: Size, other: Size, gifts: List<Offer>, returns: List<Offer> }
+
+fn State.best_trade(self, border: Border, prices: [F64], may_unbalance: Bool) -> Trade? {
+  (rep, other) = (border.rep, border.other)
   miss_now = @miss(rep) + @miss(other)
   charge_now = prices[rep] * F64(@miss(rep)) + prices[other] * F64(@miss(other))
 
   // A gain has to be more than rounding error, or trades could go around in a circle forever.
   var best: Trade? = none
   var best_cost = charge_now - 1e-12 * (charge_now + @goals.movable_work * @costs.longest_km)
-  returns = @offers(other, rep)
-  for given in @offers(rep, other) {
+  returns = offers(border.returns)
+  for given in offers(border.gifts) {
     for taken in returns {
       travel = given.extra_travel() + taken.extra_travel()
       if travel >= best_cost { continue }
@@ -215,7 +245,7 @@ fn State.best_trade(self, rep: Size, other: Size, prices: [F64], may_unbalance: 
 fn State.distant_trade(self, rep: Size, prices: [F64]) -> Trade? {
   @goals.open_reps()
     .filter(other => other != rep)
-    .filter_map(other => @best_trade(rep, other, prices, may_unbalance: false))
+    .filter_map(other => @best_trade(@border(rep, other), prices, may_unbalance: false))
     .filter(trade => {
       shift = trade.given.work - trade.taken.work
       @miss_at(rep, @loads[rep] - shift) < @miss(rep)
@@ -224,19 +254,38 @@ fn State.distant_trade(self, rep: Size, prices: [F64]) -> Trade? {
     .min_by(trade => trade.given.extra_travel() + trade.taken.extra_travel())
 }
 
-// Returns the giver's customers that are nearest to the taker's side, and an offer of nothing.
-fn State.offers(self, giver: Size, taker: Size) -> List<Offer> {
+fn State.border(self, rep: Size, other: Size, depth: Size = offer_count) -> Border {
+  Border { rep, other, gifts: @nearest(rep, other, depth), returns: @nearest(other, rep, depth) }
+}
+
+// Returns the `count` of the giver's customers that are nearest to the taker's side.
+fn State.nearest(self, giver: Size, taker: Size, count: Size) -> List<Offer> {
   var nearest = List<Offer>()
   for customer in @members[giver] {
     extra_km = @costs.km_from(taker, customer) - @costs.km_from(giver, customer)
-    if nearest.size == offer_count and extra_km >= nearest[offer_count - 1].extra_km { continue }
-    at = nearest.partition_point(offer => offer.extra_km <= extra_km)
-    nearest.insert(at, Offer { customer, work: @costs.work[customer], extra_km })
-    nearest.truncate(offer_count)
+    if nearest.size == count and extra_km >= nearest[count - 1].extra_km { continue }
+    insert_in_order(edit nearest, Offer { customer, work: @costs.work[customer], extra_km })
+    nearest.truncate(count)
   }
 
-  nearest.push(Offer { customer: none, work: 0, extra_km: 0.0 })
   nearest
+}
+
+fn insert_in_order(edit side: List<Offer>, offer: Offer) {
+  side.insert(side.partition_point(known => known.extra_km <= offer.extra_km), offer)
+}
+
+// What one side of a border puts up for a trade: its first few customers, or nothing.
+fn offers(side: [Offer]) -> List<Offer> {
+  side.first_items(offer_count) + [Offer { customer: none, work: 0, extra_km: 0.0 }]
+}
+
+// Moves a customer that was traded to the other side of a border.
+fn pass(offer: Offer, edit giver: List<Offer>, edit taker: List<Offer>) {
+  if offer.customer is none { return }
+  at = giver.find_where(known => known.customer == offer.customer) else panic("it was offered")
+  _ = giver.remove(at)
+  insert_in_order(edit taker, Offer { ..offer, extra_km: -offer.extra_km })
 }
 
 fn State.make(edit self, trade: Trade, edit unsettled: [Bool]) {

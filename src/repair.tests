@@ -1,6 +1,7 @@
 import ./balance
 import ./customers
-import ./samples { account, rep }
+import ./roster { Account, Quantity }
+import ./samples { account, place, rep }
 
 test "a region that's too full hands work to one that's no neighbor of it" {
   // Each of 30 representatives should have two accounts, but the first region has 31 for its 15.
@@ -13,4 +14,26 @@ test "a region that's too full hands work to one that's no neighbor of it" {
   wanted = Goals.new(distances, balance.quotas(reps, accounts, 5), grouped.locks)
   rep_of = improve(distances, wanted, List.filled(30, 0.0), start)
   for at in 0..30 { expect rep_of.count(owner => owner == at) == 2 }
+}
+
+test "a run of trades ends as it would if the border were found afresh for each" {
+  var rng = random.new(each(1, 2, 3))
+  reps = [rep(0.0), rep(100.0, each(1, 3))]
+  accounts = List.filled_by(300, _ => Account {
+    ..account(0.0, Quantity(1 + rng.below(30))),
+    place: place(100.0 * rng.float(), 100.0 * rng.float()),
+  })
+
+  grouped = customers.group(accounts)
+  distances = Costs.new(reps, accounts, grouped)
+  wanted = Goals.new(distances, balance.quotas(reps, accounts, 1), grouped.locks)
+  start = List.filled_by(300, _ => Size(rng.below(4) / 3))
+  var quick = State.new(distances, wanted, start), plain = State.new(distances, wanted, start)
+  var unsettled = [true, true], prices = [50.0, 50.0]
+  quick.settle_pair(0, 1, prices, edit unsettled, may_unbalance: true)
+  while plain.best_trade(plain.border(0, 1), prices, may_unbalance: true) is some(trade) {
+    plain.make(trade, edit unsettled)
+  }
+
+  expect quick.rep_of == plain.rep_of and quick.rep_of != start
 }
