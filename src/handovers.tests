@@ -76,6 +76,18 @@ test "a shared office doesn't shrink the margin" {
   }
 }
 
+test "a new branch doesn't take its customer elsewhere for less than the margin" {
+  // The margin is about 1 km. The other base is 0.4 km nearer, or else in the same office.
+  other_base = each(100.0, 0.0)
+  accounts = [
+    Account { ..branch("a", :held(1)), place: place(49.8), workload: 1 },
+    Account { ..branch("a"), place: place(49.8), workload: 9 },
+    account(-50.0, 20, :locked(0)),
+    account(150.0, 20, :locked(1)),
+  ]
+  expect planner.draw([rep(0.0), rep(other_base)], accounts, 50).plan.changes() == [1]
+}
+
 test "if today's plan is balanced, the changes together save at least the margin" {
   offices = each(2, 4)
   var savings = List<F64>()
