@@ -7,8 +7,8 @@ import ./customers { Customers, branches_of }
 import ./plan { Plan }
 import ./roster { Account, Rep }
 
-// A customer with work, wholly with one representative, never leaves for a base that's no nearer if
-// both representatives would be within the band without that move.
+// A customer with work never goes to someone who has none of it and is no nearer than someone who
+// has a branch, if both representatives would be within the band without that move.
 pub spec fn has_no_needless_move(plan: Plan, tolerance: Tolerance) -> Bool {
   every i in 0..plan.accounts.size {
     may_go_to(plan.rep_of[i], plan, tolerance, branches_of(plan.accounts, i))
@@ -17,11 +17,12 @@ pub spec fn has_no_needless_move(plan: Plan, tolerance: Tolerance) -> Bool {
 
 spec fn may_go_to(after: Int, plan: Plan, tolerance: Tolerance, branches: [Size]) -> Bool {
   work = branches.sum(at => plan.accounts[at].workload.units)
+  is_stranger = every at in branches { plan.accounts[at].holder.rep() != after }
   every before in 0..plan.reps.size {
-    is_with_one = every at in branches { plan.accounts[at].holder.rep() == before }
+    has_branch = any at in branches { plan.accounts[at].holder.rep() == before }
     could_stay = is_fair_load(plan, before, load_of(plan, before) + work, tolerance)
       and is_fair_load(plan, after, load_of(plan, after) - work, tolerance)
-    if is_with_one and work > 0 and after != before and could_stay {
+    if is_stranger and has_branch and work > 0 and could_stay {
       weighted_km(plan.reps[after], plan.accounts, branches)
         < weighted_km(plan.reps[before], plan.accounts, branches)
     }
