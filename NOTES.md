@@ -9,8 +9,9 @@
 5. The accounts that are listed as changing hands are exactly those whose representative changes.
 6. My input files are never changed.
 7. A customer with no work, wholly with one representative who has capacity, never leaves for a base
-   that's no nearer. Nor does one with work, if both representatives would be within the band
-   without that move.
+   that's no nearer.
+8. A customer with work never goes to someone who has none of it and is no nearer than someone who
+   has a branch, if both representatives would be within the band without that move.
 
 ## Other rules
 - A capacity sets a share, and isn't a ceiling. So a team with too much work can be balanced with
@@ -37,6 +38,8 @@
 - For a customer with work, that saving is weighted by its branches' workloads. Balance doesn't need
   a move, or a swap of two customers, if undoing it leaves neither representative farther outside
   the band.
+- A customer that's split today may be gathered under anyone who has a branch, whatever that saves.
+  To go to anyone else, one with work has to save the 2% on each of them.
 - A dormant customer is one whose accounts all have a workload of 0. Unless it's locked, it goes to
   the nearest handicapped base that has capacity. But if it's wholly with one representative who has
   capacity, it stays unless that base is really nearer by that 2%: without handicaps, and averaged

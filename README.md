@@ -55,8 +55,9 @@ finish, so that the program never crashes or hangs is only tested.
 - A locked account never moves, and the branches of one customer stay together.
 - A customer with no work, wholly with one representative who has capacity, never leaves for a base
   that's no nearer, on average over its branches.
-- Nor does a customer with work, wholly with one representative, if both representatives would be
-  within the band without that move. Its distance is weighted by its branches' work.
+- A customer with work never goes to someone who has none of it and is no nearer than someone who
+  has a branch, if both would be within the band without that move. Its distance is weighted by its
+  branches' work.
 
 **Proved of every run:**
 - Once the files are read, a list is refused exactly when two branches of one customer are locked to
@@ -86,8 +87,8 @@ since the program would stop first. That the search never makes it stop is only 
 - Handicaps and distances, including the averages by which the rules above say "nearer".
 - That a change of hands saves the full margin of 2%, unless balance needs it. That's tested for one
   customer and for two that change places, on drawn maps with up to 30 representatives, and for one
-  customer on a list of 20,000 accounts. Nothing checks it for a customer that's split today, or
-  rules out a needless ring of three or more moves in a plan that had to change.
+  customer on a list of 20,000 accounts. For a customer that's split today, it's tested on short
+  lists. Nothing rules out a needless ring of three or more moves in a plan that had to change.
 - That the search ends with a good plan, as the next section describes.
 
 One test runs the command on generated files, with 3 representatives and up to 10 accounts. It

@@ -39,8 +39,8 @@ fn weighted_km(rep: Rep, accounts: [Account], branches: [Size]) -> F64 {
     / branches.sum(at => F64(accounts[at].workload.units))
 }
 
-// Returns the proposed plan, less its needless handovers. Each round returns a customer to where it
-// is today and takes none away, so the rounds come to an end.
+// Returns the proposed plan, less its needless handovers. Each round returns a customer to someone
+// who has a branch of it today, and takes none from such a person, so the rounds come to an end.
 pub fn undo_needless(
   reps: [Rep],
   accounts: [Account],
@@ -104,13 +104,37 @@ fn needless_moves(
       every i in 0..customer { is_settled(branches[i], drawn, tolerance) }
     }
 
-    move = handover_of(drawn, customer, members) else continue
-    moves.push(move)
-    if move.saving_km >= handover_km { continue }
-    if shift_if_harmless(edit loads, verdict, move, move.work) { undone.push(move) }
+    from_each = handovers_of(drawn, customer, members)
+    moves.extend(from_each)
+    move = most_needless(from_each, loads, verdict, handover_km) else {
+      prove if undone.is_empty() {
+        every kept in from_each { is_justified(kept, drawn, tolerance) }
+      }
+
+      continue
+    }
+
+    shift(edit loads, move, move.work)
+    undone.push(move)
   }
 
   if undone.is_empty() { needless_swaps(moves, verdict, handover_km) } else { undone }
+}
+
+// Of the moves that save too little and that balance doesn't need, returns the one that saves
+// least.
+fn most_needless(moves: [Handover], loads: [Int], verdict: Verdict, handover_km: F64) -> Handover? {
+  claim if result is none {
+    every move in moves {
+      move.saving_km >= handover_km or not is_harmless(loads, verdict, move, move.work)
+    }
+  }
+
+  moves
+    .filter(
+      move => not (move.saving_km >= handover_km) and is_harmless(loads, verdict, move, move.work)
+    )
+    .min_by(move => move.saving_km)
 }
 
 // Returns pairs of opposite moves that together save too little, and can all be undone together.
@@ -132,7 +156,8 @@ fn needless_swaps(moves: [Handover], verdict: Verdict, handover_km: F64) -> List
     for other in opposite {
       if move.gain(handover_km) + other.gain(handover_km) >= 0.0 { break }
       if is_undone.has(other.customer) { continue }
-      if shift_if_harmless(edit loads, verdict, move, move.work - other.work) {
+      if is_harmless(loads, verdict, move, move.work - other.work) {
+        shift(edit loads, move, move.work - other.work)
         undone.extend([move, other])
         is_undone.extend([move.customer, other.customer])
         break
@@ -143,52 +168,76 @@ fn needless_swaps(moves: [Handover], verdict: Verdict, handover_km: F64) -> List
   undone
 }
 
-// A customer with work that a plan takes from the one representative who has all of it today.
+// A customer with work that a plan gives to someone who has none of it today. If several people
+// have its branches, there's a handover from each.
 type Handover { customer: Size, before: Size, after: Size, work: Int, saving_km: F64 }
 
 // The travel that a move saves beyond the margin, in work times km.
 fn Handover.gain(self, handover_km: F64) -> F64 { F64(@work) * (@saving_km - handover_km) }
 
-fn handover_of(drawn: Plan, customer: Size, members: [Size]) -> Handover? {
+spec fn is_justified(move: Handover, drawn: Plan, tolerance: Tolerance) -> Bool {
+  move.saving_km > 0.0
+    or not is_fair_load(drawn, move.before, load_of(drawn, move.before) + move.work, tolerance)
+    or not is_fair_load(drawn, move.after, load_of(drawn, move.after) - move.work, tolerance)
+}
+
+fn handovers_of(drawn: Plan, customer: Size, members: [Size]) -> List<Handover> {
   proved require every at in members { at < drawn.accounts.size }
+  claim every move in result {
+    move.before < drawn.reps.size and move.after < drawn.reps.size
+  }
+
+  // None is left out.
   claim every tolerance: Tolerance {
-    if result is none { is_settled(members, drawn, tolerance) }
-  }
-
-  claim if result is some(move) {
-    members.size > 0
-      and move.before < drawn.reps.size
-      and drawn.accounts[members[0]].holder.rep() == move.before
-      and move.after == drawn.rep_of[members[0]]
-      and move.work == members.sum(at => drawn.accounts[at].workload.units)
-  }
-
-  claim if result is some(move) and move.saving_km > 0.0 {
-    weighted_km(drawn.reps[move.after], drawn.accounts, members)
-      < weighted_km(drawn.reps[move.before], drawn.accounts, members)
+    if every move in result { is_justified(move, drawn, tolerance) } {
+      is_settled(members, drawn, tolerance)
+    }
   }
 
   work = members.sum(at => drawn.accounts[at].workload.units)
-  if work == 0 { return none }
-  (before, after) = (try drawn.accounts[members[0]].holder.rep(), drawn.rep_of[members[0]])
-  is_with_one = members.all(at => drawn.accounts[at].holder.rep() == before)
-  if before == after or not is_with_one { return none }
+  if work == 0 { return [] }
+  after = drawn.rep_of[members[0]]
+  if members.any(at => drawn.accounts[at].holder.rep() == after) { return [] }
 
-  saving_km = weighted_km(drawn.reps[before], drawn.accounts, members)
-    - weighted_km(drawn.reps[after], drawn.accounts, members)
-  Handover { customer, before, after, work, saving_km }
-}
+  var moves = List<Handover>()
+  for count, at in members {
+    invariant every move in moves {
+      move.before < drawn.reps.size
+        and move.after == after
+        and move.work == work
+        and if move.saving_km > 0.0 {
+          weighted_km(drawn.reps[after], drawn.accounts, members)
+            < weighted_km(drawn.reps[move.before], drawn.accounts, members)
+        } else {
+          true
+        }
+    }
 
-// Returns `work` to whoever a move took it from, unless that would leave either side farther
-// outside the band.
-fn shift_if_harmless(edit loads: List<Int>, verdict: Verdict, move: Handover, work: Int) -> Bool {
-  (gaining, losing) = (verdict.quotas[move.before].band, verdict.quotas[move.after].band)
-  is_harmless = gaining.miss(loads[move.before] + work) <= gaining.miss(loads[move.before])
-    and losing.miss(loads[move.after] - work) <= losing.miss(loads[move.after])
-  if is_harmless {
-    loads[move.before] += work
-    loads[move.after] -= work
+    invariant every i in 0..count {
+      if drawn.accounts[members[i]].holder.rep() is some(holder) {
+        any move in moves { move.before == holder }
+      }
+    }
+
+    before = drawn.accounts[at].holder.rep() else continue
+    if moves.any(move => move.before == before) { continue }
+    saving_km = weighted_km(drawn.reps[before], drawn.accounts, members)
+      - weighted_km(drawn.reps[after], drawn.accounts, members)
+    moves.push(Handover { customer, before, after, work, saving_km })
   }
 
-  is_harmless
+  moves
+}
+
+// Whether returning `work` to whoever a move took it from leaves neither side farther outside the
+// band.
+fn is_harmless(loads: [Int], verdict: Verdict, move: Handover, work: Int) -> Bool {
+  (gaining, losing) = (verdict.quotas[move.before].band, verdict.quotas[move.after].band)
+  gaining.miss(loads[move.before] + work) <= gaining.miss(loads[move.before])
+    and losing.miss(loads[move.after] - work) <= losing.miss(loads[move.after])
+}
+
+fn shift(edit loads: List<Int>, move: Handover, work: Int) {
+  loads[move.before] += work
+  loads[move.after] -= work
 }

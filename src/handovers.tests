@@ -134,6 +134,19 @@ test "a customer's saving is weighted by its branches' work" {
   expect kept(2, accounts, [1], 100) == if near > far { [0, 0] } else { [1, 1] }
 }
 
+test "a split customer returns to the nearest of its representatives who has room" {
+  split = [
+    Account { ..branch("a", :held(0)), place: place(90.0) },
+    Account { ..branch("a", :held(1)), place: place(90.0) },
+  ]
+  (first, second, expected) = each((9, 9, 1), (8, 10, 0), (10, 10, 2))
+  loads = [first, second, 28 - first - second].map(load => account(0.0, Quantity(load)))
+  expect kept(3, loads + split, [0, 1, 2, 2], 10)[3] == expected
+
+  // Nothing is gained by moving it from one of them to the other.
+  expect kept(2, split, [0], 100) == [0, 0]
+}
+
 test "undoing one handover can make room to undo another, but the room is used only once" {
   chain = [
     account(0.0, 10),
@@ -199,6 +212,42 @@ test "undoing only returns accounts, and leaves nobody farther outside the band"
   (before, after) = (balance.judge(first, tolerance), balance.judge(last, tolerance))
   for at, quota in before.quotas {
     expect quota.band.miss(after.loads[at]) <= quota.band.miss(before.loads[at])
+  }
+}
+
+test "a split customer that goes to a stranger saves the margin, unless balance needs the move" (
+  rows: List<(Proposal, Seat)>,
+  tolerance: Tolerance,
+) {
+  reps = [rep(0.0, 1), rep(100.0, 2), rep(200.0, 2)]
+  accounts = rows.first_items(9).map(((row, chain)) => Account {
+    ..branch("{chain}", if row.is_branch { :nobody } else { :held(row.today) }),
+    place: place(F64(row.east)),
+    workload: Quantity(1 + row.work),
+  })
+
+  grouped = customers.group(accounts)
+  proposed = grouped.branches().map(members => Size(rows[members[0]].0.proposed))
+  drawn = undo_needless(reps, accounts, grouped, proposed, tolerance, 20.0)
+  verdict = balance.judge(drawn, tolerance)
+  for members in grouped.branches() {
+    (sites, after) = (members.map(at => accounts[at]), drawn.rep_of[members[0]])
+    holders = sites.filter_map(site => site.holder.rep())
+    if holders.has(after) { continue }
+    work = sites.sum(site => site.workload.units)
+    for before in holders {
+      saved = sites.sum(site => {
+        saved_km = reps[before].base.km_to(site.place) - reps[after].base.km_to(site.place)
+        F64(site.workload.units) * saved_km
+      })
+
+      is_needed = [(before, work), (after, -work)].any(((owner, change)) => {
+        (band, load) = (verdict.quotas[owner].band, verdict.loads[owner])
+        band.miss(load + change) > band.miss(load)
+      })
+
+      expect is_needed or saved / F64(work) >= 19.999
+    }
   }
 }
 
