@@ -190,6 +190,22 @@ test "newcomers to an office get a wedge each of the accounts that one person ha
   expect borders(rep_of) == team
 }
 
+// Accounts of uneven work, in order of their direction from the origin, over `arc` radians.
+fn fan(count: Size, first_heading: F64, arc: F64, edit rng: random.Rng) -> List<Account> {
+  List.filled_by(count, i => {
+    (angle, km) = (first_heading + arc * F64(i) / F64(count), 20.0 + 80.0 * rng.float())
+    site = place(km * angle.cos(), km * angle.sin())
+    Account { ..account(0.0, Quantity(1 + rng.below(30))), place: site }
+  })
+}
+
+test "an office gets wedges even if its accounts are to one side, or it's large" {
+  var rng = random.new(1)
+  (team, arc) = each((4, 1.0), (30, math.tau))
+  accounts = fan(40 * team, -0.5, arc, edit rng)
+  expect borders(draw(List.filled(team, rep(0.0)), accounts, 5).plan.rep_of) == team
+}
+
 test "representatives who share an office don't trade for nothing" {
   var accounts = ring(120)
   for i, edit each_account in accounts { each_account.holder = :held((i / 40 + 1) % 3) }
