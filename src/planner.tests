@@ -206,6 +206,23 @@ test "an office gets wedges even if its accounts are to one side, or it's large"
   expect borders(draw(List.filled(team, rep(0.0)), accounts, 5).plan.rep_of) == team
 }
 
+type Team = Size where 2 <= it <= 16
+type Tenths = Int where 1 <= it <= 62
+
+test "any office with play in its band gets one wedge for each representative" (
+  team: Team,
+  first_heading: Tenths,
+  arc: Tenths,
+  seed: u64,
+) {
+  set_time_limit(120s)
+  var rng = random.new(seed)
+  reps = List.filled_by(team, _ => rep(0.0, Quantity(2 + rng.below(2))))
+  accounts = fan(30 * team, F64(first_heading) / 10.0, F64(arc) / 10.0, edit rng)
+  drawn = draw(reps, accounts, 20).plan
+  expect balance.judge(drawn, 20).is_balanced() and borders(drawn.rep_of) == team
+}
+
 test "representatives who share an office don't trade for nothing" {
   var accounts = ring(120)
   for i, edit each_account in accounts { each_account.holder = :held((i / 40 + 1) % 3) }
