@@ -45,12 +45,14 @@
   capacity, it stays unless that base is really nearer by that 2%: without handicaps, and averaged
   over its branches.
 - A dormant branch follows its customer's working or locked branches.
-- Representatives who share a base get a wedge each, unless they already have the accounts.
+- Representatives who share a base get a wedge each, unless they already have most of their work.
+  Those who do get the incoming accounts that lie in the direction of their own. Someone who divides
+  their accounts with nobody but newcomers keeps a wedge of them. Balance comes before wedges.
 - If locks or very large customers leave too little work to bring everyone up to the band, the
   shortfall is spread over the others in proportion to capacity.
 - A plan that isn't balanced is still printed and saved.
-- The handicaps are the transport problem's, so an account that repair traded, or that stayed where
-  it is today, may not be with its nearest handicapped base. Someone with no room for more work has
-  none.
+- The handicaps are the transport problem's, so an account that repair traded, that stayed where it
+  is today, or that went to a shared office, may not be with its nearest handicapped base. Someone
+  with no room for more work has none.
 - The same input always gives the same plan.
 - In `--out`, a cell that a spreadsheet would run as a formula gets a `'` before it.

@@ -66,6 +66,25 @@ pub fn Costs.new(reps: [Rep], accounts: [Account], grouped: Customers) -> Costs 
   Costs { rep_count: reps.size, work, today, typical_km, longest_km, km }
 }
 
+// Costs in any other measure than km, where `cost` takes a customer and a representative.
+pub fn Costs.of_table(
+  rep_count: Size,
+  take work: List<Int>,
+  take today: List<Size?>,
+  cost: fn(Size, Size) -> F64,
+) -> Costs {
+  km = List.filled_by(work.size * rep_count, at => F32(cost(at / rep_count, at % rep_count)))
+  longest_km = max(F64(km.max() else 0.0), least_km)
+  Costs {
+    rep_count,
+    work,
+    today,
+    typical_km: longest_km / F64(rep_count * rep_count),
+    longest_km,
+    km,
+  }
+}
+
 fn typical_distance(reps: [Rep], accounts: [Account]) -> F64 {
   if accounts.is_empty() { return least_km }
   distances = parallel.map(accounts, account => {
@@ -96,6 +115,9 @@ pub fn Costs.km_from(self, rep: Size, customer: Size) -> F64 { F64(@row(customer
 
 // The least saving that's worth a change of hands.
 pub fn Costs.handover_km(self) -> F64 { handover * @typical_km }
+
+// Bases nearer to each other than this are in one office.
+pub fn Costs.office_km(self) -> F64 { office_radius * @typical_km }
 
 // How much travel it's worth to put right one unit of imbalance. It's more than any move can cost.
 pub fn Costs.imbalance_km(self) -> F64 { 4.0 * @longest_km }

@@ -20,11 +20,24 @@ pub fn Place.km_to(self, other: Place) -> F64 {
   2.0 * earth_radius_km * min(half_chord, 1.0).asin()
 }
 
-// Returns the place that's `km` away, at `heading` radians counterclockwise from east.
-pub fn Place.moved(self, km: F64, heading: F64) -> Place {
+// Returns the directions that are east and north from here.
+fn Place.compass(self) -> (Place, Place) {
   longitude = @y.atan2(@x)
   east = Place { x: -longitude.sin(), y: longitude.cos(), z: 0.0 }
-  north = Place { x: -@z * east.y, y: @z * east.x, z: @x * east.y - @y * east.x }
+  (east, Place { x: -@z * east.y, y: @z * east.x, z: @x * east.y - @y * east.x })
+}
+
+// Returns how far east and north `other` looks from far above here, in radii of the Earth.
+pub fn Place.offset_to(self, other: Place) -> (F64, F64) {
+  (east, north) = @compass()
+  (east.dot(other), north.dot(other))
+}
+
+fn Place.dot(self, other: Place) -> F64 { @x * other.x + @y * other.y + @z * other.z }
+
+// Returns the place that's `km` away, at `heading` radians counterclockwise from east.
+pub fn Place.moved(self, km: F64, heading: F64) -> Place {
+  (east, north) = @compass()
   angle = km / earth_radius_km
   (stay, eastward, northward) =
     (angle.cos(), angle.sin() * heading.cos(), angle.sin() * heading.sin())
@@ -38,6 +51,12 @@ pub fn Place.moved(self, km: F64, heading: F64) -> Place {
 test "a move covers its distance, even from a pole" (heading: u8) {
   start = Place.at(each(-90.0, 0.0, 47.0), 123.0)
   expect start.km_to(start.moved(25.0, F64(heading))).to_fixed(3) == "25.000"
+}
+
+test "an offset points the way that a move went" (heading: u8) {
+  start = Place.at(each(-90.0, 0.0, 47.0), 180.0)
+  (east, north) = start.offset_to(start.moved(25.0, F64(heading)))
+  expect (north.atan2(east) - F64(heading)).cos() > 0.999999
 }
 
 test "known distances" {

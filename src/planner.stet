@@ -9,6 +9,7 @@ import ./repair
 import ./roster { Account, Rep }
 import ./rounding
 import ./transport
+import ./wedges
 
 pub data Drawing {
   plan: Plan,
@@ -25,10 +26,12 @@ pub fn draw(reps: [Rep], accounts: [Account], tolerance: Tolerance) -> Drawing {
 
   grouped = customers.group(accounts)
   distances = Costs.new(reps, accounts, grouped)
-  wanted = Goals.new(distances, balance.quotas(reps, accounts, tolerance), grouped.locks)
+  quotas = balance.quotas(reps, accounts, tolerance)
+  wanted = Goals.new(distances, quotas, grouped.locks)
   solution = transport.solve(distances, wanted)
   rounded = rounding.round(distances, wanted, solution)
-  proposed = repair.improve(distances, wanted, solution.handicaps, rounded)
+  repaired = repair.improve(distances, wanted, solution.handicaps, rounded)
+  proposed = wedges.redraw(reps, accounts, grouped, distances, quotas, wanted, repaired)
 
   Drawing {
     plan: handovers.undo_needless(
