@@ -139,6 +139,13 @@ fn report_error(exit_code: u8, message: Str) -> u8 {
 
 fn main() -> u8 {
   claim never uses files except [run]
+
+  // A command line that's accepted is run as it was read, and that run decides the exit code.
+  claim cli.read failed _ or run called
+  claim before run(options) {
+    any cli.read<Options>(_) returned read_options { identical(read_options, options) }
+  }
+
   claim every run(_) returned code { result == code }
   claim if run failed _ { result == 2 or result == 3 }
 
