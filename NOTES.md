@@ -1,5 +1,22 @@
 # Notes
 
+## Open questions
+1. **Is a better search wanted for short, uneven lists?** With 30 representatives who have 3 very
+   uneven customers each, it misses about half of the balanced plans at 5%, and nearly all at 2%.
+   The report then says "NOT balanced". A longer or exact search would miss fewer, and run slower.
+2. **Should a dormant customer that's split today stay with one of its representatives?** It's
+   placed by the handicaps, even if it's split only by a new branch that nobody has. One went to a
+   base 1,970 km away, though one of its own was 662 km away. It could stay as whole ones do.
+3. **Should a needless ring of three or more moves be taken back?** Single moves and swaps are. On 4
+   of 3,000 drawn lists, three customers changed hands in a ring that saved less than the margin.
+4. **May wedges cost some travel?** If an office's whole team is at the edge of the band, the loads
+   have no play. Then a few accounts stray from each wedge, and a team of 15 with fractional
+   workloads often stays mixed. Sending a little work to another office would give it room.
+5. **Should spaces inside a customer's name count?** `Acme Corp` with one space and with two are
+   different customers, which may get different representatives without a warning.
+6. **Should `--out` protect ids from a spreadsheet?** It writes `007` as it is, which Excel opens as
+   7. A `'` before it would prevent that, but other programs would then have to remove it.
+
 ## Rules that must always hold
 1. Every account has exactly one representative, who is on the team.
 2. A locked account never moves.

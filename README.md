@@ -30,8 +30,8 @@ The first run's report begins:
 - The exit code is 0 for a balanced plan, 1 for one that isn't, 2 for bad input and 3 if output
   couldn't be written.
 
-On four cores, 20,000 accounts and 100 representatives take about 2 seconds. 100,000 and 500 take
-15 to 25 seconds, and 560 to 900 MB, depending on the map.
+On four cores, 20,000 accounts and 100 representatives take 2 to 8 seconds. 100,000 and 500 take
+15 to 50 seconds, and 560 to 900 MB, depending on the map.
 
 ## Input
 Both files are UTF-8 CSV with a header row, and the columns may be in any order.
@@ -72,7 +72,7 @@ finish, so that the program never crashes or hangs is only tested.
 - The table of imbalance has one row for each representative outside the band, and for no other,
   with their workload.
 - The CSV for `--out` reads back as one row for each account, with its id, its representative and
-  its previous one.
+  its previous one, once the `'` is taken off any name that a spreadsheet would run as a formula.
 - Nothing is saved but `--out`, and that only after the system has said that it's neither input.
 
 **Checked on every run:** each chosen representative is on the team, and someone with a capacity of
@@ -89,6 +89,9 @@ since the program would stop first. That the search never makes it stop is only 
   customer and for two that change places, on drawn maps with up to 30 representatives, and for one
   customer on a list of 20,000 accounts. For a customer that's split today, it's tested on short
   lists. Nothing rules out a needless ring of three or more moves in a plan that had to change.
+- That a shared office is cut into wedges: exactly if the band leaves play, and with a few strays
+  for teams of 4 at the edge of the band. A larger team at that edge may stay mixed.
+- That large chains or a very heavy account don't make a run far slower.
 - That the search ends with a good plan, as the next section describes.
 
 One test runs the command on generated files, with 3 representatives and up to 10 accounts. It

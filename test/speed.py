@@ -1,5 +1,5 @@
 #!/usr/bin/env python3
-"""Checks that an awkward list takes the built program not far longer than a plain one of its size."""
+"""Checks that the built program isn't far slower on an awkward list than on a plain one."""
 import os
 import random
 import resource
