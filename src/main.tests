@@ -362,3 +362,35 @@ test "a dormant account is placed by the handicaps if nobody can keep it" with s
     }
   }, reps: "{two_reps}Cleo,0,0.3,0\n")
 }
+
+test "a dormant customer with a new branch isn't handed to a farther base" with scenarios {
+  with_files("{header}{lopsided}x,0,0.2,0,Acme,Ann,\ny,0,0.25,0,Acme,,\n", () => {
+    expect run_command("accounts reps") == CommandResult {
+      stdout: """
+        Balanced: every workload is within 5% of its share.
+        6 accounts (0 locked), 2 representatives.
+
+        Territories
+        Rep  Accounts  Capacity  Workload  Off share  Handicap km  Travel km
+        Ann         4        20        20       0.0%          0.0       66.7
+        Bob         2        20        20       0.0%        -83.4      105.6
+
+        Ann: a, b, x, y
+        Bob: c, d
+
+        Travel
+                                Accounts  Total km  Average km, by workload
+        Today                          5     144.6                     30.6
+        Planned, same accounts         5     144.6                     30.6
+        Planned                        6     172.4                     30.6
+
+        Accounts that change hands: 1
+        Account  From      To   Workload
+        y        (nobody)  Ann         0
+
+        Imbalance that remains: none
+
+        """,
+    }
+  })
+}
