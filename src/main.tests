@@ -145,7 +145,8 @@ fn expect_lines(text: Str, expected: [Text]) {
   }
 }
 
-test "the report, --out and the exit code agree with a plain model" (force: Force) with scenarios {
+test "the report, --out and the exit code agree with a plain model" (drawn: Force) with scenarios {
+  force = each(drawn, drawn.with_dormant_chains())
   with_files(force.accounts_csv(), () => {
     ran = run_command("accounts reps --band {force.percent()} --out plan")
     expect read_file("accounts") == force.accounts_csv() and read_file("reps") == force.reps_csv()

@@ -57,6 +57,17 @@ fn Row.holder_name(self) -> Text {
   if @today() is some(seat) { names[seat] } else if @holder is :departed { "Dev" } else { "" }
 }
 
+// A generated chain is seldom both dormant and unlocked by chance.
+pub fn Force.with_dormant_chains(take self) -> Force {
+  for edit row in @rows {
+    if row.customer is none { continue }
+    row.work = :zero
+    if row.holder is :locked(seat) { row.holder = :held(seat) }
+  }
+
+  self
+}
+
 pub fn Force.percent(self) -> Text { figure(@band.hundredths * 100) }
 
 pub fn Force.reps_csv(self) -> Text {
@@ -117,7 +128,29 @@ pub fn Outcome.keeps_the_rules(self) -> Bool {
     @force.branches(at).all(other => @owners[other] == owner)
       and [0, 1, 2].all(seat => seat == owner or not @force.is_locked_to(at, seat))
       and (@force.team[owner].capacity is not :zero or @force.is_locked_to(at, owner))
+      and @keeps_the_dormant_rule(at)
   })
+}
+
+// The model has no handicaps, so it accepts any base that beats every holder's by the margin.
+fn Outcome.keeps_the_dormant_rule(self, at: Size) -> Bool {
+  (branches, owner) = (@force.branches(at), @owners[at])
+  if @work(branches) > 0 or @force.is_locked_to(at, owner) { return true }
+
+  km = [0, 1, 2].map(seat => branches.sum(other => @km(other, seat)) / F64(branches.size))
+  held = [0, 1, 2].map(seat => branches.count(other => @force.rows[other].today() == seat))
+  holders = [0, 1, 2].filter(seat => held[seat] > 0 and @force.team[seat].capacity is not :zero)
+  margin_km = @margin_km()
+  if holders.all(seat => km[owner] + margin_km <= km[seat]) { return true }
+
+  tied = holders.filter(seat => holders.all(other => km[seat] < km[other] + margin_km))
+  tied.has(owner) and tied.all(seat => (held[seat], -seat) <= (held[owner], -owner))
+}
+
+// 2% of the average distance from an account to its nearest base, which counts as at least a meter.
+fn Outcome.margin_km(self) -> F64 {
+  total_km = @force.positions().sum(at => min(@km(at, 0), min(@km(at, 1), @km(at, 2))))
+  0.02 * max(total_km / F64(@owners.size), 0.001)
 }
 
 fn Outcome.territory(self, seat: Size) -> List<Size> {

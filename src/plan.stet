@@ -36,15 +36,14 @@ pub type Plan {
     may_go_to(@rep_of[i], @reps, @accounts, branches_of(@accounts, i))
   }
 
-// A customer with no work, wholly with one representative who has capacity, never leaves for a base
-// that's no nearer.
+// A customer with no work never goes to someone who has none of it and is no nearer than someone
+// with capacity who has a branch.
 spec fn may_go_to(after: Int, reps: [Rep], accounts: [Account], branches: [Size]) -> Bool {
+  is_dormant = every at in branches { accounts[at].workload == 0 }
+  is_stranger = every at in branches { accounts[at].holder.rep() != after }
   every before in 0..reps.size {
-    is_dormant_with_one = every at in branches {
-      accounts[at].workload == 0 and accounts[at].holder.rep() == before
-    }
-
-    if is_dormant_with_one and reps[before].capacity > 0 and after != before {
+    has_branch = any at in branches { accounts[at].holder.rep() == before }
+    if is_dormant and is_stranger and has_branch and reps[before].capacity > 0 {
       average_km(reps[after], accounts, branches) < average_km(reps[before], accounts, branches)
     }
   }

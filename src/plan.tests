@@ -41,3 +41,42 @@ test "a dormant branch follows a working or a locked one" {
   expect owner([account(100.0, 0, :held(0)), account(100.0, 0, :locked(0))]) == 0
   expect owner([account(0.0, 0, :held(0)), account(0.0, 0, :locked(1))]) == 1
 }
+
+// Bases and sites are a few whole km apart, so ties are common, and no average is on the margin.
+const margin_km = 2.01
+
+type Km = Int where 0 <= it <= 12
+type Seat = Size where it < 4
+type Today = nobody | departed | held(Seat)
+type Sites = List<(Km, Today)> where 1 <= it.size <= 8
+
+test "a dormant customer follows the proposal only to beat every holder, or else gets the nearest" (
+  bases: [Km; 4],
+  sites: Sites,
+) {
+  // The second representative has no capacity.
+  reps = List.filled_by(4, seat => rep(F64(bases[seat]), if seat == 1 { 0 } else { 1 }))
+  accounts = sites.map(((east, today)) => {
+    holder: Holder = match today {
+      :nobody => :nobody
+      :departed => :departed("Cy")
+      :held(seat) => :held(seat)
+    }
+
+    Account { ..account(F64(east), 0, holder), customer: "chain" }
+  })
+
+  km = bases.map(base => F64(sites.sum(((east, _)) => (east - base).abs())) / F64(sites.size))
+  held = List.filled_by(4, seat => accounts.count(site => site.holder.rep() == seat))
+  holders = [0, 2, 3].filter(seat => held[seat] > 0)
+  tied = holders.filter(seat => holders.all(other => km[seat] < km[other] + margin_km))
+  for proposed in [0, 2, 3] {
+    chosen = Plan.new(reps, accounts, customers.group(accounts), [proposed], margin_km).rep_of[0]
+    if holders.all(seat => km[proposed] + margin_km <= km[seat]) {
+      expect chosen == proposed
+    } else {
+      expect tied.has(chosen)
+      expect tied.all(seat => (held[seat], -seat) <= (held[chosen], -chosen))
+    }
+  }
+}
