@@ -4,17 +4,14 @@
 1. **Is a better search wanted for short, uneven lists?** With 30 representatives who have 3 very
    uneven customers each, it misses about half of the balanced plans at 5%, and nearly all at 2%.
    The report then says "NOT balanced". A longer or exact search would miss fewer, and run slower.
-2. **Should a dormant customer that's split today stay with one of its representatives?** It's
-   placed by the handicaps, even if it's split only by a new branch that nobody has. One went to a
-   base 1,970 km away, though one of its own was 662 km away. It could stay as whole ones do.
-3. **Should a needless ring of three or more moves be taken back?** Single moves and swaps are. On 4
+2. **Should a needless ring of three or more moves be taken back?** Single moves and swaps are. On 4
    of 3,000 drawn lists, three customers changed hands in a ring that saved less than the margin.
-4. **May wedges cost some travel?** If an office's whole team is at the edge of the band, the loads
+3. **May wedges cost some travel?** If an office's whole team is at the edge of the band, the loads
    have no play. Then a few accounts stray from each wedge, and a team of 15 with fractional
    workloads often stays mixed. Sending a little work to another office would give it room.
-5. **Should spaces inside a customer's name count?** `Acme Corp` with one space and with two are
+4. **Should spaces inside a customer's name count?** `Acme Corp` with one space and with two are
    different customers, which may get different representatives without a warning.
-6. **Should `--out` protect ids from a spreadsheet?** It writes `007` as it is, which Excel opens as
+5. **Should `--out` protect ids from a spreadsheet?** It writes `007` as it is, which Excel opens as
    7. A `'` before it would prevent that, but other programs would then have to remove it.
 
 ## Rules that must always hold
@@ -25,8 +22,8 @@
    Otherwise everyone who is outside it is named.
 5. The accounts that are listed as changing hands are exactly those whose representative changes.
 6. My input files are never changed.
-7. A customer with no work, wholly with one representative who has capacity, never leaves for a base
-   that's no nearer.
+7. A customer with no work never goes to someone who has none of it and is no nearer than someone
+   with capacity who has a branch.
 8. A customer with work never goes to someone who has none of it and is no nearer than someone who
    has a branch, if both representatives would be within the band without that move.
 
@@ -55,12 +52,16 @@
 - For a customer with work, that saving is weighted by its branches' workloads. Balance doesn't need
   a move, or a swap of two customers, if undoing it leaves neither representative farther outside
   the band.
-- A customer that's split today may be gathered under anyone who has a branch, whatever that saves.
-  To go to anyone else, one with work has to save the 2% on each of them.
-- A dormant customer is one whose accounts all have a workload of 0. Unless it's locked, it goes to
-  the nearest handicapped base that has capacity. But if it's wholly with one representative who has
-  capacity, it stays unless that base is really nearer by that 2%: without handicaps, and averaged
-  over its branches.
+- A customer with work that's split today may be gathered under anyone who has a branch, whatever
+  that saves. To go to anyone else, it has to save the 2% on each of them.
+- A dormant customer is one whose accounts all have a workload of 0. Its holders are the
+  representatives with capacity who have a branch of it today. Unless it's locked:
+  - It goes to the nearest handicapped base that has capacity, if it has no holder, or if that base
+    is really nearer than every holder's by that 2%: without handicaps, and averaged over all its
+    branches.
+  - Otherwise it goes to the nearest holder. Those who are farther by less than the 2% are tied with
+    the nearest. A tie goes to whoever has most of its branches, and then to whoever is first in the
+    representatives' file.
 - A dormant branch follows its customer's working or locked branches.
 - Representatives who share a base get a wedge each, unless they already have most of their work.
   Those who do get the incoming accounts that lie in the direction of their own. Someone who divides

@@ -53,8 +53,8 @@ finish, so that the program never crashes or hangs is only tested.
 **Proved of every plan:**
 - Every account has exactly one representative.
 - A locked account never moves, and the branches of one customer stay together.
-- A customer with no work, wholly with one representative who has capacity, never leaves for a base
-  that's no nearer, on average over its branches.
+- A customer with no work never goes to someone who has none of it and is no nearer than someone
+  with capacity who has a branch. Its distance is the average of its branches'.
 - A customer with work never goes to someone who has none of it and is no nearer than someone who
   has a branch, if both would be within the band without that move. Its distance is weighted by its
   branches' work.
@@ -89,6 +89,8 @@ since the program would stop first. That the search never makes it stop is only 
   customer and for two that change places, on drawn maps with up to 30 representatives, and for one
   customer on a list of 20,000 accounts. For a customer that's split today, it's tested on short
   lists. Nothing rules out a needless ring of three or more moves in a plan that had to change.
+- That a customer with no work leaves the people who have it only to save that margin on each of
+  them, and which of them gets it otherwise.
 - That a shared office is cut into wedges: exactly if the band leaves play, and with a few strays
   for teams of 4 at the edge of the band. A larger team at that edge may stay mixed.
 - That large chains or a very heavy account don't make a run far slower.

@@ -395,3 +395,118 @@ test "a dormant customer with a new branch isn't handed to a farther base" with 
     }
   })
 }
+
+test "a split dormant customer goes to its nearest holder, a nearer base or its lock"
+    with scenarios {
+  rows = "x1,0,0.2,0,Acme,Bob,\nx2,0,0.25,0,Acme,Bob,\nx3,0,0.3,0,Acme,Ann,\n"
+    + "y1,0,0.8,0,Bolt,Ann,\ny2,0,0.85,0,Bolt,,\n"
+    + "z1,0,0.2,0,Crux,Ann,\nz2,0,0.3,0,Crux,Bob,yes\n"
+  with_files("{header}{lopsided}{rows}", () => {
+    expect run_command("accounts reps") == CommandResult {
+      stdout: """
+        Balanced: every workload is within 5% of its share.
+        11 accounts (1 locked), 2 representatives.
+
+        Territories
+        Rep  Accounts  Capacity  Workload  Off share  Handicap km  Travel km
+        Ann         5        20        20       0.0%          0.0      100.1
+        Bob         6        20        20       0.0%        -83.4      311.3
+
+        Ann: a, b, x1, x2, x3
+        Bob: c, d, y1, y2, z1, z2
+
+        Travel
+                                Accounts  Total km  Average km, by workload
+        Today                         10     517.1                     30.6
+        Planned, same accounts        10     394.7                     30.6
+        Planned                       11     411.4                     30.6
+
+        Accounts that change hands: 5
+        Account  From      To   Workload
+        x1       Bob       Ann         0
+        x2       Bob       Ann         0
+        y1       Ann       Bob         0
+        y2       (nobody)  Bob         0
+        z1       Ann       Bob         0
+
+        Imbalance that remains: none
+
+        """,
+    }
+  })
+}
+
+test "of tied holders, the one with most branches wins, and then the first" with scenarios {
+  rows = "x1,0,0.4,0,Acme,Bob,\nx2,0,0.5012,0,Acme,Ann,\nx3,0,0.6,0,Acme,Ann,\n"
+    + "y1,0,0.4008,0,Bolt,Bob,\ny2,0,0.6,0,Bolt,Ann,\n"
+    + "z1,0,0.4,0,Crux,Ann,\nz2,0,0.4988,0,Crux,Bob,\nz3,0,0.6,0,Crux,Bob,\n"
+  with_files("{header}{lopsided}{rows}", () => {
+    expect run_command("accounts reps") == CommandResult {
+      stdout: """
+        Balanced: every workload is within 5% of its share.
+        12 accounts (0 locked), 2 representatives.
+
+        Territories
+        Rep  Accounts  Capacity  Workload  Off share  Handicap km  Travel km
+        Ann         7        20        20       0.0%          0.0      294.9
+        Bob         5        20        20       0.0%        -83.4      272.6
+
+        Ann: a, b, x1, x2, x3, y1, y2
+        Bob: c, d, z1, z2, z3
+
+        Travel
+                 Accounts  Total km  Average km, by workload
+        Today          12     589.5                     30.6
+        Planned        12     567.5                     30.6
+
+        Accounts that change hands: 3
+        Account  From  To   Workload
+        x1       Bob   Ann         0
+        y1       Bob   Ann         0
+        z1       Ann   Bob         0
+
+        Imbalance that remains: none
+
+        """,
+    }
+  })
+}
+
+test "someone who has departed or has no capacity isn't a holder" with scenarios {
+  rows = "x1,0,0.2,0,Acme,Cleo,\nx2,0,0.25,0,Acme,Cleo,\nx3,0,0.3,0,Acme,Ann,\n"
+    + "y1,0,0.2,0,Bolt,Cleo,\ny2,0,0.3,0,Bolt,Dev,\n"
+  with_files("{header}{lopsided}{rows}", () => {
+    expect run_command("accounts reps") == CommandResult {
+      stdout: """
+        Balanced: every workload is within 5% of its share.
+        9 accounts (0 locked), 3 representatives.
+
+        Territories
+        Rep   Accounts  Capacity  Workload  Off share  Handicap km  Travel km
+        Ann          5        20        20       0.0%          0.0      100.1
+        Bob          4        20        20       0.0%        -83.4      272.4
+        Cleo         0         0         0          -            -        0.0
+
+        Ann: a, b, x1, x2, x3
+        Bob: c, d, y1, y2
+        Cleo: no accounts
+
+        Travel
+                                Accounts  Total km  Average km, by workload
+        Today                          8     166.8                     30.6
+        Planned, same accounts         8     294.7                     30.6
+        Planned                        9     372.5                     30.6
+
+        Accounts that change hands: 4
+        Account  From            To   Workload
+        x1       Cleo            Ann         0
+        x2       Cleo            Ann         0
+        y1       Cleo            Bob         0
+        y2       Dev (departed)  Bob         0
+
+        Imbalance that remains: none
+
+        """,
+    }
+  }, reps: "{two_reps}Cleo,0,0.25,0\n")
+}

@@ -59,7 +59,7 @@ fn average_km(rep: Rep, accounts: [Account], branches: [Size]) -> F64 {
 }
 
 // `proposed` has a representative for each customer. A lock overrides it, and a dormant customer
-// that can stay where it is follows it only to save at least `handover_km`.
+// follows it only to save at least `handover_km` on everyone who could keep it.
 pub fn Plan.new(
   reps: [Rep],
   accounts: [Account],
@@ -110,14 +110,61 @@ fn stay_or_move(
   claim may_go_to(result, reps, accounts, branches)
   claim result == proposed or reps[result].capacity > 0
 
-  today = accounts[branches[0]].holder.rep() else return proposed
-  can_stay = reps[today].capacity > 0
-    and branches.all(at => accounts[at].workload == 0 and accounts[at].holder.rep() == today)
-  if not can_stay { return proposed }
+  if branches.any(at => accounts[at].workload > 0) { return proposed }
+  holders = holders_of(reps, accounts, branches)
+  nearest_km = holders.map(holder => holder.km).min() else return proposed
+  proposed_km = average_km(reps[proposed], accounts, branches)
+  if holders.all(holder => holder.km - proposed_km >= handover_km) { return proposed }
 
-  saving_km =
-    average_km(reps[today], accounts, branches) - average_km(reps[proposed], accounts, branches)
-  if saving_km >= handover_km { proposed } else { today }
+  // Of those within the margin of the nearest, it goes to the first who has the most branches.
+  tied = holders.filter(holder => holder.km - nearest_km < handover_km)
+  keeper = tied.min_by(holder => (-holder.branch_count, holder.rep))
+    else panic("the nearest holder is among the tied ones")
+  keeper.rep
+}
+
+// Someone with capacity who has some of a customer's branches today. `km` is to all of them.
+type Stake { rep: Size, branch_count: Int, km: F64 }
+
+fn holders_of(reps: [Rep], accounts: [Account], branches: [Size]) -> List<Stake> {
+  proved require every at in branches { at < accounts.size }
+  claim every holder in result {
+    holder.rep < reps.size
+      and reps[holder.rep].capacity > 0
+      and identical(holder.km, average_km(reps[holder.rep], accounts, branches))
+      and any at in branches { accounts[at].holder.rep() == holder.rep }
+  }
+
+  // None is left out.
+  claim every at in branches {
+    if accounts[at].holder.rep() is some(rep) and rep < reps.size and reps[rep].capacity > 0 {
+      any holder in result { holder.rep == rep }
+    }
+  }
+
+  var counts = Map<Size, Int>()
+  for done, at in branches {
+    invariant every i in 0..done {
+      if accounts[branches[i]].holder.rep() is some(rep) {
+        rep < reps.size and (counts.has(rep) or reps[rep].capacity == 0)
+      }
+    }
+
+    invariant every rep, _ in counts {
+      rep < reps.size
+        and reps[rep].capacity > 0
+        and any other in branches { accounts[other].holder.rep() == rep }
+    }
+
+    if accounts[at].holder.rep() is some(rep) and reps[rep].capacity > 0 { counts.increment(rep) }
+  }
+
+  var holders = List<Stake>()
+  for rep, branch_count in counts {
+    holders.push(Stake { rep, branch_count, km: average_km(reps[rep], accounts, branches) })
+  }
+
+  holders
 }
 
 // Returns the positions of each representative's accounts.

@@ -29,11 +29,17 @@ test "a dormant customer follows the proposal only if its branches save enough o
   expect owner([account(90.0, 0, :held(0)), account(12.02, 0, :held(0))]) == 1
 }
 
-test "a dormant customer follows the proposal if it's shared, or has nobody who can keep it" {
+test "a dormant customer follows a farther proposal only if nobody can keep it" {
   holder: Holder = each(:nobody, :departed("Cy"), :held(2))
   expect owner([account(0.0, 0, holder)]) == 1
-  expect owner([account(0.0, 0, :held(0)), account(0.0, 0, holder)]) == 1
-  expect owner([account(0.0, 0, :held(0)), account(0.0, 0, :held(3))]) == 1
+  expect owner([account(0.0, 0, :held(0)), account(0.0, 0, holder)]) == 0
+  expect owner([account(0.0, 0, :held(0)), account(0.0, 0, :held(3))]) == 0
+}
+
+test "a holder is tied with the nearest only within the margin" {
+  // The proposed representative has most of the branches.
+  (east, expected) = each((49.01, 1), (48.99, 0))
+  expect owner([0, 1, 1].map(holder => account(east, 0, :held(holder)))) == expected
 }
 
 test "a dormant branch follows a working or a locked one" {
