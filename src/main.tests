@@ -510,3 +510,95 @@ test "someone who has departed or has no capacity isn't a holder" with scenarios
     }
   }, reps: "{two_reps}Cleo,0,0.25,0\n")
 }
+
+test "branches stay together, whatever spaces are inside their customer's name" with scenarios {
+  acme = "a,0,0.1,10,Acme Corp,Ann,\nb,0,0.2,10,Acme\u{a0}Corp,Ann,\nc,0,0.7,10,acme  corp,Bob,\n"
+  others = "d,0,0.3,10,,Ann,\ne,0,0.8,10,AcmeCorp,Bob,\nf,0,0.9,10,,Bob,\n"
+  with_files(
+    "{header}{acme}{others}",
+    () => {
+      expect run_command("accounts reps") == CommandResult {
+        stdout: """
+          Balanced: every workload is within 5% of its share.
+          6 accounts (0 locked), 2 representatives.
+
+          Territories
+          Rep  Accounts  Capacity  Workload  Off share  Handicap km  Travel km
+          Ann         3        30        30       0.0%          0.0      111.2
+          Bob         3        30        30       0.0%        -37.2      111.2
+
+          Ann: a, b, c
+          Bob: d, e, f
+
+          Travel
+                   Accounts  Total km  Average km, by workload
+          Today           6     133.4                     22.2
+          Planned         6     222.4                     37.1
+
+          Accounts that change hands: 2
+          Account  From  To   Workload
+          c        Bob   Ann        10
+          d        Ann   Bob        10
+
+          Imbalance that remains: none
+
+          """,
+      }
+    },
+    reps: "id,lat,lon,capacity\nAnn,0,0,30\nBob,0,1,30\n",
+  )
+}
+
+test "a representative keeps her accounts, whatever spaces are inside her name" with scenarios {
+  rows = "a,0,0.05,10,,Ann  Lee,yes\nb,0,0.1,10,,ann\u{a0}lee,\n"
+    + "c,0,0.85,10,,Bob,\nd,0,0.9,10,,Bob,\n"
+  with_files(
+    "{header}{rows}",
+    () => {
+      expect run_command("accounts reps") == CommandResult {
+        stdout: """
+          Balanced: every workload is within 5% of its share.
+          4 accounts (1 locked), 2 representatives.
+
+          Territories
+          Rep      Accounts  Capacity  Workload  Off share  Handicap km  Travel km
+          Ann Lee         2        20        20       0.0%          0.0       16.7
+          Bob             2        20        20       0.0%         -9.5       27.8
+
+          Ann Lee: a, b
+          Bob: c, d
+
+          Travel
+                   Accounts  Total km  Average km, by workload
+          Today           4      44.5                     11.1
+          Planned         4      44.5                     11.1
+
+          Accounts that change hands: 0
+
+          Imbalance that remains: none
+
+          """,
+      }
+    },
+    reps: "id,lat,lon,capacity\nAnn Lee,0,0,20\nBob,0,1,20\n",
+  )
+}
+
+test "two representatives whose names differ only in spaces are refused" with scenarios {
+  rows = "a,0,0.05,10,,Ann Lee,yes\nb,0,0.1,10,,Ann Lee,\nc,0,0.85,10,,Bob,\nd,0,0.9,10,,Bob,\n"
+  with_files(
+    "{header}{rows}",
+    () => {
+      expect run_command("accounts reps") == refusal("reps: line 4: Ann  Lee is listed twice")
+    },
+    reps: "id,lat,lon,capacity\nAnn Lee,0,0,20\nBob,0,1,20\nAnn  Lee,0,2,20\n",
+  )
+}
+
+test "a tab in a customer's name doesn't hide locks that would split it" with scenarios {
+  with_files("{header}a,0,0.05,10,Acme Corp,Ann,yes\nb,0,0.9,10,Acme\tCorp,Bob,yes\n", () => {
+    expect run_command("accounts reps") == refusal(
+      "accounts: b is locked to a different representative than another branch of its customer"
+    )
+  })
+}
