@@ -151,3 +151,41 @@ test "every column whose values are dropped is pointed out, and so is every unkn
 
   expect read_accounts(text, team()).ignored_columns.sorted() == expected.keys().sorted()
 }
+
+// Every character that Unicode calls white space.
+const spaces = "\t\n\u{b}\u{c}\r \u{85}\u{a0}\u{1680}\u{2028}\u{2029}\u{202f}\u{205f}\u{3000}"
+  + "\u{2000}\u{2001}\u{2002}\u{2003}\u{2004}\u{2005}\u{2006}\u{2007}\u{2008}\u{2009}\u{200a}"
+
+// The white space that someone typed at each of the two places where a name might be parted.
+type Gaps = [List<u8>; 2]
+
+fn typed(gaps: Gaps) -> Text {
+  choices = spaces.char_list()
+  runs = gaps.map(gap => gap.map(pick => "{choices[Int(pick) % choices.size]}").join(""))
+  "Ann{runs[0]}de{runs[1]}Lée"
+}
+
+test "names match exactly when they're parted in the same places, by any white space" (
+  first: Gaps,
+  second: Gaps,
+) {
+  (one, other) = (typed(first), unicode.upper(typed(second)))
+  is_same = first.map(gap => gap.is_empty()) == second.map(gap => gap.is_empty())
+  reps = read_reps("{reps_header}\"{one}\",0,0,1\n").rows
+  rows = "a,0,0,1,\"{one}\",\"{one}\",\nb,0,0,1,\"{other}\",\"{other}\",\n"
+  accounts = read_accounts("{accounts_header}{rows}", reps).rows
+  expect (accounts[0].customer == accounts[1].customer) == is_same
+
+  // A representative's name is kept as it was typed.
+  expect reps[0].id == one and accounts[0].holder == :held(0)
+  expect accounts[1].holder == if is_same { :held(0) } else { :departed(other) }
+
+  outcome = reps_error("\"{one}\",0,0,1\n\"{other}\",0,0,1")
+  expect if is_same { outcome.ends_with("{other} is listed twice") } else { outcome == "accepted" }
+}
+
+test "account ids match only if their white space is the same too" (first: Gaps, second: Gaps) {
+  (one, other) = (typed(first), typed(second))
+  outcome = accounts_error("\"{one}\",0,0,1,,,\n\"{other}\",0,0,1,,,")
+  expect (outcome == "accepted") == (one != other)
+}

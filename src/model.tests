@@ -82,7 +82,8 @@ pub fn Force.reps_csv(self) -> Text {
 pub fn Force.accounts_csv(self) -> Text {
   var text = "id,lat,lon,workload,customer,rep,locked\n"
   for at, row in @rows {
-    customer = row.customer.map(chain => Text(chain.name)) else ""
+    gap = [" ", "\u{a0}", " \t"][at % 3]
+    customer = row.customer.map(chain => "{chain.name}{gap}corp") else ""
     text.add("a{at},{row.site.cells()},{figure(row.work.units)},")
     text.add("{if at % 2 == 0 { customer } else { customer.upper_ascii() }},{row.holder_name()},")
     text.add(if row.holder is :locked(_) { "yes\n" } else { "\n" })
