@@ -9,15 +9,14 @@
 3. **May wedges cost some travel?** If an office's whole team is at the edge of the band, the loads
    have no play. Then a few accounts stray from each wedge, and a team of 15 with fractional
    workloads often stays mixed. Sending a little work to another office would give it room.
-4. **Should spaces inside a customer's name count?** `Acme Corp` with one space and with two are
-   different customers, which may get different representatives without a warning.
-5. **Should `--out` protect ids from a spreadsheet?** It writes `007` as it is, which Excel opens as
+4. **Should `--out` protect ids from a spreadsheet?** It writes `007` as it is, which Excel opens as
    7. A `'` before it would prevent that, but other programs would then have to remove it.
 
 ## Rules that must always hold
 1. Every account has exactly one representative, who is on the team.
 2. A locked account never moves.
-3. The branches of one customer have the same representative.
+3. The branches of one customer have the same representative, however the spaces inside its name
+   were typed.
 4. A plan is called balanced only if every workload, in whole accounts, is within the allowed band.
    Otherwise everyone who is outside it is named.
 5. The accounts that are listed as changing hands are exactly those whose representative changes.
@@ -35,6 +34,10 @@
   Anything else is refused, and never rounded.
 - Column names, customers and representatives match in any case. Account ids have to match exactly.
   Spaces around a value don't count, though one outside its quotes is refused.
+- Inside a customer's or a representative's name, any run of white space matches one space. That
+  includes tabs, line breaks and non-breaking spaces, but not characters of no width. `AcmeCorp`
+  isn't `Acme Corp`. Two representatives whose names match are refused as listed twice.
+- Someone on the team is printed and saved as the representatives' file spells them.
 - Rows of blank cells are skipped, even above the header. Any other row is refused unless it has a
   cell for each column.
 - An unknown column is ignored, and named on standard error in case it's a misspelling. So is one

@@ -46,6 +46,9 @@ Both files are UTF-8 CSV with a header row, and the columns may be in any order.
 | accounts | `rep` (optional) | who has the account today |
 | accounts | `locked` (optional) | `yes` if it has to stay with `rep` |
 
+Customers' and representatives' names match in any case, and any run of white space inside one
+counts as a single space. Account ids have to match exactly.
+
 ## What's proved, and what's tested
 The proofs start from the accounts and representatives as they were read. They cover the runs that
 finish, so that the program never crashes or hangs is only tested.
@@ -80,7 +83,8 @@ finish, so that the program never crashes or hangs is only tested.
 since the program would stop first. That the search never makes it stop is only tested.
 
 **Only tested:**
-- Reading the files and the command line, and which files are refused.
+- Reading the files and the command line, and which files are refused. That includes matching names,
+  which decides which accounts are branches of one customer, and who has each today.
 - Writing a workload as digits, lining up the tables, and all of the report that isn't named above,
   such as the lists of accounts, the counts, the shares and the travel.
 - That the CSV's text is what reaches the file, whole or not at all.

@@ -13,7 +13,7 @@ pub fn read_reps(text: Str) -> Sheet<Rep> {
   var names = Set<Text>(), total: Amount = 0
   sheet = read_sheet(text, ["id", "lat", "lon", "capacity"], [], row => {
     rep = Rep { id: read_id(row), base: read_place(row), capacity: read_amount(row, "capacity") }
-    if not names.add(unicode.name_key(rep.id)) { fail bad_row(row, "{rep.id} is listed twice") }
+    if not names.add(match_key(rep.id)) { fail bad_row(row, "{rep.id} is listed twice") }
     total = Amount.of(total + rep.capacity)
       else fail bad_row(row, "the capacities add up to more than a trillion")
     rep
@@ -28,13 +28,13 @@ pub fn read_reps(text: Str) -> Sheet<Rep> {
 
 pub fn read_accounts(text: Str, reps: [Rep]) -> Sheet<Account> {
   var rep_positions = Map<Text, Size>(), ids = Set<Text>(), total: Amount = 0
-  for position, rep in reps { rep_positions[unicode.name_key(rep.id)] = position }
+  for position, rep in reps { rep_positions[match_key(rep.id)] = position }
 
   read_sheet(text, ["id", "lat", "lon", "workload"], ["customer", "rep", "locked"], row => {
     customer = cell(row, "customer")
     account = Account {
       id: read_id(row),
-      customer: if customer.is_empty() { none } else { unicode.name_key(customer) },
+      customer: if customer.is_empty() { none } else { match_key(customer) },
       place: read_place(row),
       workload: read_amount(row, "workload"),
       holder: read_holder(row, rep_positions),
@@ -46,6 +46,9 @@ pub fn read_accounts(text: Str, reps: [Rep]) -> Sheet<Account> {
     account
   })
 }
+
+// Customers' and representatives' names match in any case, and any run of white space is one space.
+fn match_key(name: Str) -> Text { unicode.words(unicode.name_key(name)).join(" ") }
 
 // A row of data, under the header's names.
 type Row { line: Size, names: [Text], cells: [Text] }
@@ -144,7 +147,7 @@ fn read_holder(row: Row, rep_positions: Map<Text, Size>) -> Holder {
     return :nobody
   }
 
-  if rep_positions.get(unicode.name_key(name)) is some(rep) {
+  if rep_positions.get(match_key(name)) is some(rep) {
     return if is_locked { :locked(rep) } else { :held(rep) }
   }
 
