@@ -1,17 +1,5 @@
 # Notes
 
-## Open questions
-1. **Is a better search wanted for short, uneven lists?** With 30 representatives who have 3 very
-   uneven customers each, it misses about half of the balanced plans at 5%, and nearly all at 2%.
-   The report then says "NOT balanced". A longer or exact search would miss fewer, and run slower.
-2. **Should a needless ring of three or more moves be taken back?** Single moves and swaps are. On 4
-   of 3,000 drawn lists, three customers changed hands in a ring that saved less than the margin.
-3. **May wedges cost some travel?** If an office's whole team is at the edge of the band, the loads
-   have no play. Then a few accounts stray from each wedge, and a team of 15 with fractional
-   workloads often stays mixed. Sending a little work to another office would give it room.
-4. **Should `--out` protect ids from a spreadsheet?** It writes `007` as it is, which Excel opens as
-   7. A `'` before it would prevent that, but other programs would then have to remove it.
-
 ## Rules that must always hold
 1. Every account has exactly one representative, who is on the team.
 2. A locked account never moves.
@@ -54,7 +42,8 @@
   saving of as much as 6%.
 - For a customer with work, that saving is weighted by its branches' workloads. Balance doesn't need
   a move, or a swap of two customers, if undoing it leaves neither representative farther outside
-  the band.
+  the band. The margin is promised for single moves and swaps, so a needless ring of three or more
+  moves may remain.
 - A customer with work that's split today may be gathered under anyone who has a branch, whatever
   that saves. To go to anyone else, it has to save the 2% on each of them.
 - A dormant customer is one whose accounts all have a workload of 0. Its holders are the
@@ -69,11 +58,15 @@
 - Representatives who share a base get a wedge each, unless they already have most of their work.
   Those who do get the incoming accounts that lie in the direction of their own. Someone who divides
   their accounts with nobody but newcomers keeps a wedge of them. Balance comes before wedges.
+- No work is sent to another office for the sake of wedges. So if an office's whole team is at the
+  edge of the band, a few accounts stray from each wedge, and a large team may stay mixed.
 - If locks or very large customers leave too little work to bring everyone up to the band, the
   shortfall is spread over the others in proportion to capacity.
+- The search may miss a balanced plan, above all on a short, uneven list. README.md has its limits.
 - A plan that isn't balanced is still printed and saved.
 - The handicaps are the transport problem's, so an account that repair traded, that stayed where it
   is today, or that went to a shared office, may not be with its nearest handicapped base. Someone
   with no room for more work has none.
 - The same input always gives the same plan.
-- In `--out`, a cell that a spreadsheet would run as a formula gets a `'` before it.
+- In `--out`, a cell that a spreadsheet would run as a formula gets a `'` before it. An id such
+  as `007` is written as it is, though a spreadsheet may open it as 7.
