@@ -25,7 +25,7 @@ def km(a, b):
 
 
 def write(name, rows):
-    with open(name, "w", newline="") as file:
+    with open(name, "w", encoding="utf-8", newline="") as file:
         writer = csv.DictWriter(file, rows[0].keys())
         writer.writeheader()
         writer.writerows(rows)
@@ -113,3 +113,21 @@ write("accounts.csv", accounts + dormant)
 report, rows = plan()
 assert report.startswith("Balanced")
 assert [row["rep"] for row in rows[ACCOUNTS:]] == [account["rep"] for account in dormant]
+
+# Two of those that are branches of one customer go to the nearer holder, within the margin, or to
+# someone who saves it on both. Each branch spells the customer's name differently.
+for at, account in enumerate(dormant):
+    account["customer"] = f"Dormant\u00a0{at // 2}" if at % 2 else f"dormant  {at // 2}"
+write("accounts.csv", accounts + dormant)
+report, rows = plan()
+nearest_km = [min(km(rep, account) for rep in reps) for account in accounts + dormant]
+margin, strangers = 0.02 * sum(nearest_km) / len(nearest_km), 0
+for at in range(0, len(dormant), 2):
+    pair, new = dormant[at : at + 2], rows[ACCOUNTS + at]["rep"]
+    assert rows[ACCOUNTS + at + 1]["rep"] == new
+    holders = {branch["rep"] for branch in pair}
+    away = {name: sum(km(by_id[name], branch) for branch in pair) / 2 for name in holders | {new}}
+    saved = min(away[name] for name in holders) - away[new]
+    assert saved > -margin if new in holders else saved >= margin
+    strangers += new not in holders
+assert strangers > 10
