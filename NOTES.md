@@ -13,6 +13,10 @@
    with capacity who has a branch.
 8. A customer with work never goes to someone who has none of it and is no nearer than someone who
    has a branch, if both representatives would be within the band without that move.
+9. A plan never has more accounts changing hands than my limit.
+10. A limit is refused as too low only if no plan that keeps the rules could meet it.
+11. For every representative, today's workload, plus the work in, less the work out, is the planned
+    workload.
 
 ## Other rules
 - A capacity sets a share, and isn't a ceiling. So a team with too much work can be balanced with
@@ -70,3 +74,25 @@
 - The same input always gives the same plan.
 - In `--out`, a cell that a spreadsheet would run as a formula gets a `'` before it. An id such
   as `007` is written as it is, though a spreadsheet may open it as 7.
+
+## With `--max-moves`
+- The limit is a whole number of any size, or a percentage of all accounts from 0 to 100, rounded
+  down. It's written in digits, with no sign, and a percentage has at most 2 after its point.
+- It caps the report's count of accounts that change hands. So every branch counts, as do dormant
+  accounts and those whose representative is blank or departed.
+- A locked customer's forced moves are its accounts that aren't with the representative it's locked
+  to. Any other's are all its accounts, less the most that one representative with capacity has
+  today. A limit below the N forced moves is refused with "at least N", and nothing is saved.
+- If the plan without the option is within the limit, that's the plan. Otherwise:
+  - The search looks for a balanced plan, or failing that for the least total of "Outside by", and
+    then for the least weighted travel. So an account may go a long way for a little balance. If no
+    move is forced, that total is never above today's.
+  - The limit outranks balance, wedges and the even spread of a shortfall. Locks, branches,
+    capacity 0 and the rules against needless changes of hands still hold.
+  - An unlocked dormant customer goes to the holder with most of its branches, in place of the rule
+    above. A tie goes to the nearest, to within a millimeter and not the 2%, and then to the first
+    in the representatives' file. With no holder, it goes where it would without the option.
+- The handicaps are always those of the plan without the option.
+- After Travel, the report compares the plan with the one without the option, and gives each
+  representative's gains and losses. An account that nobody on the team has today is a gain for
+  someone, and nobody's loss.
