@@ -4,7 +4,7 @@
 // farther away, after later trades have made room for it where it is today.
 import ./balance { Tolerance, Verdict, is_fair_load, load_of }
 import ./customers { Customers, branches_of }
-import ./plan { Plan }
+import ./plan { Plan, Thrift }
 import ./roster { Account, Rep }
 
 // A customer with work never goes to someone who has none of it and is no nearer than someone who
@@ -48,6 +48,7 @@ pub fn undo_needless(
   take proposed: List<Size>,
   tolerance: Tolerance,
   handover_km: F64,
+  thrift: Thrift = :distance,
 ) -> Plan {
   require handover_km > 0.0
   proved require grouped.describes(accounts)
@@ -57,7 +58,7 @@ pub fn undo_needless(
   branches = grouped.branches()
   proof customers.lists_branches(grouped, accounts, branches)
   loop {
-    drawn = Plan.new(reps, accounts, grouped, proposed, handover_km)
+    drawn = Plan.new(reps, accounts, grouped, proposed, handover_km, thrift)
     undone = needless_moves(drawn, branches, tolerance, handover_km)
     if undone.is_empty() {
       prove every i in 0..accounts.size {

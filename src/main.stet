@@ -1,12 +1,14 @@
-// territories ACCOUNTS REPS [--band PERCENT] [--out FILE]
+// territories ACCOUNTS REPS [--band PERCENT] [--max-moves LIMIT] [--out FILE]
 //
 // Exits with 0 for a balanced plan, 1 for one that isn't, 2 for bad input and 3 for lost output.
 import cli
 import io
 import system
 import ./balance
+import ./customers { LockConflict }
 import ./export
 import ./input { Sheet }
+import ./moves { Limit, TooLow }
 import ./planner
 import ./report
 
@@ -15,11 +17,16 @@ data Options {
   accounts: cli.File,  // CSV with id, lat, lon and workload, and perhaps customer, rep and locked
   reps: cli.File,  // CSV with id, lat, lon and capacity
   band: balance.Tolerance = 5,  // how far a workload may be from its share
+  max_moves: Limit?,  // the most accounts that may change hands, such as 20 or 7.5%
   out: cli.File?,  // also save each account's representative as CSV
 }
 
 Options is cli.Cli {
-  accounts as "ACCOUNTS", reps as "REPS", band as "--band PERCENT", out as "-o --out FILE"
+  accounts as "ACCOUNTS",
+  reps as "REPS",
+  band as "--band PERCENT",
+  max_moves as "--max-moves LIMIT",
+  out as "-o --out FILE"
 }
 
 // The ways that a run can fail. Each one holds the message for the user.
@@ -67,19 +74,19 @@ fn run(options: Options) -> u8 {
   // One plan is drawn from what was read. The exit code, the report and --out are all about it.
   claim planner.draw.calls.size <= 1
   claim never uses Stdout except [save, print_report]
-  claim before planner.draw(reps, accounts, _) {
+  claim before planner.draw(reps, accounts, _, _) {
     any input.read_reps(_) returned sheet { identical(sheet.rows, reps) }
       and any input.read_accounts(_, _) returned sheet { identical(sheet.rows, accounts) }
   }
 
   claim if succeeds {
-    any planner.draw(_, _, _) returned drawing {
+    any planner.draw(_, _, _, _) returned drawing {
       result == if balance.is_balanced(drawing.plan, options.band) { 0 } else { 1 }
     }
   }
 
   claim before print_report(text) {
-    any planner.draw(_, _, band) returned drawing {
+    any planner.draw(_, _, band, _) returned drawing {
       band == options.band
         and text == report.describe(
           drawing.plan,
@@ -91,7 +98,7 @@ fn run(options: Options) -> u8 {
   }
 
   claim before save(_, text) {
-    any planner.draw(_, _, _) returned drawing { text == export.assignments(drawing.plan) }
+    any planner.draw(_, _, _, _) returned drawing { text == export.assignments(drawing.plan) }
   }
 
   claim if succeeds {
@@ -118,10 +125,12 @@ fn run(options: Options) -> u8 {
 
   reps = load(options.reps, text => input.read_reps(text))
   accounts = load(options.accounts, text => input.read_accounts(text, reps))
-  drawing = planner.draw(reps, accounts, options.band) catch conflict {
-    fail Failure.refused(
-      "{options.accounts}: {accounts[conflict.account].id} is locked to a different representative than another branch of its customer"
-    )
+  drawing = planner.draw(reps, accounts, options.band, options.max_moves) catch refusal {
+    fail Failure.refused(match refusal {
+      LockConflict(conflict) => "{options.accounts}: {accounts[conflict.account].id} is locked to a different representative than another branch of its customer"
+      TooLow(low) =>
+        "--max-moves has to be at least {low.forced} to cover the moves that are forced"
+    })
   }
 
   // This comes before the report, whose reader may stop early.

@@ -602,3 +602,46 @@ test "a tab in a customer's name doesn't hide locks that would split it" with sc
     )
   })
 }
+
+const north_and_south = "id,lat,lon,capacity\nAnn,40,-90,100\nBob,42,-90,100\n"
+
+// Ann has too much. The usual plan gives Acme's two branches to Bob.
+const ann_has_more =
+  "Mill,40.1,-90,40,,Ann,\nForge,40.6,-90,20,,Ann,\nClinic,40.8,-90,20,,Ann,yes\n"
+    + "Acme East,40.9,-89.9,10,Acme,Ann,\nAcme West,40.9,-90.1,10,Acme,Ann,\n"
+    + "Depot,40.2,-90,20,,Ann,\nYard,41.9,-90,50,,Bob,\nStore,41.6,-90,30,,Bob,\n"
+
+test "a limit that's neither a whole number nor a percentage is refused" with scenarios {
+  with_files("{header}{ann_has_more}", () => {
+    ran = run_command("accounts reps --max-moves {each("2.5", "-1", "100.01%", "few")}")
+    expect ran.exit_code == 2 and ran.stdout == "" and ran.stderr.contains("--max-moves")
+  }, reps: north_and_south)
+}
+
+test "a limit below the forced moves is refused, and nothing is saved" with scenarios {
+  rows =
+    "Acme 1,40.1,-90,10,Acme,Ann,yes\nAcme 2,41.8,-90,10,Acme,Bob,\nAcme 3,41.9,-90,10,Acme,Bob,\n"
+      + "Bolt 1,40.2,-90,10,Bolt,Ann,\nBolt 2,41.7,-90,10,Bolt,Bob,\nBolt 3,41.6,-90,10,Bolt,Bob,\n"
+      + "Mill,41,-88.2,10,,Cleo,\nDepot,40.5,-90,10,,Dev,\nProspect,41.5,-90,0,,,\n"
+  with_files(
+    "{header}{rows}",
+    () => {
+      expect run_command("accounts reps --max-moves {each("5", "66.66%")} --out plan")
+        == refusal("--max-moves has to be at least 6 to cover the moves that are forced")
+      expect read_file("plan") is none
+      expect run_command("accounts reps --max-moves 66.67%").stdout.contains("change hands: 6\n")
+    },
+    reps: "{north_and_south}Cleo,41,-88,0\n",
+  )
+}
+
+test "--out saves the limited plan, which is the usual one if that's within the limit"
+    with scenarios {
+  with_files("{header}{ann_has_more}", () => {
+    expect run_command("accounts reps --out usual").exit_code == 0
+    expect run_command("accounts reps --max-moves 2 --out plan").exit_code == 0
+    expect read_file("plan") == read_file("usual")
+    expect run_command("accounts reps --max-moves 0 --out plan").exit_code == 1
+    expect read_file("plan") is some(saved) and not saved.contains("Bob,Ann")
+  }, reps: north_and_south)
+}

@@ -54,6 +54,9 @@ pub fn Limit.in_accounts(self, total: Size) -> Int {
   }
 }
 
+// The limit is below the forced moves.
+pub data TooLow { forced: Int }
+
 // How many of a customer's accounts change hands if it goes to `rep`.
 pub fn count_to(rep: Size, accounts: [Account], members: [Size]) -> Int {
   members.count(at => accounts[at].holder.rep() != rep)
@@ -74,10 +77,15 @@ pub fn forced(reps: [Rep], accounts: [Account], grouped: Customers) -> Int {
 
 // The most of a customer's accounts that one representative with capacity has today.
 fn most_held(reps: [Rep], accounts: [Account], members: [Size]) -> Int {
+  holdings(reps, accounts, members).values().max() else 0
+}
+
+// For each representative with capacity who has some of a customer's accounts today, how many.
+pub fn holdings(reps: [Rep], accounts: [Account], members: [Size]) -> Map<Size, Int> {
   var counts = Map<Size, Int>()
   for at in members {
     if accounts[at].holder.rep() is some(rep) and reps[rep].capacity > 0 { counts.increment(rep) }
   }
 
-  counts.values().max() else 0
+  counts
 }

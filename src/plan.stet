@@ -58,14 +58,19 @@ fn average_km(rep: Rep, accounts: [Account], branches: [Size]) -> F64 {
   branches.sum(at => rep.base.km_to(accounts[at].place)) / F64(branches.size)
 }
 
+// What to save first on a dormant customer that somebody could keep.
+pub type Thrift = distance | moves
+
 // `proposed` has a representative for each customer. A lock overrides it, and a dormant customer
-// follows it only to save at least `handover_km` on everyone who could keep it.
+// follows it only to save at least `handover_km` on everyone who could keep it. If it's moves that
+// are to be saved, it follows only when nobody could.
 pub fn Plan.new(
   reps: [Rep],
   accounts: [Account],
   grouped: Customers,
   proposed: [Size],
   handover_km: F64,
+  thrift: Thrift = :distance,
 ) -> Plan {
   require handover_km > 0.0
   proved require grouped.describes(accounts)
@@ -80,7 +85,7 @@ pub fn Plan.new(
   branches = grouped.branches()
   chosen = List.filled_by(branches.size, customer => {
     grouped.locks[customer]
-      else stay_or_move(reps, accounts, branches[customer], proposed[customer], handover_km)
+      else stay_or_move(reps, accounts, branches[customer], proposed[customer], handover_km, thrift)
   })
 
   proof customers.lists_branches(grouped, accounts, branches)
@@ -104,6 +109,7 @@ fn stay_or_move(
   branches: [Size],
   proposed: Size,
   handover_km: F64,
+  thrift: Thrift,
 ) -> Size {
   require handover_km > 0.0
   proved require every at in branches { at < accounts.size }
@@ -113,6 +119,7 @@ fn stay_or_move(
   if branches.any(at => accounts[at].workload > 0) { return proposed }
   holders = holders_of(reps, accounts, branches)
   nearest_km = holders.map(holder => holder.km).min() else return proposed
+  if thrift is :moves { return largest_holder(holders).rep }
   proposed_km = average_km(reps[proposed], accounts, branches)
   if holders.all(holder => holder.km - proposed_km >= handover_km) { return proposed }
 
@@ -121,6 +128,18 @@ fn stay_or_move(
   keeper = tied.min_by(holder => (-holder.branch_count, holder.rep))
     else panic("the nearest holder is among the tied ones")
   keeper.rep
+}
+
+// Distances that are equal on the map can differ by less than this, from rounding.
+const rounding_km = 0.000001
+
+// Of those who have the most branches, returns the nearest, and then the first.
+fn largest_holder(holders: [Stake]) -> Stake {
+  most = holders.map(holder => holder.branch_count).max() else panic("there's a holder")
+  largest = holders.filter(holder => holder.branch_count == most)
+  nearest_km = largest.map(holder => holder.km).min() else panic("someone has the most")
+  largest.filter(holder => holder.km - nearest_km < rounding_km).min_by(holder => holder.rep)
+    else panic("the nearest holder is among the tied ones")
 }
 
 // Someone with capacity who has some of a customer's branches today. `km` is to all of them.

@@ -86,3 +86,24 @@ test "a dormant customer follows the proposal only to beat every holder, or else
     }
   }
 }
+
+// Returns who gets a dormant customer when moves are to be saved, and the last base is proposed.
+// The third representative has no capacity.
+fn keeper(east: F64, holders: [Holder]) -> Size {
+  accounts = holders.map(holder => Account { ..account(east, 0, holder), customer: "chain" })
+  reps = [rep(10.0), rep(110.0), rep(60.0, 0), rep(60.0)]
+  Plan.new(reps, accounts, customers.group(accounts), [3], 2.0, :moves).rep_of[0]
+}
+
+test "to save moves, a dormant customer goes to the holder with most of it, however far" {
+  expect keeper(60.0, [:held(0)]) == 0
+  expect keeper(10.0, [:held(0), :held(1), :held(1)]) == 1
+  expect keeper(60.0, [:held(2), :held(2), :held(1)]) == 1
+  expect keeper(10.0, [:held(0), :held(0), :locked(1)]) == 1
+  expect keeper(10.0, [:held(2), :nobody, :departed("Cy")]) == 3
+}
+
+test "of holders with as much, it goes to the nearest, with no margin, and then to the first" {
+  (east, expected) = each((59.99, 0), (60.0, 0), (60.01, 1))
+  expect keeper(east, [:held(1), :held(0)]) == expected
+}

@@ -1,10 +1,12 @@
 // Draws the territories.
 import ./balance { Tolerance }
 import ./costs { Costs }
-import ./customers
+import ./customers { Customers, LockConflict }
 import ./goals { Goals }
 import ./handovers
+import ./moves { Limit, TooLow }
 import ./plan { Plan }
+import ./rationing
 import ./repair
 import ./roster { Account, Rep }
 import ./rounding
@@ -16,15 +18,25 @@ pub data Drawing {
   handicaps: List<F64?>,  // In km. Someone with no room for more work doesn't have one.
 }
 
-pub fn draw(reps: [Rep], accounts: [Account], tolerance: Tolerance) -> Drawing {
+pub fn draw(
+  reps: [Rep],
+  accounts: [Account],
+  tolerance: Tolerance,
+  limit: Limit? = none,
+) -> Drawing {
   claim if succeeds {
     identical(result.plan.reps, reps) and identical(result.plan.accounts, accounts)
   }
 
   claim if succeeds { handovers.has_no_needless_move(result.plan, tolerance) }
-  claim fails == customers.has_lock_conflict(accounts)
+  claim (fails LockConflict { .. }) == customers.has_lock_conflict(accounts)
+  claim if limit is none { fails == customers.has_lock_conflict(accounts) }
 
   grouped = customers.group(accounts)
+  most_moves = limit?.in_accounts(accounts.size) else accounts.size
+  forced = moves.forced(reps, accounts, grouped)
+  if most_moves < forced { fail TooLow { forced } }
+
   distances = Costs.new(reps, accounts, grouped)
   quotas = balance.quotas(reps, accounts, tolerance)
   wanted = Goals.new(distances, quotas, grouped.locks)
@@ -32,18 +44,33 @@ pub fn draw(reps: [Rep], accounts: [Account], tolerance: Tolerance) -> Drawing {
   rounded = rounding.round(distances, wanted, solution)
   repaired = repair.improve(distances, wanted, solution.handicaps, rounded)
   proposed = wedges.redraw(reps, accounts, grouped, distances, quotas, wanted, repaired)
+  usual =
+    handovers.undo_needless(reps, accounts, grouped, proposed, tolerance, distances.handover_km())
 
   Drawing {
-    plan: handovers.undo_needless(
-      reps,
-      accounts,
-      grouped,
-      proposed,
-      tolerance,
-      distances.handover_km(),
-    ),
+    plan: within_limit(usual, grouped, distances, tolerance, most_moves),
     handicaps: List.filled_by(reps.size, rep => {
       if wanted.of_rep[rep].is_open { solution.handicaps[rep] } else { none }
     }),
   }
+}
+
+// Returns the usual plan if it's within the limit, and otherwise searches for another.
+fn within_limit(
+  usual: Plan,
+  grouped: Customers,
+  distances: Costs,
+  tolerance: Tolerance,
+  most_moves: Int,
+) -> Plan {
+  proved require grouped.describes(usual.accounts)
+
+  if usual.changes().size <= most_moves { return usual }
+  proposed = rationing.propose(usual, grouped, distances)
+  handover_km = distances.handover_km()
+  limited = handovers.undo_needless(
+    usual.reps, usual.accounts, grouped, proposed, tolerance, handover_km, :moves,
+  )
+  if limited.changes().size > most_moves { panic("the search keeps to the limit") }
+  limited
 }
