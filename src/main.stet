@@ -93,6 +93,7 @@ fn run(options: Options) -> u8 {
           drawing.handicaps,
           balance.judge(drawing.plan, band),
           band,
+          drawing.comparison,
         )
     }
   }
@@ -137,7 +138,9 @@ fn run(options: Options) -> u8 {
   if options.out is some(out) { save(out, export.assignments(drawing.plan)) }
 
   verdict = balance.judge(drawing.plan, options.band)
-  print_report(report.describe(drawing.plan, drawing.handicaps, verdict, options.band))
+  print_report(
+    report.describe(drawing.plan, drawing.handicaps, verdict, options.band, drawing.comparison)
+  )
   if verdict.is_balanced() { 0 } else { 1 }
 }
 

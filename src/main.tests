@@ -645,3 +645,195 @@ test "--out saves the limited plan, which is the usual one if that's within the 
     expect read_file("plan") is some(saved) and not saved.contains("Bob,Ann")
   }, reps: north_and_south)
 }
+
+test "a limit that the usual plan meets only adds two tables" with scenarios {
+  with_files("{header}{ann_has_more}", () => {
+    expect run_command("accounts reps --max-moves 2") == CommandResult {
+      stdout: """
+        Balanced: every workload is within 5% of its share.
+        8 accounts (1 locked), 2 representatives.
+
+        Territories
+        Rep  Accounts  Capacity  Workload  Off share  Handicap km  Travel km
+        Ann         4       100       100       0.0%          0.0      189.0
+        Bob         4       100       100       0.0%        -56.5      300.8
+
+        Ann: Mill, Forge, Clinic, Depot
+        Bob: Acme East, Acme West, Yard, Store
+
+        Travel
+                 Accounts  Total km  Average km, by workload
+        Today           8     445.5                     39.5
+        Planned         8     489.8                     41.7
+
+        Limit on moves: 2 (0 forced)
+                        Moves  Reps outside the band  Average km, by workload
+        With the limit      2                      0                     41.7
+        Without it          2                      0                     41.7
+
+        Gains and losses
+        Rep  Workload today  Accounts in  Work in  Accounts out  Work out
+        Ann             120            0        0             2        20
+        Bob              80            2       20             0         0
+
+        Accounts that change hands: 2
+        Account    From  To   Workload
+        Acme East  Ann   Bob        10
+        Acme West  Ann   Bob        10
+
+        Imbalance that remains: none
+
+        """,
+    }
+  }, reps: north_and_south)
+}
+
+test "the limit outranks balance" with scenarios {
+  with_files("{header}{ann_has_more}", () => {
+    expect run_command("accounts reps --max-moves 0") == CommandResult {
+      exit_code: 1,
+      stdout: """
+        NOT balanced: 2 workloads are more than 5% off share.
+        8 accounts (1 locked), 2 representatives.
+        Warning: 1 representative has more work than capacity.
+
+        Territories
+        Rep  Accounts  Capacity  Workload  Off share  Handicap km  Travel km
+        Ann         6       100       120     +20.0%          0.0      389.9
+        Bob         2       100        80     -20.0%        -56.5       55.6
+
+        Ann: Mill, Forge, Clinic, Acme East, Acme West, Depot
+        Bob: Yard, Store
+
+        Travel
+                 Accounts  Total km  Average km, by workload
+        Today           8     445.5                     39.5
+        Planned         8     445.5                     39.5
+
+        Limit on moves: 0 (0 forced)
+                        Moves  Reps outside the band  Average km, by workload
+        With the limit      0                      2                     39.5
+        Without it          2                      0                     41.7
+
+        Gains and losses
+        Rep  Workload today  Accounts in  Work in  Accounts out  Work out
+        Ann             120            0        0             0         0
+        Bob              80            0        0             0         0
+
+        Accounts that change hands: 0
+
+        Imbalance that remains
+        Rep  Workload  Locked  Largest customer    Allowed  Outside by
+        Ann       120      20                40  95 to 105     15 over
+        Bob        80       0                50  95 to 105    15 under
+
+        """,
+    }
+  }, reps: north_and_south)
+}
+
+test "split customers, and accounts that nobody has, force moves" with scenarios {
+  rows = "Mill,40.1,-90,65,,Ann,\nForge,41.7,-90,15,,Ann,\nYard,41.9,-90,60,,Bob,\n"
+    + "Store,40.3,-90,15,,Bob,\nAcme North,41.4,-90,10,Acme,Bob,\n"
+    + "Acme South,41.2,-90,5,Acme,Ann,\nDepot,40.5,-90,20,,Dev,\nDairy,41.6,-90,10,,,\n"
+  with_files("{header}{rows}", () => {
+    expect run_command("accounts reps --max-moves 3") == CommandResult {
+      stdout: """
+        Balanced: every workload is within 5% of its share.
+        8 accounts (0 locked), 2 representatives.
+
+        Territories
+        Rep  Accounts  Capacity  Workload  Off share  Handicap km  Travel km
+        Ann         3       100       100       0.0%          0.0      255.7
+        Bob         5       100       100       0.0%          0.0      400.3
+
+        Ann: Mill, Forge, Depot
+        Bob: Yard, Store, Acme North, Acme South, Dairy
+
+        Travel
+                                Accounts  Total km  Average km, by workload
+        Today                          6     600.5                     49.4
+        Planned, same accounts         6     556.0                     48.1
+        Planned                        8     656.1                     48.6
+
+        Limit on moves: 3 (3 forced)
+                        Moves  Reps outside the band  Average km, by workload
+        With the limit      3                      0                     48.6
+        Without it          5                      0                     25.3
+
+        Gains and losses
+        Rep  Workload today  Accounts in  Work in  Accounts out  Work out
+        Ann              85            1       20             1         5
+        Bob              85            2       15             0         0
+
+        Accounts that change hands: 3
+        Account     From            To   Workload
+        Acme South  Ann             Bob         5
+        Depot       Dev (departed)  Ann        20
+        Dairy       (nobody)        Bob        10
+
+        Imbalance that remains: none
+
+        """,
+    }
+  }, reps: north_and_south)
+}
+
+test "no move is spent on a dormant customer" with scenarios {
+  rows = "Mill,40.1,-90,100,,Ann,\nYard,41.9,-90,100,,Bob,\nOld Shop,41.8,-90,0,,Ann,\n"
+    + "Acme 1,41.7,-90,0,Acme,Ann,\nAcme 2,41.6,-90,0,Acme,Ann,\n"
+    + "Acme 3,41.5,-90,0,Acme,Bob,\nBolt 1,41.4,-90,0,Bolt,Ann,\n"
+    + "Bolt 2,41.3,-90,0,Bolt,Bob,\nProspect,40.3,-90,0,,,\n"
+  with_files("{header}{rows}", () => {
+    expect run_command("accounts reps --max-moves 4") == CommandResult {
+      stdout: """
+        Balanced: every workload is within 5% of its share.
+        9 accounts (0 locked), 2 representatives.
+
+        Territories
+        Rep  Accounts  Capacity  Workload  Off share  Handicap km  Travel km
+        Ann         6       100       100       0.0%          0.0      778.4
+        Bob         3       100       100       0.0%          0.0      155.7
+
+        Ann: Mill, Old Shop, Acme 1, Acme 2, Acme 3, Prospect
+        Bob: Yard, Bolt 1, Bolt 2
+
+        Travel
+                                Accounts  Total km  Average km, by workload
+        Today                          8     878.4                     11.1
+        Planned, same accounts         8     900.7                     11.1
+        Planned                        9     934.0                     11.1
+
+        Limit on moves: 4 (3 forced)
+                        Moves  Reps outside the band  Average km, by workload
+        With the limit      3                      0                     11.1
+        Without it          5                      0                     11.1
+
+        Gains and losses
+        Rep  Workload today  Accounts in  Work in  Accounts out  Work out
+        Ann             100            2        0             1         0
+        Bob             100            1        0             1         0
+
+        Accounts that change hands: 3
+        Account   From      To   Workload
+        Acme 3    Bob       Ann         0
+        Bolt 1    Ann       Bob         0
+        Prospect  (nobody)  Ann         0
+
+        Imbalance that remains: none
+
+        """,
+    }
+  }, reps: north_and_south)
+}
+
+test "a limit is shown in full however large it is, and no work has no average" with scenarios {
+  with_files("{header}a,0,0,0,,Ann,\n", () => {
+    expect run_command("accounts reps --max-moves 100000000000000000000").stdout.contains("""
+      Limit on moves: 100000000000000000000 (0 forced)
+                      Moves  Reps outside the band  Average km, by workload
+      With the limit      0                      0                        -
+      Without it          0                      0                        -
+      """)
+  })
+}

@@ -1,6 +1,7 @@
 // The user's limit on how many accounts change hands, and the moves that no plan can avoid.
 import ./balance { Percent }
 import ./customers { Customers }
+import ./plan { Plan }
 import ./roster { Account, Rep }
 
 pub type Limit =
@@ -53,6 +54,14 @@ pub fn Limit.in_accounts(self, total: Size) -> Int {
     :percent(part) => Int(i128(total) * part.units / 10_000)
   }
 }
+
+// The same limit in accounts, as digits.
+pub fn Limit.digits(self, total: Size) -> Text {
+  if self is :vast(digits) { digits } else { "{@in_accounts(total)}" }
+}
+
+// What a limited plan is measured against. `usual` is the plan without the limit.
+pub data Comparison { limit: Limit, forced: Int, usual: Plan }
 
 // The limit is below the forced moves.
 pub data TooLow { forced: Int }

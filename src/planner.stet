@@ -4,7 +4,7 @@ import ./costs { Costs }
 import ./customers { Customers, LockConflict }
 import ./goals { Goals }
 import ./handovers
-import ./moves { Limit, TooLow }
+import ./moves { Comparison, Limit, TooLow }
 import ./plan { Plan }
 import ./rationing
 import ./repair
@@ -15,7 +15,8 @@ import ./wedges
 
 pub data Drawing {
   plan: Plan,
-  handicaps: List<F64?>,  // In km. Someone with no room for more work doesn't have one.
+  handicaps: List<F64?>,    // In km. Someone with no room for more work doesn't have one.
+  comparison: Comparison?,  // If there's a limit.
 }
 
 pub fn draw(
@@ -52,6 +53,7 @@ pub fn draw(
     handicaps: List.filled_by(reps.size, rep => {
       if wanted.of_rep[rep].is_open { solution.handicaps[rep] } else { none }
     }),
+    comparison: limit.map(given => Comparison { limit: given, forced, usual }),
   }
 }
 

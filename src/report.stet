@@ -2,10 +2,17 @@
 import printf
 import unicode
 import ./balance { Tolerance, Verdict }
+import ./moves { Comparison }
 import ./plan { Plan }
 import ./roster { Quantity }
 
-pub fn describe(plan: Plan, handicaps: [F64?], verdict: Verdict, tolerance: Tolerance) -> Text {
+pub fn describe(
+  plan: Plan,
+  handicaps: [F64?],
+  verdict: Verdict,
+  tolerance: Tolerance,
+  comparison: Comparison?,
+) -> Text {
   proved require verdict.describes(plan, tolerance)
 
   // The report calls a plan balanced exactly when it is.
@@ -19,12 +26,13 @@ pub fn describe(plan: Plan, handicaps: [F64?], verdict: Verdict, tolerance: Tole
   claim result.contains(figures(territory_rows(plan, handicaps, verdict)))
   claim plan.changes().is_empty() or result.contains(change_table(change_rows(plan)))
   claim verdict.is_balanced() or result.contains(figures(imbalance_rows(plan, verdict)))
+  claim comparison is none or result.contains(figures(gain_rows(plan)))
 
   [
     headline(verdict, tolerance) + summary(plan, verdict),
     "Territories\n{figures(territory_rows(plan, handicaps, verdict))}",
     listing(plan),
-    travel(plan),
+    travel(plan) + limit_tables(plan, tolerance, comparison),
     changes(plan),
     imbalance(plan, verdict),
   ].join("\n")
@@ -144,6 +152,74 @@ fn travel_row(title: Str, plan: Plan, accounts: [Size], rep_of: fn(Size) -> Size
     km(total.total_km),
     total.average_km.map(each_km => km(each_km)) else "-",
   ]
+}
+
+// What a limit costs, and whom the plan touches.
+fn limit_tables(plan: Plan, tolerance: Tolerance, comparison: Comparison?) -> Text {
+  Comparison { limit, forced, usual } = comparison else return ""
+  costs = figures([
+    ["", "Moves", "Reps outside the band", "Average km, by workload"],
+    cost_row("With the limit", plan, tolerance),
+    cost_row("Without it", usual, tolerance),
+  ])
+
+  "\nLimit on moves: {limit.digits(plan.accounts.size)} ({forced} forced)\n{costs}"
+    + "\nGains and losses\n{figures(gain_rows(plan))}"
+}
+
+fn cost_row(title: Str, plan: Plan, tolerance: Tolerance) -> List<Text> {
+  everything = List.filled_by(plan.accounts.size, i => Size(i))
+  [
+    title,
+    "{plan.changes().size}",
+    "{balance.judge(plan, tolerance).outside.size}",
+    trips(plan, everything, i => plan.rep_of[i]).average_km.map(each_km => km(each_km)) else "-",
+  ]
+}
+
+// What a plan changes for one representative.
+type Turnover {
+  work_today: Int = 0,
+  accounts_in: Int = 0,
+  work_in: Int = 0,
+  accounts_out: Int = 0,
+  work_out: Int = 0,
+}
+
+fn turnovers(plan: Plan) -> List<Turnover> {
+  var totals = List.filled(plan.reps.size, Turnover {})
+  for at, account in plan.accounts {
+    (after, work) = (plan.rep_of[at], account.workload.units)
+    if account.holder.rep() is some(before) {
+      totals[before].work_today += work
+      if before == after { continue }
+      totals[before].accounts_out += 1
+      totals[before].work_out += work
+    }
+
+    totals[after].accounts_in += 1
+    totals[after].work_in += work
+  }
+
+  totals
+}
+
+fn gain_rows(plan: Plan) -> List<List<Text>> {
+  var rows: List<List<Text>> = [
+    ["Rep", "Workload today", "Accounts in", "Work in", "Accounts out", "Work out"],
+  ]
+  for at, turnover in turnovers(plan) {
+    rows.push([
+      plan.reps[at].id,
+      amount(turnover.work_today),
+      "{turnover.accounts_in}",
+      amount(turnover.work_in),
+      "{turnover.accounts_out}",
+      amount(turnover.work_out),
+    ])
+  }
+
+  rows
 }
 
 fn changes(plan: Plan) -> Text {
