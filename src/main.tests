@@ -837,3 +837,50 @@ test "a limit is shown in full however large it is, and no work has no average" 
       """)
   })
 }
+
+// The column of handicaps, from a report on three representatives.
+fn handicaps(report: Str) -> List<Text> {
+  rows = report.cut_text("Travel km\n").1 else panic("there's a table of territories")
+  rows.lines()[..3].map(row => Text(row.words().get(5) else panic("a row has seven cells")))
+}
+
+type Spare = Int where -1 <= it <= 3
+
+test "with a limit too, the run agrees with a plain model" (drawn: Force, spare: Spare)
+    with scenarios {
+  set_time_limit(120s)
+  force = each(drawn, drawn.with_dormant_chains(), drawn.with_nothing_forced())
+  with_files(force.accounts_csv(), () => {
+    command = "accounts reps --band {force.percent()}"
+    if force.refusal() is some(reason) {
+      ran = run_command("{command} --max-moves {spare.abs()}")
+      expect ran.exit_code == 2 and ran.stderr.contains(reason) and ran.stdout == ""
+      return
+    }
+
+    forced = force.fewest_moves()
+    limit = max(forced + spare, 0)
+    ran = run_command("{command} --max-moves {limit} --out plan")
+    if limit < forced {
+      expect ran.exit_code == 2 and ran.stderr.contains("at least {forced} ")
+      expect ran.stdout == "" and read_file("plan") is none
+      return
+    }
+
+    expect handicaps(ran.stdout) == handicaps(run_command("{command} --out usual").stdout)
+    usual = Outcome.of_saved(force, read_file("usual") else panic("the usual plan is saved"))
+    saved = read_file("plan") else panic("the limited plan is saved")
+    var outcome = Outcome.of_saved(force, saved)
+    if usual.moved().size <= limit {
+      expect saved == read_file("usual")
+    } else {
+      outcome = outcome.in_place_of(usual)
+      expect forced > 0 or outcome.total_outside() <= Outcome.of_today(force).total_outside()
+    }
+
+    expect outcome.moved().size <= limit and outcome.keeps_the_rules()
+    expect ran.exit_code == outcome.exit_code() and ran.stderr == ""
+    expect_lines(saved.replace(",", " "), outcome.saved_lines())
+    expect_lines(ran.stdout, outcome.limited_report_lines(limit, usual))
+  }, reps: force.reps_csv())
+}

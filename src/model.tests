@@ -68,6 +68,19 @@ pub fn Force.with_dormant_chains(take self) -> Force {
   self
 }
 
+// Nor is a generated list often one in which no move is forced.
+pub fn Force.with_nothing_forced(take self) -> Force {
+  able = [0, 1, 2].filter(seat => @team[seat].capacity is not :zero)
+  if able.is_empty() { return self }
+  for edit row in @rows {
+    pick = row.customer.map(chain => Int(chain)) else row.today() else 0
+    seat: Seat = able[pick % able.size]
+    row.holder = if row.holder is :locked(_) { :locked(seat) } else { :held(seat) }
+  }
+
+  self
+}
+
 pub fn Force.percent(self) -> Text { figure(@band.hundredths * 100) }
 
 pub fn Force.reps_csv(self) -> Text {
@@ -112,15 +125,46 @@ pub fn Force.refusal(self) -> Text? {
   if has_conflict { "is locked to a different representative" } else { none }
 }
 
+// Who may have an account: whoever its customer is locked to, or else anyone with capacity.
+fn Force.seats_for(self, at: Size) -> List<Size> {
+  seats: List<Size> = [0, 1, 2]
+  locks = seats.filter(seat => @is_locked_to(at, seat))
+  if locks.is_empty() { seats.filter(seat => @team[seat].capacity is not :zero) } else { locks }
+}
+
+// How many of an account's branches would change hands if they went to `seat`.
+fn Force.moves_to(self, at: Size, seat: Size) -> Int {
+  @branches(at).count(other => @rows[other].today() != seat)
+}
+
+// Tries each customer with everyone who may have it.
+pub fn Force.fewest_moves(self) -> Int {
+  @positions().filter(at => @branches(at)[0] == at).sum(at => {
+    @seats_for(at).map(seat => @moves_to(at, seat)).min() else panic("someone has capacity")
+  })
+}
+
 // A force, and who gets each of its accounts. The model takes that from --out.
-pub type Outcome { force: Force, owners: List<Size> }
+pub type Outcome {
+  force: Force,
+  owners: List<Size>,
+  usual_owners: List<Size>?,  // Those without a limit, if the limit ruled that plan out.
+}
 
 pub fn Outcome.of_saved(force: Force, saved: Str) -> Outcome {
   owners: List<Size> = saved.lines()[1..].map(line => {
     names.find(line.split(',').get(1) else "") else panic("{line} names nobody on the team")
   })
 
-  Outcome { force, owners }
+  Outcome { force, owners, usual_owners: none }
+}
+
+pub fn Outcome.in_place_of(take self, usual: Outcome) -> Outcome {
+  Outcome { ..self, usual_owners: usual.owners }
+}
+
+pub fn Outcome.moved(self) -> List<Size> {
+  @force.positions().filter(at => @force.rows[at].today() != @owners[at])
 }
 
 pub fn Outcome.keeps_the_rules(self) -> Bool {
@@ -141,6 +185,12 @@ fn Outcome.keeps_the_dormant_rule(self, at: Size) -> Bool {
   km = [0, 1, 2].map(seat => branches.sum(other => @km(other, seat)) / F64(branches.size))
   held = [0, 1, 2].map(seat => branches.count(other => @force.rows[other].today() == seat))
   holders = [0, 1, 2].filter(seat => held[seat] > 0 and @force.team[seat].capacity is not :zero)
+  if @usual_owners is some(usual) {
+    if holders.is_empty() { return owner == usual[at] }
+    largest = holders.filter(seat => holders.all(other => held[seat] >= held[other]))
+    return largest.first_where(seat => largest.all(other => km[seat] < km[other] + 1e-6)) == owner
+  }
+
   margin_km = @margin_km()
   if holders.all(seat => km[owner] + margin_km <= km[seat]) { return true }
 
@@ -177,6 +227,26 @@ fn Outcome.outside(self) -> List<Size> {
   })
 }
 
+// The least and the most work that's within the band.
+fn Outcome.allowed(self, seat: Size) -> (Int, Int) {
+  (share, scale) = @share(seat)
+  (
+    (share * (10_000 - @force.band.hundredths)).ceil_div(scale * 10_000),
+    share * (10_000 + @force.band.hundredths) / (scale * 10_000),
+  )
+}
+
+// The total of "Outside by".
+pub fn Outcome.total_outside(self) -> Int {
+  @outside().sum(seat => max(@allowed(seat).0 - @load(seat), @load(seat) - @allowed(seat).1))
+}
+
+// Today's plan, if no move is forced.
+pub fn Outcome.of_today(force: Force) -> Outcome {
+  owners: List<Size> = force.rows.map(row => row.today() else panic("no move is forced"))
+  Outcome { force, owners, usual_owners: none }
+}
+
 pub fn Outcome.exit_code(self) -> Int {
   if @outside().is_empty() { 0 } else { 1 }
 }
@@ -195,6 +265,46 @@ pub fn Outcome.saved_lines(self) -> List<Text> {
 pub fn Outcome.report_lines(self) -> List<Text> {
   sections = [@summary(), @territories(), @listing(), @travel(), @changes(), @imbalance()]
   sections.join([""])
+}
+
+pub fn Outcome.limited_report_lines(self, limit: Int, usual: Outcome) -> List<Text> {
+  costs: List<Text> = [
+    "Limit on moves: {limit} ({@force.fewest_moves()} forced)",
+    "Moves Reps outside the band Average km, by workload",
+    "With the limit {@costs()}",
+    "Without it {usual.costs()}",
+  ]
+  sections = [
+    @summary(),
+    @territories(),
+    @listing(),
+    @travel(),
+    costs,
+    @gains(),
+    @changes(),
+    @imbalance(),
+  ]
+  sections.join([""])
+}
+
+fn Outcome.costs(self) -> Text {
+  "{@moved().size} {@outside().size} {@average(@force.positions(), @owners)}"
+}
+
+fn Outcome.gains(self) -> List<Text> {
+  var lines: List<Text> = [
+    "Gains and losses",
+    "Rep Workload today Accounts in Work in Accounts out Work out",
+  ]
+  for seat, name in names {
+    today = @force.positions().filter(at => @force.rows[at].today() == seat)
+    gained = @territory(seat).filter(at => not today.has(at))
+    lost = today.filter(at => @owners[at] != seat)
+    flows = "{gained.size} {figure(@work(gained))} {lost.size} {figure(@work(lost))}"
+    lines.push("{name} {figure(@work(today))} {flows}")
+  }
+
+  lines
 }
 
 fn Outcome.summary(self) -> List<Text> {
@@ -257,13 +367,16 @@ fn Outcome.travel(self) -> List<Text> {
 }
 
 fn Outcome.trips(self, accounts: [Size], seats: [Size]) -> Text {
+  "{accounts.size} ~{accounts.sum(at => @km(at, seats[at]))} {@average(accounts, seats)}"
+}
+
+fn Outcome.average(self, accounts: [Size], seats: [Size]) -> Text {
   weighted_km = accounts.sum(at => F64(@work([at])) * @km(at, seats[at]))
-  average = if @work(accounts) == 0 { "-" } else { "~{weighted_km / F64(@work(accounts))}" }
-  "{accounts.size} ~{accounts.sum(at => @km(at, seats[at]))} {average}"
+  if @work(accounts) == 0 { "-" } else { "~{weighted_km / F64(@work(accounts))}" }
 }
 
 fn Outcome.changes(self) -> List<Text> {
-  moved = @force.positions().filter(at => @force.rows[at].today() != @owners[at])
+  moved = @moved()
   var lines: List<Text> = ["Accounts that change hands: {moved.size}"]
   if moved.size > 0 { lines.push("Account From To Workload") }
   lines + moved.map(at => {
@@ -287,8 +400,7 @@ fn Outcome.imbalance(self) -> List<Text> {
     (load, (share, scale)) = (@load(seat), @share(seat))
     locked = @work(@territory(seat).filter(at => @force.rows[at].holder is :locked(_)))
     largest = @territory(seat).map(at => @work(@force.branches(at))).max() else 0
-    low = (share * (10_000 - @force.band.hundredths)).ceil_div(scale * 10_000)
-    high = share * (10_000 + @force.band.hundredths) / (scale * 10_000)
+    (low, high) = @allowed(seat)
     allowed = if low > high { "too narrow" } else { "{figure(low)} to {figure(high)}" }
     miss = if load * scale < share {
       "{figure(low - load)} under"
