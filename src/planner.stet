@@ -68,7 +68,9 @@ fn within_limit(
   proved require grouped.describes(usual.accounts)
 
   if usual.changes().size <= most_moves { return usual }
-  proposed = rationing.propose(usual, grouped, distances)
+  quotas = balance.quotas(usual.reps, usual.accounts, tolerance)
+  spare_moves = most_moves - moves.forced(usual.reps, usual.accounts, grouped)
+  proposed = rationing.propose(usual, grouped, distances, quotas, spare_moves)
   handover_km = distances.handover_km()
   limited = handovers.undo_needless(
     usual.reps, usual.accounts, grouped, proposed, tolerance, handover_km, :moves,
