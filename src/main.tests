@@ -884,3 +884,102 @@ test "with a limit too, the run agrees with a plain model" (drawn: Force, spare:
     expect_lines(ran.stdout, outcome.limited_report_lines(limit, usual))
   }, reps: force.reps_csv())
 }
+
+test "a limit is met by a plan that's balanced with more travel" with scenarios {
+  with_files("{header}{ann_has_more}", () => {
+    expect run_command("accounts reps --max-moves 1") == CommandResult {
+      stdout: """
+        Balanced: every workload is within 5% of its share.
+        8 accounts (1 locked), 2 representatives.
+
+        Territories
+        Rep  Accounts  Capacity  Workload  Off share  Handicap km  Travel km
+        Ann         5       100       100       0.0%          0.0      323.2
+        Bob         3       100       100       0.0%        -56.5      211.3
+
+        Ann: Mill, Clinic, Acme East, Acme West, Depot
+        Bob: Forge, Yard, Store
+
+        Travel
+                 Accounts  Total km  Average km, by workload
+        Today           8     445.5                     39.5
+        Planned         8     534.5                     48.4
+
+        Limit on moves: 1 (0 forced)
+                        Moves  Reps outside the band  Average km, by workload
+        With the limit      1                      0                     48.4
+        Without it          2                      0                     41.7
+
+        Gains and losses
+        Rep  Workload today  Accounts in  Work in  Accounts out  Work out
+        Ann             120            0        0             1        20
+        Bob              80            1       20             0         0
+
+        Accounts that change hands: 1
+        Account  From  To   Workload
+        Forge    Ann   Bob        20
+
+        Imbalance that remains: none
+
+        """,
+    }
+  }, reps: north_and_south)
+}
+
+test "a limit too low for balance leaves the least total outside the band" with scenarios {
+  rows = "Mill,40.1,-90,70,,Ann,yes\nForge,40.3,-89.4,35,,Ann,\nClinic,40.5,-89,25,,Ann,\n"
+    + "Depot,40.6,-88.8,20,,Ann,\nYard,41.9,-90,75,,Bob,yes\nStore,41.7,-89.4,30,,Bob,\n"
+    + "Dairy,41.5,-89,25,,Bob,\nGarage,41.4,-88.8,20,,Bob,\n"
+  with_files(
+    "{header}{rows}",
+    () => {
+      expect run_command("accounts reps --max-moves 35%") == CommandResult {
+        exit_code: 1,
+        stdout: """
+          NOT balanced: 3 workloads are more than 5% off share.
+          8 accounts (2 locked), 3 representatives.
+          Warning: 2 representatives have more work than capacity.
+
+          Territories
+          Rep   Accounts  Capacity  Workload  Off share  Handicap km  Travel km
+          Ann          3       100       115     +15.0%          0.0      234.3
+          Bob          3       100       120     +20.0%          0.0      230.9
+          Cleo         2       100        65     -35.0%        -81.5      281.9
+
+          Ann: Mill, Clinic, Depot
+          Bob: Yard, Dairy, Garage
+          Cleo: Forge, Store
+
+          Travel
+                   Accounts  Total km  Average km, by workload
+          Today           8     585.9                     51.4
+          Planned         8     747.0                     68.8
+
+          Limit on moves: 2 (0 forced)
+                          Moves  Reps outside the band  Average km, by workload
+          With the limit      2                      3                     68.8
+          Without it          4                      0                     54.0
+
+          Gains and losses
+          Rep   Workload today  Accounts in  Work in  Accounts out  Work out
+          Ann              150            0        0             1        35
+          Bob              150            0        0             1        30
+          Cleo               0            2       65             0         0
+
+          Accounts that change hands: 2
+          Account  From  To    Workload
+          Forge    Ann   Cleo        35
+          Store    Bob   Cleo        30
+
+          Imbalance that remains
+          Rep   Workload  Locked  Largest customer    Allowed  Outside by
+          Ann        115      70                70  95 to 105     10 over
+          Bob        120      75                75  95 to 105     15 over
+          Cleo        65       0                35  95 to 105    30 under
+
+          """,
+      }
+    },
+    reps: "{north_and_south}Cleo,41,-88,100\n",
+  )
+}

@@ -1,0 +1,121 @@
+#!/usr/bin/env python3
+"""Replans a sales force a year on with half the usual moves, and checks the result independently.
+
+To measure other sizes, as for README.md, pass the numbers of accounts, representatives and maps."""
+import csv
+import os
+import random
+import resource
+import subprocess
+import sys
+import time
+from collections import Counter
+from statistics import median
+
+ACCOUNTS, REPS, MAPS = map(int, sys.argv[1:]) if sys.argv[1:] else (2000, 25, 12)
+
+
+def write(name, rows):
+    with open(name, "w", newline="") as file:
+        writer = csv.DictWriter(file, rows[0].keys())
+        writer.writeheader()
+        writer.writerows(rows)
+
+
+def cpu_seconds():
+    usage = resource.getrusage(resource.RUSAGE_CHILDREN)
+    return usage.ru_utime + usage.ru_stime
+
+
+class Run:
+    def __init__(self, accounts, reps, *options):
+        write("accounts.csv", accounts)
+        write("reps.csv", reps)
+        command = [os.environ["PROGRAM"], "accounts.csv", "reps.csv", "--out", "plan.csv", *options]
+        started, used = time.monotonic(), cpu_seconds()
+        subprocess.run(command, check=True, stdout=subprocess.DEVNULL)
+        self.seconds, self.cpu_seconds = time.monotonic() - started, cpu_seconds() - used
+        with open("plan.csv", encoding="utf-8-sig", newline="") as file:
+            self.rows = list(csv.DictReader(file))
+
+        self.moves, self.travel, loads, owners = 0, 0, Counter(), {}
+        for account, row in zip(accounts, self.rows):
+            assert row["rep"] == account["rep"] or not account["locked"]
+            assert owners.setdefault(account["customer"] or row["id"], row["rep"]) == row["rep"]
+            self.moves += row["rep"] != account["rep"]
+            self.travel += account["workload"] * float(row["km"])
+            loads[row["rep"]] += account["workload"]
+
+        work, team = sum(loads.values()), sum(rep["capacity"] for rep in reps)
+        for rep in reps:
+            share = work * rep["capacity"]
+            assert abs(loads[rep["id"]] * team - share) * 20 <= share
+
+
+def years(seed):
+    """Yields the lists a year after a plan, for each kind of change. The maps are even or have
+    cities, and the workloads are similar or uneven."""
+    rng = random.Random(seed)
+    cities = [(rng.uniform(30, 48), rng.uniform(-110, -80)) for _ in range(REPS // 2)]
+
+    def place():
+        if seed % 2:
+            return {"lat": rng.uniform(35, 45), "lon": rng.uniform(-100, -85)}
+        (lat, lon), spread = rng.choice(cities), rng.choice([0.4, 2])
+        return {"lat": rng.gauss(lat, spread), "lon": rng.gauss(lon, spread)}
+
+    def rep(name):
+        return {"id": name, **place(), "capacity": rng.choice([8, 10, 12])}
+
+    def workload():
+        return rng.randint(0, 300) if seed % 4 < 2 else int(rng.lognormvariate(4.5, 0.9))
+
+    reps = [rep(f"R{i}") for i in range(REPS)]
+    accounts = [
+        {
+            "id": f"A{i}",
+            **place(),
+            "workload": workload(),
+            "customer": f"C{i // 50}" if i % 50 < 3 else "",
+            "rep": "",
+            "locked": "",
+        }
+        for i in range(ACCOUNTS)
+    ]
+    for account, row in zip(accounts, Run(accounts, reps).rows):
+        account["rep"] = row["rep"]
+        account["locked"] = "yes" if row["rep"] != "R0" and rng.random() < 0.03 else ""
+
+    # Each account drifts by about 30%, and each territory by about 5%.
+    trends = {each["id"]: rng.gauss(0, 0.05) for each in reps}
+    drifted = [
+        {**each, "workload": round(each["workload"] * rng.lognormvariate(trends[each["rep"]], 0.3))}
+        for each in accounts
+    ]
+    yield "drift", drifted, reps
+    yield "leaver", accounts, reps[1:]
+    yield "joiner", accounts, reps + [rep("New")]
+
+
+results = {"drift": [], "leaver": [], "joiner": []}
+for seed in range(MAPS):
+    for change, accounts, reps in years(seed):
+        usual = Run(accounts, reps)
+        limited = Run(accounts, reps, "--max-moves", str(usual.moves // 2))
+        assert limited.moves <= usual.moves // 2
+        results[change].append((usual, limited))
+    again = Run(accounts, reps, "--max-moves", str(usual.moves // 2))
+    assert again.rows == limited.rows, "the same input gave a different plan"
+
+for change, pairs in results.items():
+    extra = [limited.travel / usual.travel - 1 for usual, limited in pairs]
+    slower = median(limited.seconds / usual.seconds for usual, limited in pairs)
+    print(
+        f"{change}: usually {median(usual.moves for usual, _ in pairs):.0f} moves.",
+        f"Half cost {median(extra):.1%} more travel, at worst {max(extra):.1%},",
+        f"and took {slower:.1f} times as long.",
+    )
+    assert max(extra) <= 0.05
+
+    # Unlike the time on the clock, this hardly depends on what else the machine is doing.
+    assert median(limited.cpu_seconds / usual.cpu_seconds for usual, limited in pairs) <= 3
