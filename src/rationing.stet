@@ -17,6 +17,9 @@ const near_count = 8
 // Customers are taken in runs of about this many, since jumping about in memory is slow.
 const run_length = 32
 
+// Enough steps to visit most of a short list's plans. On a long list they take no time to speak of.
+const shake_steps = 30_000
+
 // Each stage changes its prices this many times.
 const rounds = 200
 
@@ -44,6 +47,7 @@ pub fn propose(
   var search = Search.new(draft, quotas)
   search.bargain(steps * 65 / 100)
   search.tighten(steps * 25 / 100)
+  search.shake()
   search.polish(steps * 10 / 100)
   search.draft.best
 }
@@ -132,6 +136,18 @@ fn Search.tighten(edit self, steps: Int) {
     for edit price in @miss_prices { price = max(price, least_km) }
     @move_price *= 0.975
     @run(steps / rounds, 0.06 * @move_price, may_overspend: false)
+  }
+}
+
+// On a short list, the few balanced plans lie far apart. So this starts hot enough to ignore the
+// bands, and cools slowly.
+fn Search.shake(edit self) {
+  price = @draft.costs.imbalance_km()
+  @move_price = 0.0
+  @miss_prices.fill(price)
+  for round in 0..rounds {
+    heat = ramp(2.0, 0.1, F64(round) / F64(rounds)) * price * @typical_work
+    @run(shake_steps / rounds, heat, may_overspend: false)
   }
 }
 
