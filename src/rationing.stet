@@ -46,9 +46,11 @@ pub fn propose(
   steps = step_count(draft.movable.size, quotas.size)
   var search = Search.new(draft, quotas)
   search.bargain(steps * 65 / 100)
-  search.tighten(steps * 25 / 100)
-  search.shake()
+  search.tighten(steps * 20 / 100)
   search.polish(steps * 10 / 100)
+  search.shake()
+  search.draft.return_to_best()
+  search.polish(steps * 5 / 100)
   search.draft.best
 }
 
@@ -56,7 +58,7 @@ pub fn propose(
 // size, since it fits in the processor's cache. In a large team, most bases are too far to matter.
 fn step_count(customer_count: Size, rep_count: Size) -> Int {
   choices = customer_count * min(rep_count, 100)
-  10_000 + min(10 * choices, 400_000) + 2 * choices
+  25_000 + min(10 * choices, 400_000) + 2 * choices
 }
 
 type Search {
@@ -127,7 +129,7 @@ fn Search.bargain(edit self, steps: Int) {
   @draft.return_to_best()
 }
 
-// Holds the draft to the limit, while the price of imbalance rises until nothing else counts.
+// Holds the draft to the limit, while the price of imbalance rises for everyone.
 fn Search.tighten(edit self, steps: Int) {
   costs = @draft.costs
   for round in 0..rounds {
@@ -151,11 +153,12 @@ fn Search.shake(edit self) {
   }
 }
 
-// Takes whatever improves the best plan, including any move that the limit still allows.
+// Takes whatever improves the draft, including any move that the limit still allows. The least
+// imbalance now outweighs the longest trip of the heaviest customer.
 fn Search.polish(edit self, steps: Int) {
-  @draft.return_to_best()
+  heaviest = @draft.costs.work.max() else panic("some customer is movable")
   @move_price = 0.0
-  @miss_prices.fill(1000.0 * @draft.costs.imbalance_km())
+  @miss_prices.fill(F64(heaviest) * @draft.costs.imbalance_km())
   @run(steps, 0.0, may_overspend: false)
 }
 

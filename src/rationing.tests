@@ -1,4 +1,5 @@
 import random
+import ./balance
 import ./moves
 import ./planner
 import ./roster { Account, Holder, Quantity, Rep }
@@ -93,4 +94,24 @@ test "on short lists, every limit gets the best plan that there is" {
   }
 
   expect searched >= 50
+}
+
+test "the least imbalance outweighs any travel" {
+  // In each of ten towns, one representative is 0.0001 over the band and the other as far under.
+  // The usual plan has more than ten moves, since it also hands over the two light accounts.
+  var reps = List<Rep>(), accounts = List<Account>()
+  for town in 0..10 {
+    (east, over, under) = (1000.0 * F64(town), 2 * town, 2 * town + 1)
+    reps.extend([rep(east), rep(east + 100.0)])
+    accounts.append(List.filled(20, account(east, 5000, :held(over))))
+    accounts.append(List.filled(2, account(east, 1, :held(under))))
+    accounts.extend([
+      account(east, 5000.0001, :locked(over)),
+      account(east, 94_998, :locked(under)),
+    ])
+  }
+
+  drawn = planner.draw(reps, accounts, 5, :count(10)).plan
+  expect balance.judge(drawn, 5).is_balanced()
+  expect drawn.changes().all(at => accounts[at].holder == :held(drawn.rep_of[at] - 1))
 }
