@@ -287,7 +287,14 @@ fn moves_and_swaps(drawn: Plan) -> List<List<Size>> {
 }
 
 // This year's plan, when today's is last year's and a quarter of the workloads have changed since.
-fn replanned(seed: Int, team: Size, offices: Size, per_rep: Size, percent: Int) -> Plan {
+fn replanned(
+  seed: Int,
+  team: Size,
+  offices: Size,
+  per_rep: Size,
+  percent: Int,
+  is_limited: Bool = false,
+) -> Plan {
   var (reps, accounts) = drawn_map(seed, team, offices, per_rep, 10.0)
   var rng = random.new(u64(1000 + seed))
   for edit member in reps { member.capacity = Quantity(1 + rng.below(3)) }
@@ -297,7 +304,9 @@ fn replanned(seed: Int, team: Size, offices: Size, per_rep: Size, percent: Int) 
     if rng.below(4) == 0 { each_account.workload = Quantity(1 + rng.below(30)) }
   }
 
-  planner.draw(reps, accounts, Tolerance(percent)).plan
+  usual = planner.draw(reps, accounts, Tolerance(percent)).plan
+  if not is_limited { return usual }
+  planner.draw(reps, accounts, Tolerance(percent), :count(usual.changes().size * 3 / 4)).plan
 }
 
 // A team of more than 13 is too large for each territory to trade with all the others.
@@ -322,4 +331,21 @@ test "on drawn maps, no move or swap that balance can do without saves less than
   }
 
   expect optional >= 10
+}
+
+test "nor does one in a plan that's held to three quarters of the usual moves" {
+  set_time_limit(120s)
+  shape = each(Shape.all)
+  var optional = 0
+  for seed in 0..20 {
+    drawn =
+      replanned(seed, shape.team, shape.offices, shape.per_rep, shape.percent, is_limited: true)
+    least_km = least_saving * typical_km(drawn)
+    for moved in moves_and_swaps(drawn).filter(moved => can_undo(drawn, moved, shape.percent)) {
+      optional += 1
+      expect saved_km(drawn, moved) >= least_km
+    }
+  }
+
+  expect optional > 0
 }

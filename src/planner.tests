@@ -382,3 +382,30 @@ test "nor does it change hands for less where distances are tied or extreme" (
   rep_of = draw(reps, accounts, 5).plan.rep_of
   expect Case { reps, accounts }.dormant_savings(rep_of).all(saving => saving >= 0.02)
 }
+
+test "any input gets a plan within any limit that covers the forced moves" (
+  bases: [(Spot, Load); 3],
+  rows: List<(Spot, Load, u8)>,
+  tolerance: Tolerance,
+) {
+  set_time_limit(120s)
+  reps = [rep(5.0)] + bases.map(((spot, load)) => rep(spot.east_km, load.amount))
+  accounts = rows.first_items(12).map(((spot, load, pick)) => Account {
+    ..account(
+      spot.east_km,
+      load.amount,
+      if pick % 7 == 0 { :nobody } else { :held(Int(pick) % reps.size) },
+    ),
+    customer: if pick % 3 == 0 { "chain" } else { none },
+  })
+
+  limit = moves.forced(reps, accounts, customers.group(accounts)) + each(0, 2)
+  drawn = draw(reps, accounts, tolerance, :count(limit)).plan
+  expect drawn.changes().size <= limit and drawn.rep_of.all(owner => reps[owner].capacity > 0)
+}
+
+test "a newcomer to an office gets a share with no more moves than that takes" {
+  accounts = ring(120).map(each_account => Account { ..each_account, holder: :held(0) })
+  drawing = draw([rep(0.0), rep(0.0)], accounts + [account(0.0, 40, :held(0))], 5, :count(37))
+  expect balance.judge(drawing.plan, 5).is_balanced() and drawing.plan.changes().size == 37
+}
