@@ -74,6 +74,7 @@ fn run(options: Options) -> u8 {
   // One plan is drawn from what was read. The exit code, the report and --out are all about it.
   claim planner.draw.calls.size <= 1
   claim never uses Stdout except [save, print_report]
+  claim before planner.draw(_, _, _, limit) { limit == options.max_moves }
   claim before planner.draw(reps, accounts, _, _) {
     any input.read_reps(_) returned sheet { identical(sheet.rows, reps) }
       and any input.read_accounts(_, _) returned sheet { identical(sheet.rows, accounts) }

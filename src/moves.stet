@@ -66,31 +66,135 @@ pub data Comparison { limit: Limit, forced: Int, usual: Plan }
 // The limit is below the forced moves.
 pub data TooLow { forced: Int }
 
-// How many of a customer's accounts change hands if it goes to `rep`.
-pub fn count_to(rep: Size, accounts: [Account], members: [Size]) -> Int {
-  members.count(at => accounts[at].holder.rep() != rep)
+// No plan for these lists has fewer than `count` accounts changing hands.
+pub spec fn is_unavoidable(count: Int, reps: [Rep], accounts: [Account]) -> Bool {
+  every plan: Plan {
+    if identical(plan.reps, reps) and identical(plan.accounts, accounts) {
+      plan.changes().size >= count
+    }
+  }
 }
 
 // The fewest accounts that change hands in any plan.
 pub fn forced(reps: [Rep], accounts: [Account], grouped: Customers) -> Int {
+  proved require grouped.describes(accounts)
+  claim is_unavoidable(result, reps, accounts)
+
   var total = 0
   for customer, members in grouped.branches() {
-    total += match grouped.locks[customer] {
-      some(rep) => count_to(rep, accounts, members)
-      none => members.size - most_held(reps, accounts, members)
+    invariant every plan: Plan {
+      if identical(plan.reps, reps) and identical(plan.accounts, accounts) {
+        moves_before(customer, plan, grouped) >= total
+      }
+    }
+
+    least = forced_on(reps, accounts, members, grouped.locks[customer])
+    prove every plan: Plan {
+      if identical(plan.reps, reps) and identical(plan.accounts, accounts) {
+        moves_before(customer + 1, plan, grouped) >= moves_before(customer, plan, grouped) + least
+      }
+    } by {
+      if identical(plan.reps, reps) and identical(plan.accounts, accounts) {
+        adds_customer(plan, grouped, customer, accounts.size)
+        has_one_rep(plan, grouped, customer, members, least)
+      }
+    }
+
+    total += least
+  }
+
+  prove every plan: Plan {
+    if identical(plan.reps, reps) and identical(plan.accounts, accounts) {
+      plan.changes().size == moves_before(grouped.locks.size, plan, grouped)
+    }
+  } by {
+    if identical(plan.reps, reps) and identical(plan.accounts, accounts) {
+      counts_all(plan, grouped)
     }
   }
 
   total
 }
 
-// The most of a customer's accounts that one representative with capacity has today.
-fn most_held(reps: [Rep], accounts: [Account], members: [Size]) -> Int {
-  holdings(reps, accounts, members).values().max() else 0
+spec fn is_moved(plan: Plan, at: Int) -> Bool { plan.accounts[at].holder.rep() != plan.rep_of[at] }
+
+// How many accounts of the customers before this one change hands.
+spec fn moves_before(customer: Int, plan: Plan, grouped: Customers) -> Int {
+  range_list(0, plan.accounts.size)
+    .count(i => grouped.of_account[i] < customer and is_moved(plan, i))
+}
+
+proof fn counts_all(plan: Plan, grouped: Customers) {
+  require grouped.describes(plan.accounts)
+  claim plan.changes().size == moves_before(grouped.locks.size, plan, grouped)
+
+  count_same(
+    range_list(0, plan.accounts.size),
+    i => is_moved(plan, i),
+    i => grouped.of_account[i] < grouped.locks.size and is_moved(plan, i),
+  )
+}
+
+proof fn adds_customer(plan: Plan, grouped: Customers, customer: Int, count: Int) {
+  require grouped.of_account.size == plan.accounts.size, 0 <= count <= plan.accounts.size
+  claim range_list(0, count).count(i => grouped.of_account[i] < customer + 1 and is_moved(plan, i))
+    == range_list(0, count).count(i => grouped.of_account[i] < customer and is_moved(plan, i))
+      + range_list(0, count)
+        .filter(i => grouped.of_account[i] == customer)
+        .count(i => is_moved(plan, i))
+
+  if count > 0 { adds_customer(plan, grouped, customer, count - 1) }
+}
+
+// A plan gives all of a customer to one representative, who has its lock or else has capacity.
+proof fn has_one_rep(plan: Plan, grouped: Customers, customer: Int, members: [Size], least: Int) {
+  require grouped.describes(plan.accounts), 0 <= customer < grouped.locks.size
+  require members
+    == range_list(0, plan.accounts.size).filter(i => grouped.of_account[i] == customer)
+  require least <= members.size
+  require every rep in 0..plan.reps.size {
+    lock = grouped.locks[customer]
+    if lock == rep or (lock is none and plan.reps[rep].capacity > 0) {
+      least <= members.count(at => plan.accounts[at].holder.rep() != rep)
+    }
+  }
+
+  claim least <= members.count(at => is_moved(plan, at))
+
+  if members.size > 0 {
+    spec rep = plan.rep_of[members[0]]
+    prove every at in members { plan.rep_of[at] == rep }
+    prove grouped.locks[customer] == rep
+      or (grouped.locks[customer] is none and plan.reps[rep].capacity > 0)
+    count_same(members, at => is_moved(plan, at), at => plan.accounts[at].holder.rep() != rep)
+  }
+}
+
+fn forced_on(reps: [Rep], accounts: [Account], members: [Size], lock: Size?) -> Int {
+  proved require every at in members { at < accounts.size }
+  claim result <= members.size
+  claim every rep in 0..reps.size {
+    if lock == rep or (lock is none and reps[rep].capacity > 0) {
+      result <= members.count(at => accounts[at].holder.rep() != rep)
+    }
+  }
+
+  match lock {
+    some(rep) => members.count(at => accounts[at].holder.rep() != rep)
+    none => members.size - (holdings(reps, accounts, members).values().max() else 0)
+  }
 }
 
 // For each representative with capacity who has some of a customer's accounts today, how many.
 pub fn holdings(reps: [Rep], accounts: [Account], members: [Size]) -> Map<Size, Int> {
+  require members.all(at => at < accounts.size)
+  claim every _, count in result { count > 0 }
+  claim every rep in 0..reps.size {
+    if reps[rep].capacity > 0 {
+      (result.get(rep) else 0) == members.count(at => accounts[at].holder.rep() == rep)
+    }
+  }
+
   var counts = Map<Size, Int>()
   for at in members {
     if accounts[at].holder.rep() is some(rep) and reps[rep].capacity > 0 { counts.increment(rep) }

@@ -135,6 +135,9 @@ const rounding_km = 0.000001
 
 // Of those who have the most branches, returns the nearest, and then the first.
 fn largest_holder(holders: [Stake]) -> Stake {
+  claim any holder in holders { identical(holder, result) }
+  claim every holder in holders { holder.branch_count <= result.branch_count }
+
   most = holders.map(holder => holder.branch_count).max() else panic("there's a holder")
   largest = holders.filter(holder => holder.branch_count == most)
   nearest_km = largest.map(holder => holder.km).min() else panic("someone has the most")

@@ -33,10 +33,30 @@ pub fn draw(
   claim (fails LockConflict { .. }) == customers.has_lock_conflict(accounts)
   claim if limit is none { fails == customers.has_lock_conflict(accounts) }
 
+  // A plan never has more accounts changing hands than the limit.
+  claim if succeeds and limit is some(given) {
+    result.plan.changes().size <= given.in_accounts(accounts.size)
+  }
+
+  // A limit is refused only if no plan could meet it.
+  claim if fails TooLow { forced: least } {
+    limit is some(given)
+      and given.in_accounts(accounts.size) < least
+      and moves.is_unavoidable(least, reps, accounts)
+  }
+
+  // If the plan without the limit is within it, that's the plan.
+  claim if succeeds { (result.comparison is none) == (limit is none) }
+  claim if succeeds and result.comparison is some(comparison) {
+    comparison.limit == limit
+      and (identical(result.plan, comparison.usual)
+        or comparison.usual.changes().size > comparison.limit.in_accounts(accounts.size))
+  }
+
   grouped = customers.group(accounts)
   most_moves = limit?.in_accounts(accounts.size) else accounts.size
   forced = moves.forced(reps, accounts, grouped)
-  if most_moves < forced { fail TooLow { forced } }
+  if limit is not none and most_moves < forced { fail TooLow { forced } }
 
   distances = Costs.new(reps, accounts, grouped)
   quotas = balance.quotas(reps, accounts, tolerance)
@@ -66,6 +86,11 @@ fn within_limit(
   most_moves: Int,
 ) -> Plan {
   proved require grouped.describes(usual.accounts)
+  proved require handovers.has_no_needless_move(usual, tolerance)
+  claim identical(result.reps, usual.reps), identical(result.accounts, usual.accounts)
+  claim handovers.has_no_needless_move(result, tolerance)
+  claim result.changes().size <= most_moves
+  claim identical(result, usual) or usual.changes().size > most_moves
 
   if usual.changes().size <= most_moves { return usual }
   quotas = balance.quotas(usual.reps, usual.accounts, tolerance)

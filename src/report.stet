@@ -187,6 +187,26 @@ type Turnover {
 }
 
 fn turnovers(plan: Plan) -> List<Turnover> {
+  // Today's workload, plus the work in, less the work out, is the planned workload.
+  claim result.size == plan.reps.size
+  claim every rep, turnover in result {
+    turnover.work_today + turnover.work_in - turnover.work_out == balance.load_of(plan, rep)
+  }
+
+  // Today's workload and the work in are those of the right accounts, and so the work out is too.
+  claim every rep, turnover in result {
+    turnover.work_today == range_list(0, plan.accounts.size).sum(i => {
+      if plan.accounts[i].holder.rep() == rep { plan.accounts[i].workload.units } else { 0 }
+    })
+  }
+
+  claim every rep, turnover in result {
+    turnover.work_in == range_list(0, plan.accounts.size).sum(i => {
+      is_new = plan.rep_of[i] == rep and plan.accounts[i].holder.rep() != rep
+      if is_new { plan.accounts[i].workload.units } else { 0 }
+    })
+  }
+
   var totals = List.filled(plan.reps.size, Turnover {})
   for at, account in plan.accounts {
     (after, work) = (plan.rep_of[at], account.workload.units)
@@ -205,6 +225,17 @@ fn turnovers(plan: Plan) -> List<Turnover> {
 }
 
 fn gain_rows(plan: Plan) -> List<List<Text>> {
+  // Below the header, each representative has a row with their own turnover.
+  claim result.size == plan.reps.size + 1
+  claim every at, turnover in turnovers(plan) {
+    row = result[at + 1]
+    row.size == 6
+      and row[0] == plan.reps[at].id
+      and row[1] == amount(turnover.work_today)
+      and row[3] == amount(turnover.work_in)
+      and row[5] == amount(turnover.work_out)
+  }
+
   var rows: List<List<Text>> = [
     ["Rep", "Workload today", "Accounts in", "Work in", "Accounts out", "Work out"],
   ]
