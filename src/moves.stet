@@ -95,7 +95,6 @@ pub fn forced(reps: [Rep], accounts: [Account], grouped: Customers) -> Int {
       }
     } by {
       if identical(plan.reps, reps) and identical(plan.accounts, accounts) {
-        adds_customer(plan, grouped, customer, accounts.size)
         has_one_rep(plan, grouped, customer, members, least)
       }
     }
@@ -133,17 +132,6 @@ proof fn counts_all(plan: Plan, grouped: Customers) {
     i => is_moved(plan, i),
     i => grouped.of_account[i] < grouped.locks.size and is_moved(plan, i),
   )
-}
-
-proof fn adds_customer(plan: Plan, grouped: Customers, customer: Int, count: Int) {
-  require grouped.of_account.size == plan.accounts.size, 0 <= count <= plan.accounts.size
-  claim range_list(0, count).count(i => grouped.of_account[i] < customer + 1 and is_moved(plan, i))
-    == range_list(0, count).count(i => grouped.of_account[i] < customer and is_moved(plan, i))
-      + range_list(0, count)
-        .filter(i => grouped.of_account[i] == customer)
-        .count(i => is_moved(plan, i))
-
-  if count > 0 { adds_customer(plan, grouped, customer, count - 1) }
 }
 
 // A plan gives all of a customer to one representative, who has its lock or else has capacity.
