@@ -92,6 +92,7 @@
   - An unlocked dormant customer goes to the holder with most of its branches, in place of the rule
     above. A tie goes to the nearest, to within a millimeter and not the 2%, and then to the first
     in the representatives' file. With no holder, it goes where it would without the option.
+  - The search may miss the best plan, so a higher limit doesn't always give a better one.
 - The handicaps are always those of the plan without the option.
 - After Travel, the report compares the plan with the one without the option, and gives each
   representative's gains and losses. An account that nobody on the team has today is a gain for

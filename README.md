@@ -8,6 +8,7 @@ that change hands and any imbalance that remains.
     stet build
     tmp/main examples/accounts.csv examples/reps.csv
     tmp/main examples/accounts.csv examples/reps.csv --band 10 --out tmp/plan.csv
+    tmp/main examples/accounts.csv examples/reps.csv --max-moves 4
 
 The first run's report begins:
 
@@ -26,12 +27,29 @@ The first run's report begins:
   count as 54.8 km farther from her than they are.
 - **Travel** is the great-circle distance from the base to each account, one way. The plan tries to
   minimize its average weighted by workload, since more work means more visits.
+- `--max-moves` limits how many accounts change hands, as the next section describes.
 - `--out` saves a CSV with each account's `id`, `rep`, `previous_rep` and `km`.
 - The exit code is 0 for a balanced plan, 1 for one that isn't, 2 for bad input and 3 if output
   couldn't be written.
 
 On four cores, 20,000 accounts and 100 representatives take 2 to 8 seconds. 100,000 and 500 take
 15 to 50 seconds, and 560 to 900 MB, depending on the map.
+
+## Limiting the changes of hands
+`--max-moves 20` lets at most 20 accounts change hands, and `--max-moves 7.5%` that part of all the
+accounts, rounded down. Every branch counts, as do dormant accounts and those whose representative
+is blank or departed.
+
+Some moves are **forced**, to gather a customer's branches or to cover accounts that nobody can
+keep. A limit below those is refused with exit code 2, and the message says how many there are.
+
+If the usual plan is within the limit, you get that plan. Otherwise a second search looks within the
+limit for balance, or else for the least total of "Outside by", and then for the least weighted
+travel. **The limit outranks balance,** so the plan may exit with 1. It spends no move on a dormant
+customer, and may leave a shared office mixed. The handicaps are still the usual plan's.
+
+The report gains two tables after Travel. "Limit on moves" compares the plan with the usual one, and
+"Gains and losses" gives each representative's workload today, and what comes in and goes out.
 
 ## Input
 Both files are UTF-8 CSV with a header row, and the columns may be in any order.
@@ -63,8 +81,10 @@ finish, so that the program never crashes or hangs is only tested.
   branches' work.
 
 **Proved of every run:**
-- Once the files are read, a list is refused exactly when two branches of one customer are locked to
-  different representatives.
+- Once the files are read, a list is refused if two branches of one customer are locked to different
+  representatives. The only other refusal is of a limit on moves that no plan could meet, and then
+  no plan has fewer moves than the number that it's refused with.
+- If the plan that the report calls "Without it" is within the limit, that's the plan.
 - One plan is drawn, and the exit code, the report and `--out` are all about that plan.
 - Unless output fails, the exit code is 0 if every workload is within the band, in exact arithmetic,
   and 1 if not. The report begins with "Balanced" or "NOT balanced" to match. A refusal or lost
@@ -74,13 +94,16 @@ finish, so that the program never crashes or hangs is only tested.
   It names the new representative.
 - The table of imbalance has one row for each representative outside the band, and for no other,
   with their workload.
+- With a limit, the table of gains and losses has a row for each representative. Their workload
+  today, plus the work in, less the work out, is their planned workload.
 - The CSV for `--out` reads back as one row for each account, with its id, its representative and
   its previous one, once the `'` is taken off any name that a spreadsheet would run as a formula.
 - Nothing is saved but `--out`, and that only after the system has said that it's neither input.
 
-**Checked on every run:** each chosen representative is on the team, and someone with a capacity of
-0 gets only the customers that are locked to them. It's proved that no plan breaks either rule,
-since the program would stop first. That the search never makes it stop is only tested.
+**Checked on every run:** each chosen representative is on the team, someone with a capacity of 0
+gets only the customers that are locked to them, and no more accounts change hands than the limit.
+It's proved that no plan breaks these rules, since the program would stop first. That the search
+never makes it stop is only tested, and so is that any limit that covers the forced moves is met.
 
 **Only tested:**
 - Reading the files and the command line, and which files are refused. That includes matching names,
@@ -97,11 +120,15 @@ since the program would stop first. That the search never makes it stop is only 
   them, and which of them gets it otherwise.
 - That a shared office is cut into wedges: exactly if the band leaves play, and with a few strays
   for teams of 4 at the edge of the band. A larger team at that edge may stay mixed.
+- With a limit: that "Without it" and the handicaps are what a run without the option gives, who
+  gets a dormant customer, and that if no move is forced, the total of "Outside by" is never above
+  today's.
 - That large chains or a very heavy account don't make a run far slower.
-- That the search ends with a good plan, as the next section describes.
+- That the search ends with a good plan, as the next two sections describe.
 
 One test runs the command on generated files, with 3 representatives and up to 10 accounts. It
 compares the exit code, `--out` and every word of the report but the handicaps with a plain model.
+Another does the same with a limit on moves.
 
 ## How good the search is
 The search is a heuristic, so **"NOT balanced" means that it found no balanced plan, and not that
@@ -136,3 +163,35 @@ The tests also require the search to:
   representatives
 - give a balanced plan with no more weighted travel, if today's is balanced and keeps branches
   together, on the small lists above
+
+## How good the search is with a limit
+This search is a heuristic too. It may miss a balanced plan when the limit barely allows one, and a
+higher limit can give slightly more travel than a lower one.
+
+`test/limit.py` draws a plan, and then lets the workloads drift, or has one representative leave or
+join. It plans again with **half the usual moves**, at a band of 5%. Measured on four cores, every
+such plan was balanced:
+
+| Accounts | Team | Lists | Change | Usual moves | More weighted travel | At worst | Time |
+|-:|-:|-:|-|-:|-:|-:|-:|
+| 2,000 | 25 | 40 | drift | 154 | 0.6% | 1.2% | 1.7× |
+| 2,000 | 25 | 40 | leaver | 288 | 1.3% | 3.9% | 1.7× |
+| 2,000 | 25 | 40 | joiner | 306 | 1.1% | 3.8% | 1.7× |
+| 20,000 | 100 | 4 | drift | 1,202 | 0.7% | 1.0% | 2.0× |
+| 20,000 | 100 | 4 | leaver | 1,333 | 0.5% | 1.3% | 2.1× |
+| 20,000 | 100 | 4 | joiner | 1,048 | 0.4% | 0.8% | 2.1× |
+| 100,000 | 500 | 1 | drift | 7,402 | 1.3% | 1.3% | 1.7× |
+| 100,000 | 500 | 1 | leaver | 3,139 | 0.1% | 0.1% | 1.5× |
+| 100,000 | 500 | 1 | joiner | 3,367 | 0.2% | 0.2% | 1.4× |
+
+The moves, the travel and the time are medians, and the last two are against a run without the
+option. The test requires balance and at most 5% more travel of 12 of the smallest lists of each
+kind, and a median of at most 3 times the processor's time.
+
+A small team has less room. With 5 representatives, half the usual moves can be fewer than a leaver
+forces, and the worst plan measured by hand had 49% more travel. The slowest runs measured took
+about 3 times as long, with 10,000 accounts and 4 representatives.
+
+Another test tries every plan for 100 lists with 2 or 3 representatives and 7 to 9 accounts. At each
+limit below the usual moves, it requires the least total of "Outside by", and then the least
+weighted travel, give or take the 2% margin.
