@@ -188,9 +188,10 @@ The moves, the travel and the time are medians, and the last two are against a r
 option. The test requires balance and at most 5% more travel of 12 of the smallest lists of each
 kind, and a median of at most 3 times the processor's time.
 
-A small team has less room. With 5 representatives, half the usual moves can be fewer than a leaver
-forces, and the worst plan measured by hand had 49% more travel. The slowest runs measured took
-about 3 times as long, with 10,000 accounts and 4 representatives.
+A small team has less room, and half the usual moves can be fewer than a leaver forces. Measured by
+hand with 5 representatives, the worst plan had 49% more travel on 50,000 accounts, and 121% on 40.
+With 10,000 accounts and 4 representatives, a run took 3 times as long. On a short list, the limit
+adds a few milliseconds.
 
 Another test tries every plan for 100 lists with 2 or 3 representatives and 7 to 9 accounts. At each
 limit below the usual moves, it requires the least total of "Outside by", and then the least
