@@ -1,5 +1,14 @@
 # Notes
 
+## Open question
+**What should `--protect` do when it would split a customer?** Two branches may be key accounts of
+different representatives today, or one may be a key account while another is locked to someone
+else. Then no plan keeps rules 2, 3 and 12, and the ticket doesn't say what gives way. For now the
+run is refused, as it would be with those accounts locked by hand, and the message names two of
+them. So a low cut-off is refused on a list with a split customer, until the cut-off is raised or
+the file gives those branches one `rep`. The alternative is to let the lock, or else the largest
+branch, decide, and to leave the other key accounts unprotected.
+
 ## Rules that must always hold
 1. Every account has exactly one representative, who is on the team.
 2. A locked account never moves.
@@ -17,6 +26,9 @@
 10. A limit is refused as too low only if no plan that keeps the rules could meet it.
 11. For every representative, today's workload, plus the work in, less the work out, is the planned
     workload.
+12. A protected account never changes hands.
+13. If no account is as large as `--protect`'s cut-off, the plan is the one that I'd get without the
+    option.
 
 ## Other rules
 - A capacity sets a share, and isn't a ceiling. So a team with too much work can be balanced with
@@ -97,3 +109,17 @@
 - After Travel, the report compares the plan with the one without the option, and gives each
   representative's gains and losses. An account that nobody on the team has today is a gain for
   someone, and nobody's loss.
+
+## With `--protect`
+- The cut-off is read as a workload is: from 0 to a trillion, with at most 4 decimals.
+- A key account is one whose own workload, and not its customer's, is the cut-off or more. At 0,
+  that includes dormant accounts.
+- A key account is protected, unless it's locked, or its representative is blank, departed or has a
+  capacity of 0. The report's second line counts the protected accounts, even if there are none.
+- Wherever these notes speak of a locked account or customer, a protected one is treated alike. So:
+  - Protection outranks balance, and holds in both of the plans that `--max-moves` compares.
+  - A protected branch holds its whole customer. Its other branches move to join it, and those
+    moves are forced. The report counts only the key branches as protected.
+  - Protected work counts as locked for the handicaps, and in the table of imbalance.
+- If a protected branch and another that's protected or locked have different representatives, the
+  run is refused with exit code 2, and nothing is saved.
