@@ -4,10 +4,10 @@ import ./roster { Account }
 
 pub data Customers {
   of_account: List<Size>,  // Each account's customer.
-  locks: List<Size?>,      // For each customer, the representative that a branch is locked to.
+  locks: List<Size?>,      // For each customer, who has a locked or protected branch of it.
 }
 
-// This account is locked to a different representative than an earlier branch of its customer.
+// This account has to stay with a different representative than an earlier branch of its customer.
 pub data LockConflict { account: Size }
 
 pub spec fn are_branches(a: Account, b: Account) -> Bool {
@@ -19,9 +19,12 @@ pub spec fn branches_of(accounts: [Account], at: Int) -> [Int] {
   range_list(0, accounts.size).filter(i => i == at or are_branches(accounts[i], accounts[at]))
 }
 
-// No plan could keep both of these accounts where they're locked, and their customer together.
+// No plan could keep both of these accounts where they have to stay, and their customer together.
 pub spec fn locks_clash(a: Account, b: Account) -> Bool {
-  are_branches(a, b) and a.holder is :locked(one) and b.holder is :locked(other) and one != other
+  are_branches(a, b)
+    and a.holder is :locked(one) | :protected(one)
+    and b.holder is :locked(other) | :protected(other)
+    and one != other
 }
 
 pub spec fn has_lock_conflict(accounts: [Account]) -> Bool {
@@ -36,7 +39,11 @@ pub spec fn Customers.describes(self, accounts: [Account]) -> Bool {
   @of_account.size == accounts.size
     and every i in 0..accounts.size {
       @of_account[i] < @locks.size
-        and if accounts[i].holder is :locked(rep) { @locks[@of_account[i]] == rep } else { true }
+        and if accounts[i].holder.lock() is some(rep) {
+          @locks[@of_account[i]] == rep
+        } else {
+          true
+        }
     }
     and every i in 0..accounts.size {
       every j in 0..accounts.size {
@@ -46,7 +53,7 @@ pub spec fn Customers.describes(self, accounts: [Account]) -> Bool {
     and every customer in 0..@locks.size {
       if @locks[customer] is some(rep) {
         any i in 0..accounts.size {
-          @of_account[i] == customer and accounts[i].holder == :locked(rep)
+          @of_account[i] == customer and accounts[i].holder.lock() == rep
         }
       }
     }
@@ -84,7 +91,7 @@ pub fn group(accounts: [Account]) -> Customers {
     var customer: Size = locks.size
     if account.customer is some(name) { customer = by_name.get_or_insert(name, customer) }
     if customer == locks.size { locks.push(none) }
-    if account.holder is :locked(rep) {
+    if account.holder.lock() is some(rep) {
       if locks[customer] is some(earlier) and earlier != rep { fail LockConflict { account: at } }
       locks[customer] = rep
     }

@@ -1,3 +1,4 @@
+import ./roster { Holder }
 import ./samples { account, branch }
 
 test "only branches share a customer, and one locked branch locks it" {
@@ -17,4 +18,11 @@ test "branches can't be locked to different representatives" {
   expect group([branch("a", :locked(0)), branch("a"), branch("a", :locked(1))]) fails LockConflict {
     account: 2,
   }
+}
+
+test "a protected branch holds its customer as a locked one does, and conflicts as one does" {
+  other: Holder = each(:locked(1), :protected(1))
+  expect group([branch("a", :held(0)), branch("a", :protected(1)), branch("a", other)]).locks == [1]
+  expect group([branch("a", :protected(0)), branch("a", other)]) fails LockConflict { account: 1 }
+  expect group([branch("a", other), branch("a", :protected(0))]) fails LockConflict { account: 1 }
 }

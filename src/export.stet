@@ -37,7 +37,7 @@ fn cells(plan: Plan) -> List<List<Text>> {
     match account.holder {
       :nobody => previous == ""
       :departed(name) => previous == name
-      :held(holder) | :locked(holder) =>
+      :held(holder) | :locked(holder) | :protected(holder) =>
         holder < plan.reps.size and previous == plan.reps[holder].id
     }
   }
@@ -48,7 +48,7 @@ fn cells(plan: Plan) -> List<List<Text>> {
     previous: Text = match account.holder {
       :nobody => ""
       :departed(name) => name
-      :held(holder) | :locked(holder) => plan.reps[holder].id
+      :held(holder) | :locked(holder) | :protected(holder) => plan.reps[holder].id
     }
 
     rows.push([account.id, rep.id, previous, rep.base.km_to(account.place).to_fixed(1)])

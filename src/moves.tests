@@ -48,3 +48,7 @@ test "a lock forces its customer's other branches to join it" {
   expect forced_for([:locked(0), :held(1), :held(1), :held(0)]) == 2
   expect forced_for([:locked(2), :held(2), :nobody]) == 1
 }
+
+test "so does a protected branch" {
+  expect forced_for([:protected(0), :held(1), :held(1), :held(0)]) == 2
+}

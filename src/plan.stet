@@ -17,6 +17,11 @@ pub type Plan {
     if @accounts[i].holder is :locked(rep) { @rep_of[i] == rep }
   }
 
+  // A protected account never changes hands.
+  claim every i in 0..@accounts.size {
+    if @accounts[i].holder is :protected(rep) { @rep_of[i] == rep }
+  }
+
   // Branches of one customer stay together.
   claim every i in 0..@accounts.size {
     every j in 0..@accounts.size {
@@ -82,6 +87,10 @@ pub fn Plan.new(
     }
   }
 
+  if accounts.any(account => account.holder is :protected(rep) and reps[rep].capacity == 0) {
+    panic("only representatives with capacity have protected accounts")
+  }
+
   branches = grouped.branches()
   chosen = List.filled_by(branches.size, customer => {
     grouped.locks[customer]
@@ -92,7 +101,7 @@ pub fn Plan.new(
   prove every i in 0..accounts.size { branches_of(accounts, i).has(i) }
   prove every i in 0..accounts.size {
     if grouped.locks[grouped.of_account[i]] is some(rep) {
-      any j in branches_of(accounts, i) { accounts[j].holder == :locked(rep) }
+      any j in branches_of(accounts, i) { accounts[j].holder.lock() == rep }
     }
   }
 
@@ -206,7 +215,7 @@ pub fn Plan.changes(self) -> List<Size> {
   claim every i in result { i < @accounts.size }
   claim every i in 0..@accounts.size {
     result.has(i) == match @accounts[i].holder {
-      :held(before) | :locked(before) => before != @rep_of[i]
+      :held(before) | :locked(before) | :protected(before) => before != @rep_of[i]
       :nobody | :departed(_) => true
     }
   }

@@ -14,6 +14,13 @@ test "a lock overrides the proposal, and brings the other branches along" {
   expect plan.changes() == [0, 3, 4]
 }
 
+test "protection overrides the proposal too, whether or not the account has work" {
+  accounts = [branch("a", :held(0)), branch("a", :protected(1)), account(0.0, 0, :protected(1))]
+  plan = Plan.new([rep(0.0), rep(100.0)], accounts, customers.group(accounts), [0, 0], 1.0)
+  expect plan.rep_of == [1, 1, 1]
+  expect plan.changes() == [0]
+}
+
 // Returns who gets a customer with these branches when the representative at 100 km is proposed,
 // and a handover has to save 2 km. The third representative has no capacity.
 fn owner(branches: [Account]) -> Size {

@@ -277,7 +277,7 @@ fn change_rows(plan: Plan) -> List<List<Text>> {
     from: Text = match account.holder {
       :nobody => "(nobody)"
       :departed(name) => "{name} (departed)"
-      :held(rep) | :locked(rep) => plan.reps[rep].id
+      :held(rep) | :locked(rep) | :protected(rep) => plan.reps[rep].id
     }
 
     rows.push([account.id, from, plan.reps[plan.rep_of[at]].id, amount(account.workload.units)])
@@ -309,7 +309,7 @@ fn imbalance_rows(plan: Plan, verdict: Verdict) -> List<List<Text>> {
   for at, account in plan.accounts {
     rep = plan.rep_of[at]
     var work = account.workload.units
-    if account.holder is :locked(_) { locked[rep] += work }
+    if account.holder.lock() is not none { locked[rep] += work }
     if account.customer is some(name) {
       work += by_customer.get(name) else 0
       by_customer[name] = work

@@ -10,12 +10,20 @@ pub type Amount = Quantity where 0 <= it <= 1_000_000_000_000
 pub data Rep { id: Text, base: Place, capacity: Amount }
 
 // Who has an account today. Someone who has departed isn't among the representatives.
-pub type Holder = nobody | departed(Text) | held(Size) | locked(Size)
+pub type Holder = nobody | departed(Text) | held(Size) | locked(Size) | protected(Size)
 
 pub fn Holder.rep(self) -> Size? {
   match self {
-    :held(rep) | :locked(rep) => rep
+    :held(rep) | :locked(rep) | :protected(rep) => rep
     :nobody | :departed(_) => none
+  }
+}
+
+// Who the account has to stay with. To a plan, protection is one more lock.
+pub fn Holder.lock(self) -> Size? {
+  match self {
+    :locked(rep) | :protected(rep) => rep
+    :nobody | :departed(_) | :held(_) => none
   }
 }
 
