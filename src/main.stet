@@ -1,4 +1,4 @@
-// territories ACCOUNTS REPS [--band PERCENT] [--max-moves LIMIT] [--out FILE]
+// territories ACCOUNTS REPS [--band PERCENT] [--max-moves LIMIT] [--protect WORKLOAD] [--out FILE]
 //
 // Exits with 0 for a balanced plan, 1 for one that isn't, 2 for bad input and 3 for lost output.
 import cli
@@ -10,7 +10,9 @@ import ./export
 import ./input { Sheet }
 import ./moves { Limit, TooLow }
 import ./planner
+import ./protection
 import ./report
+import ./roster { Account, Amount, Rep }
 
 // Draws compact sales territories with even workloads.
 data Options {
@@ -18,6 +20,7 @@ data Options {
   reps: cli.File,  // CSV with id, lat, lon and capacity
   band: balance.Tolerance = 5,  // how far a workload may be from its share
   max_moves: Limit?,  // the most accounts that may change hands, such as 20 or 7.5%
+  protect: Amount?,  // keep accounts with this workload or more where they are today
   out: cli.File?,  // also save each account's representative as CSV
 }
 
@@ -26,6 +29,7 @@ Options is cli.Cli {
   reps as "REPS",
   band as "--band PERCENT",
   max_moves as "--max-moves LIMIT",
+  protect as "--protect WORKLOAD",
   out as "-o --out FILE"
 }
 
@@ -70,6 +74,28 @@ fn print_report(text: Str) {
   }
 }
 
+// The account at `at` has to stay with a different representative than an earlier branch does.
+fn explain_conflict(reps: [Rep], accounts: [Account], at: Size) -> Text {
+  later = accounts[at]
+  earlier = accounts[..at].first_where(account => {
+    account.customer == later.customer and account.holder.lock() is not none
+  }) else panic("an earlier branch holds the customer")
+
+  if earlier.holder is :locked(_) and later.holder is :locked(_) {
+    return "{later.id} is locked to a different representative than another branch of its customer"
+  }
+
+  "--protect would split a customer: {why_held(reps, earlier)}, but {why_held(reps, later)}"
+}
+
+fn why_held(reps: [Rep], account: Account) -> Text {
+  match account.holder {
+    :locked(rep) => "{account.id} is locked to {reps[rep].id}"
+    :protected(rep) => "{account.id} is a key account with {reps[rep].id}"
+    else => panic("only a locked or protected account has to stay")
+  }
+}
+
 fn run(options: Options) -> u8 {
   // One plan is drawn from what was read. The exit code, the report and --out are all about it.
   claim planner.draw.calls.size <= 1
@@ -77,7 +103,9 @@ fn run(options: Options) -> u8 {
   claim before planner.draw(_, _, _, limit) { limit == options.max_moves }
   claim before planner.draw(reps, accounts, _, _) {
     any input.read_reps(_) returned sheet { identical(sheet.rows, reps) }
-      and any input.read_accounts(_, _) returned sheet { identical(sheet.rows, accounts) }
+      and any input.read_accounts(_, _) returned sheet {
+        identical(protection.apply(reps, sheet.rows, options.protect), accounts)
+      }
   }
 
   claim if succeeds {
@@ -95,6 +123,7 @@ fn run(options: Options) -> u8 {
           balance.judge(drawing.plan, band),
           band,
           drawing.comparison,
+          options.protect is not none,
         )
     }
   }
@@ -126,10 +155,12 @@ fn run(options: Options) -> u8 {
   }
 
   reps = load(options.reps, text => input.read_reps(text))
-  accounts = load(options.accounts, text => input.read_accounts(text, reps))
+  listed = load(options.accounts, text => input.read_accounts(text, reps))
+  accounts = protection.apply(reps, listed, options.protect)
   drawing = planner.draw(reps, accounts, options.band, options.max_moves) catch refusal {
     fail Failure.refused(match refusal {
-      LockConflict(conflict) => "{options.accounts}: {accounts[conflict.account].id} is locked to a different representative than another branch of its customer"
+      LockConflict(conflict) =>
+        "{options.accounts}: {explain_conflict(reps, accounts, conflict.account)}"
       TooLow(low) =>
         "--max-moves has to be at least {low.forced} to cover the moves that are forced"
     })
@@ -140,7 +171,14 @@ fn run(options: Options) -> u8 {
 
   verdict = balance.judge(drawing.plan, options.band)
   print_report(
-    report.describe(drawing.plan, drawing.handicaps, verdict, options.band, drawing.comparison)
+    report.describe(
+      drawing.plan,
+      drawing.handicaps,
+      verdict,
+      options.band,
+      drawing.comparison,
+      options.protect is not none,
+    )
   )
   if verdict.is_balanced() { 0 } else { 1 }
 }

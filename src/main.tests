@@ -983,3 +983,84 @@ test "a limit too low for balance leaves the least total outside the band" with 
     reps: "{north_and_south}Cleo,41,-88,100\n",
   )
 }
+
+const west_and_east = "id,lat,lon,capacity\nAnn,40,-88,150\nBob,40,-86,150\n"
+
+// Ann has too much. The usual plan gives Mill to Bob.
+const ann_has_two_keys =
+  "Hotel,40,-87.9,60,,Ann,\nForge,40,-87.5,20,,Ann,\nDairy,40,-87.4,20,,Ann,\n"
+    + "Mill,40,-87.1,40,,Ann,\nPrint,40,-86.2,25,,Bob,\nQuarry,40,-86.1,35,,Bob,\n"
+
+test "key accounts stay, and the rest are planned around them" with scenarios {
+  with_files("{header}{ann_has_two_keys}", () => {
+    expect run_command("accounts reps --protect 40") == CommandResult {
+      stdout: """
+        Balanced: every workload is within 5% of its share.
+        6 accounts (0 locked, 2 protected), 2 representatives.
+
+        Territories
+        Rep  Accounts  Capacity  Workload  Off share  Handicap km  Travel km
+        Ann         2       150       100       0.0%          0.0       85.2
+        Bob         4       150       100       0.0%        -85.9      272.6
+
+        Ann: Hotel, Mill
+        Bob: Forge, Dairy, Print, Quarry
+
+        Travel
+                 Accounts  Total km  Average km, by workload
+        Today           6     204.4                     30.9
+        Planned         6     357.8                     46.2
+
+        Accounts that change hands: 2
+        Account  From  To   Workload
+        Forge    Ann   Bob        20
+        Dairy    Ann   Bob        20
+
+        Imbalance that remains: none
+
+        """,
+    }
+  }, reps: west_and_east)
+}
+
+test "a cut-off is accepted exactly if it would be as a workload" with scenarios {
+  (spellings, exit_code) =
+    each(("0 40.0001 007 .5 +4 4e1 1e12 1.50000", 0), ("10% -1 0.00001 2e12 1e99 NaN few ", 2))
+  for spelling in spellings.split(' ') {
+    with_files("{header}a,0,0,{spelling},,Ann,\n", () => {
+      expect run_command("accounts reps --band 100").exit_code == exit_code
+    })
+
+    with_files("{header}a,0,0,1,,Ann,\n", () => {
+      ran = run_command("accounts reps --band 100 --protect={spelling}")
+      expect ran.exit_code == exit_code
+      expect exit_code == 0 or (ran.stdout == "" and ran.stderr.contains("--protect"))
+    })
+  }
+}
+
+test "protection that would split a customer is refused, and nothing is saved" with scenarios {
+  (first_lock, last_lock, reason) = each(
+    ("", "", "a is a key account with Ann, but c is a key account with Bob"),
+    ("yes", "", "a is locked to Ann, but c is a key account with Bob"),
+    ("", "yes", "a is a key account with Ann, but c is locked to Bob"),
+  )
+  rows = "x,0,0,9,,Bob,\nb,0,0,1,Acme,Bob,\n"
+    + "a,0,0,9,Acme,Ann,{first_lock}\nc,0,1,9,acme,Bob,{last_lock}\n"
+  with_files("{header}{rows}", () => {
+    expect run_command("accounts reps --protect 9 --out plan")
+      == refusal("accounts: --protect would split a customer: {reason}")
+    expect read_file("plan") is none
+    expect run_command("accounts reps --protect 9.0001 --band 100").exit_code == 0
+  })
+}
+
+test "a key branch forces its customer's other branches to join it" with scenarios {
+  rows = "a,0,0.9,9,Acme,Ann,\nb,0,0.9,1,Acme,Bob,\nc,0,0.9,1,Acme,Bob,\nd,0,0.1,11,,Bob,\n"
+  with_files("{header}{rows}", () => {
+    report = run_command("accounts reps --protect 9").stdout
+    expect report.contains("(0 locked, 2 protected)") and report.contains("Ann: a, b, c\nBob: d\n")
+    expect run_command("accounts reps --protect 9 --max-moves 1")
+      == refusal("--max-moves has to be at least 2 to cover the moves that are forced")
+  })
+}

@@ -12,6 +12,7 @@ pub fn describe(
   verdict: Verdict,
   tolerance: Tolerance,
   comparison: Comparison?,
+  is_protecting: Bool,
 ) -> Text {
   proved require verdict.describes(plan, tolerance)
 
@@ -29,7 +30,7 @@ pub fn describe(
   claim comparison is none or result.contains(figures(gain_rows(plan)))
 
   [
-    headline(verdict, tolerance) + summary(plan, verdict),
+    headline(verdict, tolerance) + summary(plan, verdict, is_protecting),
     "Territories\n{figures(territory_rows(plan, handicaps, verdict))}",
     listing(plan),
     travel(plan) + limit_tables(plan, tolerance, comparison),
@@ -50,10 +51,14 @@ fn headline(verdict: Verdict, tolerance: Tolerance) -> Text {
   }
 }
 
-fn summary(plan: Plan, verdict: Verdict) -> Text {
+fn summary(plan: Plan, verdict: Verdict, is_protecting: Bool) -> Text {
   locked = plan.accounts.count(account => account.holder is :locked(_))
-  var text = "{plan.accounts.size.with_noun("account", "accounts")} ({locked} locked), "
-  text.add("{plan.reps.size.with_noun("representative", "representatives")}.\n")
+  var text = "{plan.accounts.size.with_noun("account", "accounts")} ({locked} locked"
+  if is_protecting {
+    text.add(", {plan.accounts.count(account => account.holder is :protected(_))} protected")
+  }
+
+  text.add("), {plan.reps.size.with_noun("representative", "representatives")}.\n")
 
   var overloaded = 0
   for at, rep in plan.reps { overloaded += Int(verdict.loads[at] > rep.capacity.units) }
