@@ -146,9 +146,11 @@ fn expect_lines(text: Str, expected: [Text]) {
 }
 
 test "the report, --out and the exit code agree with a plain model" (drawn: Force) with scenarios {
-  force = each(drawn, drawn.with_dormant_chains())
+  set_time_limit(120s)
+  given = each(drawn.without_cutoff(), drawn)
+  force = each(given, given.with_dormant_chains())
   with_files(force.accounts_csv(), () => {
-    ran = run_command("accounts reps --band {force.percent()} --out plan")
+    ran = run_command("accounts reps {force.options()} --out plan")
     expect read_file("accounts") == force.accounts_csv() and read_file("reps") == force.reps_csv()
     if force.refusal() is some(reason) {
       expect ran.exit_code == 2 and ran.stderr.contains(reason)
@@ -849,9 +851,10 @@ type Spare = Int where -1 <= it <= 3
 test "with a limit too, the run agrees with a plain model" (drawn: Force, spare: Spare)
     with scenarios {
   set_time_limit(120s)
-  force = each(drawn, drawn.with_dormant_chains(), drawn.with_nothing_forced())
+  given = each(drawn.without_cutoff(), drawn)
+  force = each(given, given.with_dormant_chains(), given.with_nothing_forced())
   with_files(force.accounts_csv(), () => {
-    command = "accounts reps --band {force.percent()}"
+    command = "accounts reps {force.options()}"
     if force.refusal() is some(reason) {
       ran = run_command("{command} --max-moves {spare.abs()}")
       expect ran.exit_code == 2 and ran.stderr.contains(reason) and ran.stdout == ""
@@ -1289,4 +1292,31 @@ test "a percentage is no cut-off" with scenarios {
     ran = run_command("accounts reps --protect 10%")
     expect ran.exit_code == 2 and ran.stdout == "" and ran.stderr.contains("--protect")
   }, reps: west_and_east)
+}
+
+// The exit code, --out, and all of the report but its second line.
+fn plan_for(force: Force, options: Str) -> (Int, Text?, List<Text>) {
+  var outputs: (Int, Text?, List<Text>) = (0, none, [])
+  with_files(force.accounts_csv(), () => {
+    ran = run_command("accounts reps {force.options()} {options} --out plan")
+    lines = ran.stdout.lines().filter(line => not line.ends_with("3 representatives."))
+    outputs = (ran.exit_code, read_file("plan"), lines.map(line => Text(line)))
+  }, reps: force.reps_csv())
+
+  outputs
+}
+
+test "protecting accounts gives the plan and the handicaps that locking them by hand does" (
+  drawn: Force,
+) with scenarios {
+  set_time_limit(120s)
+  (force, limit) = each((drawn, ""), (drawn.with_nothing_forced(), "--max-moves 1"))
+  expect plan_for(force, limit) == plan_for(force.locked_by_hand(), limit)
+}
+
+test "a cut-off above every account leaves the plan as it is without the option" (drawn: Force)
+    with scenarios {
+  set_time_limit(120s)
+  force = drawn.without_cutoff()
+  expect plan_for(force, "--protect 10.0001") == plan_for(force, "")
 }

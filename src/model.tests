@@ -29,7 +29,7 @@ data Member { base: Spot, capacity: Load }
 data Row { site: Spot, work: Load, customer: Chain?, holder: Holder }
 type Rows = List<Row> where it.size <= 10
 
-pub data Force { team: [Member; 3], rows: Rows, band: Width }
+pub data Force { team: [Member; 3], rows: Rows, band: Width, cutoff: Load? }
 
 const names: List<Text> = ["Ann", "Bob", "Cleo"]
 
@@ -81,7 +81,23 @@ pub fn Force.with_nothing_forced(take self) -> Force {
   self
 }
 
-pub fn Force.percent(self) -> Text { figure(@band.hundredths * 100) }
+fn Force.percent(self) -> Text { figure(@band.hundredths * 100) }
+
+pub fn Force.options(self) -> Text {
+  "--band {@percent()}" + (@cutoff.map(cutoff => " --protect {figure(cutoff.units)}") else "")
+}
+
+pub fn Force.without_cutoff(take self) -> Force { Force { ..self, cutoff: none } }
+
+// The file as its owner would have to edit it, if there were no --protect.
+pub fn Force.locked_by_hand(self) -> Force {
+  var by_hand = @without_cutoff()
+  for at, edit row in by_hand.rows {
+    if @is_protected(at) and row.holder is :held(seat) { row.holder = :locked(seat) }
+  }
+
+  by_hand
+}
 
 pub fn Force.reps_csv(self) -> Text {
   var text = "id,lat,lon,capacity\n"
@@ -114,15 +130,33 @@ fn Force.branches(self, at: Size) -> List<Size> {
   })
 }
 
+fn Force.is_protected(self, at: Size) -> Bool {
+  @cutoff is some(cutoff)
+    and @rows[at].work.units >= cutoff.units
+    and @rows[at].holder is :held(seat)
+    and @team[seat].capacity is not :zero
+}
+
+fn Force.has_to_stay(self, at: Size) -> Bool { @rows[at].holder is :locked(_) or @is_protected(at) }
+
+// Whether a locked or protected branch holds an account's customer to `seat`.
 fn Force.is_locked_to(self, at: Size, seat: Size) -> Bool {
-  @branches(at).any(other => @rows[other].holder is :locked(owner) and owner == seat)
+  @branches(at).any(other => @has_to_stay(other) and @rows[other].today() == seat)
 }
 
 // Why the input has to be refused, if it does, in words that the message has.
 pub fn Force.refusal(self) -> Text? {
   if @team.all(member => member.capacity is :zero) { return "no representative has any capacity" }
-  has_conflict = @positions().any(at => [0, 1, 2].count(seat => @is_locked_to(at, seat)) > 1)
-  if has_conflict { "is locked to a different representative" } else { none }
+
+  // The message is about the first branch that can't join the first one that has to stay.
+  for at in @positions().filter(at => @has_to_stay(at)) {
+    first = @branches(at).filter(other => @has_to_stay(other))[0]
+    if @rows[first].today() == @rows[at].today() { continue }
+    if @is_protected(first) or @is_protected(at) { return "would split a customer: a{first} is " }
+    return "a{at} is locked to a different representative"
+  }
+
+  none
 }
 
 // Who may have an account: whoever its customer is locked to, or else anyone with capacity.
@@ -310,6 +344,8 @@ fn Outcome.gains(self) -> List<Text> {
 fn Outcome.summary(self) -> List<Text> {
   (percent, outside) = (@force.percent(), @outside().size)
   locked = @force.rows.count(row => row.holder is :locked(_))
+  count = @force.positions().count(at => @force.is_protected(at))
+  protected = if @force.cutoff is none { "" } else { ", {count} protected" }
   over = [0, 1, 2].count(seat => @load(seat) > @force.team[seat].capacity.units)
   var lines: List<Text> = [
     match outside {
@@ -317,7 +353,7 @@ fn Outcome.summary(self) -> List<Text> {
       1 => "NOT balanced: 1 workload is more than {percent}% off share."
       else => "NOT balanced: {outside} workloads are more than {percent}% off share."
     },
-    "{@force.rows.size.with_noun("account")} ({locked} locked), 3 representatives.",
+    "{@force.rows.size.with_noun("account")} ({locked} locked{protected}), 3 representatives.",
   ]
   if over == 1 {
     lines.push("Warning: 1 representative has more work than capacity.")
@@ -398,7 +434,7 @@ fn Outcome.imbalance(self) -> List<Text> {
   ]
   for seat in @outside() {
     (load, (share, scale)) = (@load(seat), @share(seat))
-    locked = @work(@territory(seat).filter(at => @force.rows[at].holder is :locked(_)))
+    locked = @work(@territory(seat).filter(at => @force.has_to_stay(at)))
     largest = @territory(seat).map(at => @work(@force.branches(at))).max() else 0
     (low, high) = @allowed(seat)
     allowed = if low > high { "too narrow" } else { "{figure(low)} to {figure(high)}" }
