@@ -108,6 +108,23 @@ fn run(options: Options) -> u8 {
       }
   }
 
+  // A key account stays with its representative, if they have capacity.
+  claim if succeeds {
+    any planner.draw(reps, _, _, _) returned drawing {
+      any input.read_accounts(_, _) returned sheet {
+        protection.keeps_key_accounts(drawing.plan.rep_of, reps, sheet.rows, options.protect)
+      }
+    }
+  }
+
+  // If there's no key account, the plan is drawn from just what it is without --protect.
+  claim before planner.draw(_, accounts, _, _) {
+    any input.read_accounts(_, _) returned sheet {
+      identical(sheet.rows, accounts)
+        or any account in sheet.rows { protection.is_key(account, options.protect) }
+    }
+  }
+
   claim if succeeds {
     any planner.draw(_, _, _, _) returned drawing {
       result == if balance.is_balanced(drawing.plan, options.band) { 0 } else { 1 }
