@@ -31,9 +31,9 @@ def write(name, rows):
         writer.writerows(rows)
 
 
-def plan():
+def plan(*options):
     command = [os.environ["PROGRAM"], "accounts.csv", "reps.csv", "--band", "2", "--out", "plan.csv"]
-    report = subprocess.run(command, check=True, capture_output=True, text=True).stdout
+    report = subprocess.run([*command, *options], check=True, capture_output=True, text=True).stdout
     with open("plan.csv", encoding="utf-8-sig", newline="") as file:
         return report, list(csv.DictReader(file))
 
@@ -102,6 +102,12 @@ write("accounts.csv", [{**account, "rep": row["rep"]} for account, row in zip(ac
 report, rows = plan()
 assert report.startswith("Balanced")
 assert sum(row["rep"] != row["previous_rep"] for row in rows) < ACCOUNTS / 100
+
+# A cut-off that no account reaches changes nothing, and one of 0 leaves everything where it is.
+assert plan("--protect", "1e12")[1] == rows
+report, rows = plan("--protect", "0")
+assert f"({ACCOUNTS // 25} locked, {ACCOUNTS - ACCOUNTS // 25} protected)" in report
+assert all(row["rep"] == row["previous_rep"] for row in rows)
 
 # Dormant accounts that are with their nearest bases stay there, whatever the handicaps.
 dormant = [

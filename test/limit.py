@@ -1,5 +1,6 @@
 #!/usr/bin/env python3
 """Replans a sales force a year on with half the usual moves, and checks the result independently.
+After drift, it also replans with the key accounts protected.
 
 To measure other sizes, as for README.md, pass the numbers of accounts, representatives and maps."""
 import csv
@@ -97,6 +98,16 @@ def years(seed):
     yield "joiner", accounts, reps + [rep("New")]
 
 
+def check_protection(accounts, reps, limit):
+    """Protects the largest 5% of the accounts, with and without the limit."""
+    cutoff = sorted(account["workload"] for account in accounts)[-ACCOUNTS // 20]
+    keys = [at for at, account in enumerate(accounts) if account["workload"] >= cutoff]
+    for options in [], ["--max-moves", str(limit)]:
+        protected = Run(accounts, reps, "--protect", str(cutoff), *options)
+        assert all(protected.rows[at]["rep"] == accounts[at]["rep"] for at in keys)
+        assert not options or protected.moves <= limit
+
+
 results = {"drift": [], "leaver": [], "joiner": []}
 for seed in range(MAPS):
     for change, accounts, reps in years(seed):
@@ -104,6 +115,8 @@ for seed in range(MAPS):
         limited = Run(accounts, reps, "--max-moves", str(usual.moves // 2))
         assert limited.moves <= usual.moves // 2
         results[change].append((usual, limited))
+        if change == "drift":
+            check_protection(accounts, reps, usual.moves // 2)
     again = Run(accounts, reps, "--max-moves", str(usual.moves // 2))
     assert again.rows == limited.rows, "the same input gave a different plan"
 
