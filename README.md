@@ -9,6 +9,7 @@ that change hands and any imbalance that remains.
     tmp/main examples/accounts.csv examples/reps.csv
     tmp/main examples/accounts.csv examples/reps.csv --band 10 --out tmp/plan.csv
     tmp/main examples/accounts.csv examples/reps.csv --max-moves 4
+    tmp/main examples/accounts.csv examples/reps.csv --protect 70
 
 The first run's report begins:
 
@@ -28,6 +29,7 @@ The first run's report begins:
 - **Travel** is the great-circle distance from the base to each account, one way. The plan tries to
   minimize its average weighted by workload, since more work means more visits.
 - `--max-moves` limits how many accounts change hands, as the next section describes.
+- `--protect` keeps the largest accounts where they are, as the section after that describes.
 - `--out` saves a CSV with each account's `id`, `rep`, `previous_rep` and `km`.
 - The exit code is 0 for a balanced plan, 1 for one that isn't, 2 for bad input and 3 if output
   couldn't be written.
@@ -51,6 +53,24 @@ customer, and may leave a shared office mixed. The handicaps are still the usual
 The report gains two tables after Travel. "Limit on moves" compares the plan with the usual one, and
 "Gains and losses" gives each representative's workload today, and what comes in and goes out.
 
+## Protecting key accounts
+`--protect 70` keeps every account whose own workload is 70 or more with the representative who has
+it today, and plans the rest around them. The cut-off is written like a workload, and may be 0. An
+account isn't protected if its representative is blank, departed or has a capacity of 0.
+
+The plan is the one that you'd get by locking those accounts in the file. So:
+- **Protection outranks balance,** and the plan may exit with 1. Protected work counts as locked for
+  the handicaps, and in the table of imbalance.
+- A protected branch holds its whole customer, and the other branches move to join it.
+- With `--max-moves`, those moves are forced, and key accounts are protected in both plans.
+- **A cut-off that would split a customer is refused** with exit code 2. That's when a protected
+  branch and another that's protected or locked have different representatives. The message names
+  two of them. Raise the cut-off, or give those branches the same `rep`.
+
+The report's second line counts the protected accounts. One that's locked counts only as locked.
+
+    14 accounts (1 locked, 5 protected), 3 representatives.
+
 ## Input
 Both files are UTF-8 CSV with a header row, and the columns may be in any order.
 
@@ -73,7 +93,7 @@ finish, so that the program never crashes or hangs is only tested.
 
 **Proved of every plan:**
 - Every account has exactly one representative.
-- A locked account never moves, and the branches of one customer stay together.
+- A locked or protected account never moves, and the branches of one customer stay together.
 - A customer with no work never goes to someone who has none of it and is no nearer than someone
   with capacity who has a branch. Its distance is the average of its branches'.
 - A customer with work never goes to someone who has none of it and is no nearer than someone who
@@ -81,9 +101,13 @@ finish, so that the program never crashes or hangs is only tested.
   branches' work.
 
 **Proved of every run:**
-- Once the files are read, a list is refused if two branches of one customer are locked to different
-  representatives. The only other refusal is of a limit on moves that no plan could meet, and then
-  no plan has fewer moves than the number that it's refused with.
+- Once the files are read, a list is refused if two branches of one customer are locked or protected
+  with different representatives. The only other refusal is of a limit on moves that no plan could
+  meet, and then no plan has fewer moves than the number that it's refused with.
+- With `--protect`, an account that's as large as the cut-off stays with its representative, if they
+  have capacity. No other account is protected.
+- If no account is as large as the cut-off, the plan is drawn from exactly the same lists as without
+  the option.
 - If the plan that the report calls "Without it" is within the limit, that's the plan.
 - One plan is drawn, and the exit code, the report and `--out` are all about that plan.
 - Unless output fails, the exit code is 0 if every workload is within the band, in exact arithmetic,
@@ -123,12 +147,14 @@ never makes it stop is only tested, and so is that any limit that covers the for
 - With a limit: that "Without it" and the handicaps are what a run without the option gives, who
   gets a dormant customer, and that if no move is forced, the total of "Outside by" is never above
   today's.
+- With `--protect`: that the plan and the rest of the report are what locking the same accounts by
+  hand gives, the count of protected accounts, and which accounts a refusal names.
 - That large chains or a very heavy account don't make a run far slower.
 - That the search ends with a good plan, as the next two sections describe.
 
 One test runs the command on generated files, with 3 representatives and up to 10 accounts. It
 compares the exit code, `--out` and every word of the report but the handicaps with a plain model.
-Another does the same with a limit on moves.
+Another does the same with a limit on moves. Both try their lists with and without `--protect`.
 
 ## How good the search is
 The search is a heuristic, so **"NOT balanced" means that it found no balanced plan, and not that
