@@ -94,21 +94,20 @@ finish, so that the program never crashes or hangs is only tested.
 **Proved of every plan:**
 - Every account has exactly one representative.
 - A locked or protected account never moves, and the branches of one customer stay together.
-- A customer with no work never goes to someone who has none of it and is no nearer than someone
-  with capacity who has a branch. Its distance is the average of its branches'.
-- A customer with work never goes to someone who has none of it and is no nearer than someone who
-  has a branch, if both would be within the band without that move. Its distance is weighted by its
-  branches' work.
+- A customer with no work goes to someone new only if they're nearer than everyone with capacity who
+  has a branch of it today. Its distance is the average of its branches'.
+- A customer with work goes to someone new only for distance or for balance. Take anyone who has a
+  branch of it today: either the new representative is nearer, or giving the customer back would
+  leave one of the two outside the band. Its distance is weighted by its branches' work.
 
 **Proved of every run:**
 - Once the files are read, a list is refused if two branches of one customer are locked or protected
   with different representatives. The only other refusal is of a limit on moves that no plan could
-  meet, and then no plan has fewer moves than the number that it's refused with.
+  meet.
 - With `--protect`, an account that's as large as the cut-off stays with its representative, if they
   have capacity. No other account is protected.
 - If no account is as large as the cut-off, the plan is drawn from exactly the same lists as without
   the option.
-- If the plan that the report calls "Without it" is within the limit, that's the plan.
 - One plan is drawn, and the exit code, the report and `--out` are all about that plan.
 - Unless output fails, the exit code is 0 if every workload is within the band, in exact arithmetic,
   and 1 if not. The report begins with "Balanced" or "NOT balanced" to match. A refusal or lost
@@ -126,12 +125,14 @@ finish, so that the program never crashes or hangs is only tested.
 
 **Checked on every run:** each chosen representative is on the team, someone with a capacity of 0
 gets only the customers that are locked to them, and no more accounts change hands than the limit.
-It's proved that no plan breaks these rules, since the program would stop first. That the search
-never makes it stop is only tested, and so is that any limit that covers the forced moves is met.
+It's proved that the program would stop sooner than give a plan that breaks one of these rules. It's
+only tested that it never has to, and so that any limit that covers the forced moves gets a plan.
 
 **Only tested:**
 - Reading the files and the command line, and which files are refused. That includes matching names,
-  which decides which accounts are branches of one customer, and who has each today.
+  which decides which accounts are branches of one customer, and who has each today. It also
+  includes that `--max-moves 20` is taken as 20.
+- What a refusal says, such as the number of forced moves and the accounts that it names.
 - Writing a workload as digits, lining up the tables, and all of the report that isn't named above,
   such as the lists of accounts, the counts, the shares and the travel.
 - That the CSV's text is what reaches the file, whole or not at all.
@@ -144,11 +145,13 @@ never makes it stop is only tested, and so is that any limit that covers the for
   them, and which of them gets it otherwise.
 - That a shared office is cut into wedges: exactly if the band leaves play, and with a few strays
   for teams of 4 at the edge of the band. A larger team at that edge may stay mixed.
-- With a limit: that "Without it" and the handicaps are what a run without the option gives, who
-  gets a dormant customer, and that if no move is forced, the total of "Outside by" is never above
-  today's.
+- That you get the usual plan if it's within the limit. It's proved that a first plan is kept if it
+  fits, but not that this plan, the row "Without it" or the handicaps are what a run without the
+  option gives.
+- With a limit: who gets a customer with no work, and that if no move is forced, the total of
+  "Outside by" is never above today's.
 - With `--protect`: that the plan and the rest of the report are what locking the same accounts by
-  hand gives, the count of protected accounts, and which accounts a refusal names.
+  hand gives, and the count of protected accounts.
 - That large chains or a very heavy account don't make a run far slower.
 - That the search ends with a good plan, as the next two sections describe.
 
