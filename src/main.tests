@@ -1320,3 +1320,135 @@ test "a cut-off above every account leaves the plan as it is without the option"
   force = drawn.without_cutoff()
   expect plan_for(force, "--protect 10.0001") == plan_for(force, "")
 }
+
+// Big is a little too large even for Ann, who has it and has the most capacity. It's at Bob's base.
+const big_market = """
+  id,lat,lon,workload,rep
+  Big,40,-80,118,Ann
+  Mill,40,-81,46,Bob
+  Yard,40.2,-82,41,Bob
+  Forge,41,-85.5,50,Cy
+  Depot,40.8,-86,45,Cy
+
+  """
+
+const big_team = "id,lat,lon,capacity\nAnn,40,-90,110\nBob,40,-80,90\nCy,41,-85,100\n"
+
+test "a very large account isn't moved to where it does more harm" with scenarios {
+  with_files(big_market, () => {
+    expect run_command("accounts reps") == CommandResult {
+      exit_code: 1,
+      stdout: """
+        NOT balanced: 1 workload is more than 5% off share.
+        5 accounts (0 locked), 3 representatives.
+        Warning: 1 representative has more work than capacity.
+
+        Territories
+        Rep  Accounts  Capacity  Workload  Off share  Handicap km  Travel km
+        Ann         1       110       118      +7.3%            -      851.4
+        Bob         2        90        87      -3.3%          0.0      256.7
+        Cy          2       100        95      -5.0%          0.0      128.9
+
+        Ann: Big
+        Bob: Mill, Yard
+        Cy: Forge, Depot
+
+        Travel
+                 Accounts  Total km  Average km, by workload
+        Today           5    1237.0                    391.4
+        Planned         5    1237.0                    391.4
+
+        Accounts that change hands: 0
+
+        Imbalance that remains
+        Rep  Workload  Locked  Largest customer         Allowed  Outside by
+        Ann       118       0               118  104.5 to 115.5    2.5 over
+
+        """,
+    }
+  }, big_team)
+}
+
+test "nor is it under a limit that allows the move" with scenarios {
+  with_files(big_market, () => {
+    expect run_command("accounts reps --max-moves 5") == CommandResult {
+      exit_code: 1,
+      stdout: """
+        NOT balanced: 1 workload is more than 5% off share.
+        5 accounts (0 locked), 3 representatives.
+        Warning: 1 representative has more work than capacity.
+
+        Territories
+        Rep  Accounts  Capacity  Workload  Off share  Handicap km  Travel km
+        Ann         1       110       118      +7.3%            -      851.4
+        Bob         2        90        87      -3.3%          0.0      256.7
+        Cy          2       100        95      -5.0%          0.0      128.9
+
+        Ann: Big
+        Bob: Mill, Yard
+        Cy: Forge, Depot
+
+        Travel
+                 Accounts  Total km  Average km, by workload
+        Today           5    1237.0                    391.4
+        Planned         5    1237.0                    391.4
+
+        Limit on moves: 5 (0 forced)
+                        Moves  Reps outside the band  Average km, by workload
+        With the limit      0                      1                    391.4
+        Without it          0                      1                    391.4
+
+        Gains and losses
+        Rep  Workload today  Accounts in  Work in  Accounts out  Work out
+        Ann             118            0        0             0         0
+        Bob              87            0        0             0         0
+        Cy               95            0        0             0         0
+
+        Accounts that change hands: 0
+
+        Imbalance that remains
+        Rep  Workload  Locked  Largest customer         Allowed  Outside by
+        Ann       118       0               118  104.5 to 115.5    2.5 over
+
+        """,
+    }
+  }, big_team)
+}
+
+test "nor when a small account that nobody has is added" with scenarios {
+  with_files("{big_market}New,41,-85.1,2,\n", () => {
+    expect run_command("accounts reps") == CommandResult {
+      exit_code: 1,
+      stdout: """
+        NOT balanced: 1 workload is more than 5% off share.
+        6 accounts (0 locked), 3 representatives.
+        Warning: 1 representative has more work than capacity.
+
+        Territories
+        Rep  Accounts  Capacity  Workload  Off share  Handicap km  Travel km
+        Ann         1       110       118      +6.6%            -      851.4
+        Bob         2        90        87      -4.0%       -143.2      256.7
+        Cy          3       100        97      -3.6%          0.0      137.3
+
+        Ann: Big
+        Bob: Mill, Yard
+        Cy: Forge, Depot, New
+
+        Travel
+                                Accounts  Total km  Average km, by workload
+        Today                          5    1237.0                    391.4
+        Planned, same accounts         5    1237.0                    391.4
+        Planned                        6    1245.4                    388.9
+
+        Accounts that change hands: 1
+        Account  From      To  Workload
+        New      (nobody)  Cy         2
+
+        Imbalance that remains
+        Rep  Workload  Locked  Largest customer             Allowed  Outside by
+        Ann       118       0               118  105.1967 to 116.27   1.73 over
+
+        """,
+    }
+  }, big_team)
+}

@@ -20,3 +20,12 @@ pub fn account(east: F64, workload: Amount = 1, holder: Holder = :nobody) -> Acc
 pub fn branch(customer: Str, holder: Holder = :nobody) -> Account {
   Account { ..account(0.0, 1, holder), customer: Text(customer) }
 }
+
+// These two take degrees, as the files do.
+pub fn rep_at(lat: F64, lon: F64, capacity: Amount) -> Rep {
+  Rep { id: "rep", base: Place.at(lat, lon), capacity }
+}
+
+pub fn account_at(lat: F64, lon: F64, workload: Amount, holder: Holder = :nobody) -> Account {
+  Account { ..account(0.0, workload, holder), place: Place.at(lat, lon) }
+}
