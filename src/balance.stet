@@ -58,6 +58,21 @@ pub spec fn is_fair_load(plan: Plan, rep: Int, load: Int, tolerance: Tolerance) 
   )
 }
 
+spec fn load_today(plan: Plan, rep: Int) -> Int {
+  range_list(0, plan.accounts.size).sum(i => {
+    if plan.accounts[i].holder.rep() == rep { plan.accounts[i].workload.units } else { 0 }
+  })
+}
+
+// The total of "Outside by" is no more than it is today.
+pub spec fn is_as_balanced_as_today(plan: Plan, allowed: [Quota]) -> Bool {
+  team = range_list(0, allowed.size)
+  team.sum(rep => distance(allowed[rep].band, load_of(plan, rep)))
+    <= team.sum(rep => distance(allowed[rep].band, load_today(plan, rep)))
+}
+
+spec fn distance(to: Band, load: Int) -> Int { max(max(to.low - load, load - to.high), 0) }
+
 fn band(work: Int, capacity: Int, team: Int, tolerance: Tolerance) -> Band {
   require team > 0
   claim every load: Int {

@@ -878,9 +878,9 @@ test "with a limit too, the run agrees with a plain model" (drawn: Force, spare:
       expect saved == read_file("usual")
     } else {
       outcome = outcome.in_place_of(usual)
-      expect forced > 0 or outcome.total_outside() <= Outcome.of_today(force).total_outside()
     }
 
+    expect forced > 0 or outcome.total_outside() <= Outcome.of_today(force).total_outside()
     expect outcome.moved().size <= limit and outcome.keeps_the_rules()
     expect ran.exit_code == outcome.exit_code() and ran.stderr == ""
     expect_lines(saved.replace(",", " "), outcome.saved_lines())

@@ -1,8 +1,9 @@
 // Tests lists that can't be balanced, because of accounts that nobody has room for.
+import random
 import ./balance
 import ./planner
-import ./roster { Account }
-import ./samples { account_at, rep_at }
+import ./roster { Account, Holder, Quantity, Rep }
+import ./samples { account, account_at, place, rep_at }
 
 test "a very large account stays with the only one who nearly has room, among many small ones" {
   reps = [rep_at(40.0, -90.0, 110), rep_at(40.0, -80.0, 90), rep_at(41.0, -85.0, 100)]
@@ -17,4 +18,86 @@ test "a very large account stays with the only one who nearly has room, among ma
 
   locked = planner.draw(reps, [account_at(40.0, -80.0, 118, :locked(0))] + others, 5)
   expect drawing.handicaps == locked.handicaps
+}
+
+type Market { reps: List<Rep>, accounts: List<Account> }
+
+// The one or two people with the most capacity each have an account that's too large even for them.
+// It's at anyone's base, and may be locked. The others divide what's left by capacity, so today's
+// plan is hard to beat. Some share an office.
+fn drawn_market(seed: Int) -> Market {
+  var rng = random.new(u64(seed)), market = Market { reps: [], accounts: [] }
+  holders = 1 + rng.below(2)
+  for at in 0..3 + rng.below(6) {
+    site = place(500.0 * rng.float(), 500.0 * rng.float())
+    base = if at > 0 and rng.below(4) == 0 { market.reps[at - 1].base } else { site }
+    capacity = if at < holders { 110 } else { 110 - 5 * rng.below(5) }
+    market.reps.push(Rep { id: "rep", base, capacity: Quantity(capacity) })
+  }
+
+  (percent, largest) = (90 + rng.below(11), 1 + rng.below(7).pow(2))
+  for at, member in copy market.reps {
+    if at < holders {
+      holder: Holder = if rng.below(4) == 0 { :locked(at) } else { :held(at) }
+      big = account(0.0, Quantity(118 + rng.below(30)), holder)
+      market.accounts.push(Account { ..big, place: market.reps[rng.below(market.reps.size)].base })
+    } else {
+      market.add_small(at, member.capacity.units * percent / 1_000_000, largest, edit rng)
+    }
+  }
+
+  market
+}
+
+// Gives someone `work` in all, in accounts of up to `largest` that may be anywhere.
+fn Market.add_small(edit self, rep: Size, work: Int, largest: Int, edit rng: random.Rng) {
+  var left = work
+  while left > 0 {
+    workload = min(left, 1 + rng.below(largest))
+    site = place(500.0 * rng.float(), 500.0 * rng.float())
+    @accounts.push(Account { ..account(0.0, Quantity(workload), :held(rep)), place: site })
+    left -= workload
+  }
+}
+
+fn Market.today(self) -> List<Size> {
+  @accounts.map(each_account => each_account.holder.rep() else panic("every account is held"))
+}
+
+fn Market.loads(self, rep_of: [Size]) -> List<Int> {
+  var loads = List.filled(@reps.size, 0)
+  for at, owner in rep_of { loads[owner] += @accounts[at].workload.units }
+  loads
+}
+
+// The total of "Outside by", at a band of 5%.
+fn Market.outside(self, rep_of: [Size]) -> Int {
+  (loads, team) = (@loads(rep_of), @reps.sum(member => member.capacity.units))
+  var total = 0
+  for at, member in @reps {
+    share = loads.sum() * member.capacity.units
+    (low, high) = ((share * 95).ceil_div(team * 100), share * 105 / (team * 100))
+    total += max(low - loads[at], 0) + max(loads[at] - high, 0)
+  }
+
+  total
+}
+
+test "if no move is forced, no plan is less balanced than today's, with or without a limit" {
+  set_time_limit(120s)
+  market = drawn_market(each(0..200))
+  drawing = planner.draw(market.reps, market.accounts, 5, :count(market.accounts.size / 4))
+  usual = drawing.comparison?.usual else panic("there's a limit")
+  expect market.outside(usual.rep_of) <= market.outside(market.today())
+  expect market.outside(drawing.plan.rep_of) <= market.outside(market.today())
+}
+
+test "an account that nobody has does no more harm than adding it to today's plan could" {
+  set_time_limit(120s)
+  var market = drawn_market(each(0..200))
+  today = market.today()
+  market.accounts.push(account(250.0))
+  outside = market.outside(planner.draw(market.reps, market.accounts, 5).plan.rep_of)
+  added = List.filled_by(market.reps.size, rep => market.outside(today + [Size(rep)]))
+  expect added.any(total => outside <= total)
 }

@@ -33,6 +33,12 @@ pub fn draw(
   claim (fails LockConflict { .. }) == customers.has_lock_conflict(accounts)
   claim if limit is none { fails == customers.has_lock_conflict(accounts) }
 
+  // If no move is forced, a plan is never less balanced than today's.
+  claim if succeeds {
+    moves.is_unavoidable(1, reps, accounts)
+      or balance.is_as_balanced_as_today(result.plan, balance.quotas(reps, accounts, tolerance))
+  }
+
   // A plan never has more accounts changing hands than the limit.
   claim if succeeds and limit is some(given) {
     result.plan.changes().size <= given.in_accounts(accounts.size)
