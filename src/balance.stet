@@ -100,6 +100,10 @@ pub fn quotas(reps: [Rep], accounts: [Account], tolerance: Tolerance) -> List<Qu
   })
 }
 
+pub fn with_capacity(allowed: [Quota]) -> List<Size> {
+  List.filled_by(allowed.size, rep => Size(rep)).filter(rep => allowed[rep].has_capacity)
+}
+
 fn loads(plan: Plan) -> List<Int> {
   claim result.size == plan.reps.size
   claim every rep in 0..plan.reps.size { result[rep] == load_of(plan, rep) }

@@ -31,20 +31,19 @@ pub fn Goals.new(costs: Costs, quotas: [Quota], locks: [Size?]) -> Goals {
     }
   }
 
+  unlocked.sort_by(customer => -costs.work[customer])
+  most_room = quotas.map(quota => quota.band.high).max() else panic("there's a team")
+  movable = unlocked.filter(customer => costs.work[customer] <= most_room)
+  work = movable.sum(customer => costs.work[customer])
+
   // The transport problem would split a customer that's too large for anyone, and then rounding
   // would leave holes in several territories. So such a customer is placed first.
-  var movable = List<Size>()
-  for customer in unlocked.sorted_by(customer => -costs.work[customer]) {
-    if quotas.any(quota => costs.work[customer] <= quota.band.high) {
-      movable.push(customer)
-    } else {
-      rep = least_overloaded(costs, customer, quotas, fixed_loads)
-      fixed[customer] = rep
-      fixed_loads[rep] += costs.work[customer]
-    }
+  for customer in unlocked.filter(customer => costs.work[customer] > most_room) {
+    rep = least_harmed(costs, customer, quotas, fixed_loads, work)
+    fixed[customer] = rep
+    fixed_loads[rep] += costs.work[customer]
   }
 
-  work = movable.sum(customer => costs.work[customer])
   var step = 0
   for each_work in costs.work { step = step.gcd(each_work) }
   Goals {
@@ -55,12 +54,30 @@ pub fn Goals.new(costs: Costs, quotas: [Quota], locks: [Size?]) -> Goals {
   }
 }
 
-fn least_overloaded(costs: Costs, customer: Size, quotas: [Quota], loads: [Int]) -> Size {
+// Weighs imbalance against travel, but accepts no more imbalance than where the customer is today.
+fn least_harmed(
+  costs: Costs,
+  customer: Size,
+  quotas: [Quota],
+  loads: [Int],
+  movable_work: Int,
+) -> Size {
   work = costs.work[customer]
-  candidates = List.filled_by(quotas.size, rep => Size(rep)).filter(rep => quotas[rep].has_capacity)
+  needs = List.filled_by(quotas.size, rep => max(quotas[rep].band.low - loads[rep], 0))
+  shortfall = needs.sum() - movable_work
+
+  // It takes one person over the band, and may leave too little work for the others.
+  harms = List.filled_by(quotas.size, rep => {
+    min(loads[rep] - quotas[rep].band.high, 0) + work + max(shortfall - needs[rep], 0)
+  })
+
+  var candidates = balance.with_capacity(quotas)
+  if costs.today[customer] is some(holder) and quotas[holder].has_capacity {
+    candidates.retain(rep => harms[rep] <= harms[holder])
+  }
+
   candidates.min_by(rep => {
-    overload = min(loads[rep] - quotas[rep].band.high, 0) + work
-    F64(work) * costs.km_from(rep, customer) + F64(overload) * costs.imbalance_km()
+    F64(work) * costs.km_from(rep, customer) + F64(harms[rep]) * costs.imbalance_km()
   }) else panic("someone has capacity")
 }
 

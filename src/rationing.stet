@@ -75,7 +75,7 @@ type Search {
 
 fn Search.new(take draft: Draft, quotas: [Quota]) -> Search {
   costs = draft.costs
-  able = List.filled_by(quotas.size, rep => Size(rep)).filter(rep => quotas[rep].has_capacity)
+  able = balance.with_capacity(quotas)
   var natives = List.filled(quotas.size, List<Size>())
   for customer in draft.movable { natives[draft.home(customer)].push(customer) }
   typical_work = F64(draft.movable.sum(customer => costs.work[customer])) / F64(draft.movable.size)
