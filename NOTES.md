@@ -29,6 +29,8 @@ branch, decide, and to leave the other key accounts unprotected.
 12. A protected account never changes hands.
 13. If no account is as large as `--protect`'s cut-off, the plan is the one that I'd get without the
     option.
+14. If no move is forced, a plan is never less balanced than today's, by the total of "Outside by".
+    That outranks travel, wedges and the even spread of a shortfall.
 
 ## Other rules
 - A capacity sets a share, and isn't a ceiling. So a team with too much work can be balanced with
@@ -81,6 +83,8 @@ branch, decide, and to leave the other key accounts unprotected.
   a sliver of balance isn't worth any amount of travel.
 - If locks or very large customers leave too little work to bring everyone up to the band, the
   shortfall is spread over the others in proportion to capacity.
+- Even if some moves are forced, the usual plan is no less balanced than today's would be with just
+  those customers placed where the search first put them.
 - The search may miss a balanced plan, above all on a short, uneven list. README.md has its limits.
 - A plan that isn't balanced is still printed and saved.
 - The handicaps are the transport problem's, so an account that repair traded, that stayed where it
@@ -100,8 +104,7 @@ branch, decide, and to leave the other key accounts unprotected.
   today. A limit below the N forced moves is refused with "at least N", and nothing is saved.
 - If the plan without the option is within the limit, that's the plan. Otherwise:
   - The search looks for a balanced plan, or failing that for the least total of "Outside by", and
-    then for the least weighted travel. So an account may go a long way for a little balance. If no
-    move is forced, that total is never above today's.
+    then for the least weighted travel. So an account may go a long way for a little balance.
   - The limit outranks balance, wedges and the even spread of a shortfall. Locks, branches,
     capacity 0 and the rules against needless changes of hands still hold.
   - An unlocked dormant customer goes to the holder with most of its branches, in place of the rule

@@ -104,6 +104,34 @@ pub fn with_capacity(allowed: [Quota]) -> List<Size> {
   List.filled_by(allowed.size, rep => Size(rep)).filter(rep => allowed[rep].has_capacity)
 }
 
+// The total of "Outside by".
+pub fn outside_by(allowed: [Quota], actual: [Int]) -> Int {
+  require actual.size == allowed.size
+  claim result == range_list(0, allowed.size).sum(rep => distance(allowed[rep].band, actual[rep]))
+
+  var total = 0
+  for rep, quota in allowed { total += quota.band.miss(actual[rep]) }
+  total
+}
+
+pub fn matches_today(plan: Plan, allowed: [Quota]) -> Bool {
+  claim result == is_as_balanced_as_today(plan, allowed)
+
+  outside_by(allowed, loads(plan)) <= outside_by(allowed, loads_today(plan))
+}
+
+fn loads_today(plan: Plan) -> List<Int> {
+  claim result.size == plan.reps.size
+  claim every rep in 0..plan.reps.size { result[rep] == load_today(plan, rep) }
+
+  var totals = List.filled(plan.reps.size, 0)
+  for account in plan.accounts {
+    if account.holder.rep() is some(rep) { totals[rep] += account.workload.units }
+  }
+
+  totals
+}
+
 fn loads(plan: Plan) -> List<Int> {
   claim result.size == plan.reps.size
   claim every rep in 0..plan.reps.size { result[rep] == load_of(plan, rep) }

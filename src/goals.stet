@@ -22,16 +22,7 @@ pub fn Goals.open_reps(self) -> List<Size> {
 }
 
 pub fn Goals.new(costs: Costs, quotas: [Quota], locks: [Size?]) -> Goals {
-  var fixed = copy locks, fixed_loads = List.filled(quotas.size, 0), unlocked = List<Size>()
-  for customer, work in costs.work {
-    if locks[customer] is some(rep) {
-      fixed_loads[rep] += work
-    } else if work > 0 {
-      unlocked.push(customer)
-    }
-  }
-
-  unlocked.sort_by(customer => -costs.work[customer])
+  var fixed = copy locks, (fixed_loads, unlocked) = set_aside(costs, locks)
   most_room = quotas.map(quota => quota.band.high).max() else panic("there's a team")
   movable = unlocked.filter(customer => costs.work[customer] <= most_room)
   work = movable.sum(customer => costs.work[customer])
@@ -52,6 +43,50 @@ pub fn Goals.new(costs: Costs, quotas: [Quota], locks: [Size?]) -> Goals {
     movable,
     movable_work: F64(work),
   }
+}
+
+// Goals that leave nobody farther outside the band than these loads do.
+pub fn Goals.no_worse_than(loads: [Int], costs: Costs, quotas: [Quota], locks: [Size?]) -> Goals {
+  (fixed_loads, movable) = set_aside(costs, locks)
+  of_rep = List.filled_by(quotas.size, rep => {
+    (load, Quota { has_capacity, band, .. }) = (loads[rep], quotas[rep])
+    Goal {
+      has_capacity,
+      is_open: has_capacity,
+      fixed_load: fixed_loads[rep],
+      fair_load: F64(load),
+      band: Band { low: min(band.low, load), high: max(band.high, load) },
+    }
+  })
+
+  Goals { of_rep, fixed: locks, movable, movable_work: F64(loads.sum() - fixed_loads.sum()) }
+}
+
+// In a shortfall, any work that takes one person into the band leaves another farther below it. So
+// these goals end at the band's lower edge.
+pub fn Goals.leveled(take self, quotas: [Quota]) -> Goals {
+  for rep, edit goal in @of_rep {
+    edge = quotas[rep].band.low
+    if goal.fair_load < F64(edge) < F64(goal.band.high) {
+      goal.band.high = max(edge, goal.band.low)
+    }
+  }
+
+  self
+}
+
+// Returns each representative's locked work, and the other customers that have any, heaviest first.
+fn set_aside(costs: Costs, locks: [Size?]) -> (List<Int>, List<Size>) {
+  var loads = List.filled(costs.rep_count, 0), unlocked = List<Size>()
+  for customer, work in costs.work {
+    if locks[customer] is some(rep) {
+      loads[rep] += work
+    } else if work > 0 {
+      unlocked.push(customer)
+    }
+  }
+
+  (loads, unlocked.sorted_by(customer => -costs.work[customer]))
 }
 
 // Weighs imbalance against travel, but accepts no more imbalance than where the customer is today.

@@ -3,7 +3,7 @@ import random
 import ./balance
 import ./planner
 import ./roster { Account, Holder, Quantity, Rep }
-import ./samples { account, account_at, place, rep_at }
+import ./samples { account, account_at, place, rep, rep_at }
 
 test "a very large account stays with the only one who nearly has room, among many small ones" {
   reps = [rep_at(40.0, -90.0, 110), rep_at(40.0, -80.0, 90), rep_at(41.0, -85.0, 100)]
@@ -50,12 +50,12 @@ fn drawn_market(seed: Int) -> Market {
 }
 
 // Gives someone `work` in all, in accounts of up to `largest` that may be anywhere.
-fn Market.add_small(edit self, rep: Size, work: Int, largest: Int, edit rng: random.Rng) {
+fn Market.add_small(edit self, holder: Size, work: Int, largest: Int, edit rng: random.Rng) {
   var left = work
   while left > 0 {
     workload = min(left, 1 + rng.below(largest))
     site = place(500.0 * rng.float(), 500.0 * rng.float())
-    @accounts.push(Account { ..account(0.0, Quantity(workload), :held(rep)), place: site })
+    @accounts.push(Account { ..account(0.0, Quantity(workload), :held(holder)), place: site })
     left -= workload
   }
 }
@@ -98,6 +98,37 @@ test "an account that nobody has does no more harm than adding it to today's pla
   today = market.today()
   market.accounts.push(account(250.0))
   outside = market.outside(planner.draw(market.reps, market.accounts, 5).plan.rep_of)
-  added = List.filled_by(market.reps.size, rep => market.outside(today + [Size(rep)]))
+  added = List.filled_by(market.reps.size, taker => market.outside(today + [Size(taker)]))
   expect added.any(total => outside <= total)
+}
+
+test "a shortfall is still spread evenly when the plan is held to today's balance" {
+  // Today's loads are 95, but for a last one of 87. The fair load is 94, and the work lies so that
+  // a load of 96 would save travel, at the cost of a higher total.
+  reps = List.filled_by(9, at => rep(100.0 * F64(at), 100))
+  var accounts: List<Account> = [account(0.0, 148, :locked(0))]
+  for at in 1..9 {
+    east = 100.0 * F64(at) - 60.0
+    accounts.append(
+      List.filled_by(if at < 8 { 95 } else { 87 }, i => account(east + F64(i), 1, :held(at)))
+    )
+  }
+
+  loads = balance.judge(planner.draw(reps, accounts, 5).plan, 5).loads
+  expect loads[1..].all(load => 910_000 <= load <= 950_000)
+}
+
+test "if the accounts that are too large for anyone stay, the handicaps are those of locking them" {
+  set_time_limit(120s)
+  market = drawn_market(each(0..200))
+  drawing = planner.draw(market.reps, market.accounts, 5)
+  quotas = balance.quotas(market.reps, market.accounts, 5)
+  var locked = copy market.accounts
+  for at, owner in market.today() {
+    if quotas.any(quota => locked[at].workload.units <= quota.band.high) { continue }
+    if drawing.plan.rep_of[at] != owner { return }
+    locked[at].holder = :locked(owner)
+  }
+
+  expect drawing.handicaps == planner.draw(market.reps, locked, 5).handicaps
 }

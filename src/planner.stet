@@ -2,16 +2,12 @@
 import ./balance { Tolerance }
 import ./costs { Costs }
 import ./customers { Customers, LockConflict }
-import ./goals { Goals }
 import ./handovers
 import ./moves { Comparison, Limit, TooLow }
 import ./plan { Plan }
 import ./rationing
-import ./repair
 import ./roster { Account, Rep }
-import ./rounding
-import ./transport
-import ./wedges
+import ./search
 
 pub data Drawing {
   plan: Plan,
@@ -66,18 +62,19 @@ pub fn draw(
 
   distances = Costs.new(reps, accounts, grouped)
   quotas = balance.quotas(reps, accounts, tolerance)
-  wanted = Goals.new(distances, quotas, grouped.locks)
-  solution = transport.solve(distances, wanted)
-  rounded = rounding.round(distances, wanted, solution)
-  repaired = repair.improve(distances, wanted, solution.handicaps, rounded)
-  proposed = wedges.redraw(reps, accounts, grouped, distances, quotas, wanted, repaired)
-  usual =
-    handovers.undo_needless(reps, accounts, grouped, proposed, tolerance, distances.handover_km())
+  proposal = search.propose(reps, accounts, grouped, distances, quotas)
+  handover_km = distances.handover_km()
+  usual = handovers.undo_needless(reps, accounts, grouped, proposal.rep_of, tolerance, handover_km)
+
+  drawn = within_limit(usual, grouped, distances, tolerance, most_moves)
+  if forced < 1 and not balance.matches_today(drawn, quotas) {
+    panic("both searches are held to today's balance")
+  }
 
   Drawing {
-    plan: within_limit(usual, grouped, distances, tolerance, most_moves),
+    plan: drawn,
     handicaps: List.filled_by(reps.size, rep => {
-      if wanted.of_rep[rep].is_open { solution.handicaps[rep] } else { none }
+      if proposal.goals.of_rep[rep].is_open { proposal.handicaps[rep] } else { none }
     }),
     comparison: limit.map(given => Comparison { limit: given, forced, usual }),
   }
