@@ -1452,3 +1452,65 @@ test "nor when a small account that nobody has is added" with scenarios {
     }
   }, big_team)
 }
+
+test "a shortfall is spread when locks leave nobody room for a large account" with scenarios {
+  accounts = """
+    id,lat,lon,workload,rep,locked
+    Big,40,-90,100,Ann,
+    L1,40,-90,30,Ann,yes
+    L2,40,-88,70,Bob,yes
+    b1,40.2,-88.6,5,Bob,
+    b2,40.2,-88.2,5,Bob,
+    b3,40.2,-87.8,5,Bob,
+    b4,40.2,-87.4,5,Bob,
+    L3,40,-86,70,Cy,yes
+    c1,40.2,-86.6,5,Cy,
+    c2,40.2,-86.2,5,Cy,
+    c3,40.2,-85.8,5,Cy,
+    c4,40.2,-85.4,5,Cy,
+    L4,40,-84,70,Di,yes
+    d1,40.2,-84.6,5,Di,
+    d2,40.2,-84.2,5,Di,
+    d3,40.2,-83.8,5,Di,
+    d4,40.2,-83.4,5,Di,
+
+    """
+  reps = "id,lat,lon,capacity\nAnn,40,-90,100\nBob,40,-88,100\nCy,40,-86,100\nDi,40,-84,100\n"
+  with_files(accounts, () => {
+    expect run_command("accounts reps") == CommandResult {
+      exit_code: 1,
+      stdout: """
+        NOT balanced: 4 workloads are more than 5% off share.
+        17 accounts (4 locked), 4 representatives.
+        Warning: 1 representative has more work than capacity.
+
+        Territories
+        Rep  Accounts  Capacity  Workload  Off share  Handicap km  Travel km
+        Ann         2       100       130     +30.0%            -        0.0
+        Bob         5       100        90     -10.0%         -0.3      167.3
+        Cy          5       100        90     -10.0%          0.0      167.3
+        Di          5       100        90     -10.0%         -0.3      167.3
+
+        Ann: Big, L1
+        Bob: L2, b1, b2, b3, b4
+        Cy: L3, c1, c2, c3, c4
+        Di: L4, d1, d2, d3, d4
+
+        Travel
+                 Accounts  Total km  Average km, by workload
+        Today          17     502.0                      6.3
+        Planned        17     502.0                      6.3
+
+        Accounts that change hands: 0
+
+        Imbalance that remains
+        Rep  Workload  Locked  Largest customer    Allowed  Outside by
+        Ann       130      30               100  95 to 105     25 over
+        Bob        90      70                70  95 to 105     5 under
+        Cy         90      70                70  95 to 105     5 under
+        Di         90      70                70  95 to 105     5 under
+
+        """,
+    }
+  }, reps)
+}

@@ -132,3 +132,20 @@ test "if the accounts that are too large for anyone stay, the handicaps are thos
 
   expect drawing.handicaps == planner.draw(market.reps, locked, 5).handicaps
 }
+
+test "three people who are equally short today keep their many small accounts" {
+  reps = List.filled_by(4, at => rep_at(40.0, 2.0 * F64(at) - 90.0, 100))
+  var others = List.filled_by(4, at => account_at(40.0, 2.0 * F64(at) - 90.0, 30, :locked(at)))
+  for at in 1..4 {
+    for i in 0..60 {
+      (lat, lon) = (39.5 + F64(i % 6) / 5.0, 2.0 * F64(at) - 90.9 + F64(i / 6) / 5.0)
+      others.push(account_at(lat, lon, 1, :held(at)))
+    }
+  }
+
+  drawing = planner.draw(reps, [account_at(40.0, -90.0, 100, :held(0))] + others, 5)
+  expect drawing.plan.changes() == []
+
+  locked = planner.draw(reps, [account_at(40.0, -90.0, 100, :locked(0))] + others, 5)
+  expect drawing.handicaps == locked.handicaps
+}
