@@ -149,3 +149,36 @@ test "three people who are equally short today keep their many small accounts" {
   locked = planner.draw(reps, [account_at(40.0, -90.0, 100, :locked(0))] + others, 5)
   expect drawing.handicaps == locked.handicaps
 }
+
+// Whether all but the busiest have the same part of their capacity, give or take 3% of it and one
+// account of 1.
+fn Market.spreads_shortfall(self, rep_of: [Size]) -> Bool {
+  loads = @loads(rep_of)
+  team = List.filled_by(loads.size, at => (F64(loads[at]), F64(@reps[at].capacity.units)))
+  others = team.sorted_by(((load, capacity)) => -load / capacity)[1..]
+  level = others.sum(((load, _)) => load) / others.sum(((_, capacity)) => capacity)
+  others.all(((load, capacity)) => (load - level * capacity).abs() <= 0.03 * capacity + 10_000.0)
+}
+
+test "however locks leave no room for an account, the others share the shortfall by capacity" {
+  set_time_limit(120s)
+  var rng = random.new(u64(each(0..100))), market = Market { reps: [], accounts: [] }
+  (percent, big) = (88 + rng.below(6), 190 + rng.below(15))
+  var shortfall = 0
+  for at in 0..4 + rng.below(3) {
+    base = place(500.0 * rng.float(), 500.0 * rng.float())
+    capacity = if at == 0 { 200 } else { 100 + 50 * rng.below(3) }
+    market.reps.push(Rep { id: "rep", base, capacity: Quantity(capacity) })
+    if at == 0 { continue }
+    market.accounts.push(account(0.0, 60, :locked(at)))
+    market.add_small(at, capacity * percent / 100 - 60, 1, edit rng)
+    shortfall += capacity - capacity * percent / 100
+  }
+
+  // Each share is the capacity. So the large account is within the first one's band by itself.
+  market.accounts.extend([
+    account(0.0, Quantity(200 + shortfall - big), :locked(0)),
+    Account { ..account(0.0, Quantity(big), :held(0)), place: market.reps[0].base },
+  ])
+  expect market.spreads_shortfall(planner.draw(market.reps, market.accounts, 5).plan.rep_of)
+}
