@@ -78,9 +78,9 @@ branch, decide, and to leave the other key accounts unprotected.
   their accounts with nobody but newcomers keeps a wedge of them. Balance comes before wedges.
 - No work is sent to another office for the sake of wedges. So if an office's whole team is at the
   edge of the band, a few accounts stray from each wedge, and a large team may stay mixed.
-- A customer that's too large for anyone is placed first, and the handicaps are those of locking it
-  there. It doesn't go where it would do more harm to balance than where it is today. Short of that,
-  a sliver of balance isn't worth any amount of travel.
+- A customer that nobody has room for, beside their locked work, is placed first, and the handicaps
+  are those of locking it there. It doesn't go where it would do more harm to balance than where it
+  is today. Short of that, a sliver of balance isn't worth any amount of travel.
 - If locks or very large customers leave too little work to bring everyone up to the band, the
   shortfall is spread over the others in proportion to capacity.
 - Even if some moves are forced, the usual plan is no less balanced than today's would be with just

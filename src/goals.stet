@@ -23,12 +23,13 @@ pub fn Goals.open_reps(self) -> List<Size> {
 
 pub fn Goals.new(costs: Costs, quotas: [Quota], locks: [Size?]) -> Goals {
   var fixed = copy locks, (fixed_loads, unlocked) = set_aside(costs, locks)
-  most_room = quotas.map(quota => quota.band.high).max() else panic("there's a team")
+  most_room = List.filled_by(quotas.size, rep => quotas[rep].band.high - fixed_loads[rep]).max()
+    else panic("there's a team")
   movable = unlocked.filter(customer => costs.work[customer] <= most_room)
   work = movable.sum(customer => costs.work[customer])
 
-  // The transport problem would split a customer that's too large for anyone, and then rounding
-  // would leave holes in several territories. So such a customer is placed first.
+  // The transport problem would split a customer that nobody has room for, and then rounding would
+  // leave holes in several territories. So such a customer is placed first.
   for customer in unlocked.filter(customer => costs.work[customer] > most_room) {
     rep = least_harmed(costs, customer, quotas, fixed_loads, work)
     fixed[customer] = rep
