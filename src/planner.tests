@@ -1,7 +1,7 @@
 import math
 import random
 import ./roster { Amount, Holder, Quantity }
-import ./samples { account, branch, place, rep }
+import ./samples { account, account_at, branch, place, rep, rep_at }
 
 // Returns `count` accounts of one unit each, evenly spaced along a road.
 fn road(count: Size, first_km: F64, step_km: F64) -> List<Account> {
@@ -408,4 +408,14 @@ test "a newcomer to an office gets a share with no more moves than that takes" {
   accounts = ring(120).map(each_account => Account { ..each_account, holder: :held(0) })
   drawing = draw([rep(0.0), rep(0.0)], accounts + [account(0.0, 40, :held(0))], 5, :count(37))
   expect balance.judge(drawing.plan, 5).is_balanced() and drawing.plan.changes().size == 37
+}
+
+test "two large offices are balanced when one has to send the other a few accounts" {
+  set_time_limit(120s)
+  reps = List.filled_by(35, i => rep_at(40.0, if i < 20 { -90.0 } else { -80.0 }, 100))
+  accounts = List.filled_by(465, i => {
+    account_at(40.0, if i < 240 { -90.0 } else { -80.0 }, Quantity(1 + i % 30))
+  })
+
+  expect balance.judge(draw(reps, accounts, 5).plan, 5).is_balanced()
 }
