@@ -37,3 +37,18 @@ test "a run of trades ends as it would if the border were found afresh for each"
 
   expect quick.rep_of == plain.rep_of and quick.rep_of != start
 }
+
+test "a distant swap is made if it balances, however little it mends" {
+  // Each region's 14 representatives have 100, but the first has 100.0001 and the last 99.9999.
+  reps = List.filled_by(28, i => rep(F64(i / 14 * 5000 + i)))
+  accounts = List.filled_by(56, i => {
+    workload: Quantity = if i == 0 { 50.0001 } else if i == 55 { 49.9999 } else { 50 }
+    account(F64(i / 28 * 5000 + i / 2), workload)
+  })
+
+  grouped = customers.group(accounts)
+  distances = Costs.new(reps, accounts, grouped)
+  wanted = Goals.new(distances, balance.quotas(reps, accounts, 0), grouped.locks)
+  rep_of = improve(distances, wanted, List.filled(28, 0.0), List.filled_by(56, i => Size(i / 2)))
+  expect rep_of[0] == rep_of[55]
+}
