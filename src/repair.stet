@@ -36,7 +36,7 @@ pub fn improve(costs: Costs, goals: Goals, handicaps: [F64], rounded: [Size]) ->
   var unsettled = List.filled(costs.rep_count, true)
   var rng = random.new(1)  // The seed is fixed, so that the same input gives the same plan.
   for round in 0..max_rounds {
-    state.settle(neighbors, prices, edit unsettled, may_unbalance: true)
+    state.settle(neighbors, prices, edit unsettled, :anything)
     if state.is_better_than(best) { (best, best_round) = (copy state, round) }
     if state.total_miss() == 0 or round - best_round >= patience { break }
     for rep in 0..costs.rep_count {
@@ -52,15 +52,16 @@ pub fn improve(costs: Costs, goals: Goals, handicaps: [F64], rounded: [Size]) ->
 
   // A whole region can be too full or too empty, and then its neighbors are no help.
   prices.fill(costs.imbalance_km())
-  for rep in goals.open_reps() {
-    while best.miss(rep) > 0 and best.distant_trade(rep, prices) is some(trade) {
-      best.make(trade, edit unsettled)
-    }
-  }
+  for rep in goals.open_reps() { best.relieve(rep, prices, edit unsettled) }
+
+  // A distant swap can cost more travel than the imbalance that it mends is worth. But it's worth
+  // any travel to leave no imbalance at all.
+  var mended = copy best
+  if mended.relieve_all(edit unsettled) { best = mended }
 
   // Finally, take every trade that saves travel at no cost in balance.
   unsettled.fill(true)
-  best.settle(neighbors, prices, edit unsettled, may_unbalance: false)
+  best.settle(neighbors, prices, edit unsettled, :no_worse)
   best.rep_of
 }
 
@@ -148,14 +149,12 @@ fn State.settle(
   neighbors: [List<Size>],
   prices: [F64],
   edit unsettled: [Bool],
-  may_unbalance: Bool,
+  allowed: Allowance,
 ) {
   while unsettled.has(true) {
     for rep in 0..unsettled.size {
       if not replace(edit unsettled[rep], false) { continue }
-      for other in neighbors[rep] {
-        @settle_pair(rep, other, prices, edit unsettled, may_unbalance)
-      }
+      for other in neighbors[rep] { @settle_pair(rep, other, prices, edit unsettled, allowed) }
     }
   }
 }
@@ -168,13 +167,13 @@ fn State.settle_pair(
   other: Size,
   prices: [F64],
   edit unsettled: [Bool],
-  may_unbalance: Bool,
+  allowed: Allowance,
 ) {
   var run: Size = 1
   loop {
     var border = @border(rep, other, offer_count + run - 1)
     for _ in 0..run {
-      trade = @best_trade(border, prices, may_unbalance) else return
+      trade = @best_trade(border, prices, allowed) else return
       @make(trade, edit unsettled)
       pass(trade.given, edit border.gifts, edit border.returns)
       pass(trade.taken, edit border.returns, edit border.gifts)
@@ -215,10 +214,25 @@ fn Offer.extra_travel(self) -> F64 { F64(@work) * @extra_km }
 // Each side's customers that are nearest to the other side, in order.
 type Border { rep: Size, other: Size, gifts: List<Offer>, returns: List<Offer> }
 
-fn State.best_trade(self, border: Border, prices: [F64], may_unbalance: Bool) -> Trade? {
+// What a trade may do to balance.
+type Allowance =
+  | anything
+  | no_worse  // The two sides together miss their bands by no more.
+  | relief    // The first side gets nearer its band, and the other no farther from its own.
+
+// Takes each side's miss, before and after a trade.
+fn Allowance.covers(self, before: (Int, Int), after: (Int, Int)) -> Bool {
+  match self {
+    :anything => true
+    :no_worse => after.0 + after.1 <= before.0 + before.1
+    :relief => after.0 < before.0 and after.1 <= before.1
+  }
+}
+
+fn State.best_trade(self, border: Border, prices: [F64], allowed: Allowance) -> Trade? {
   (rep, other) = (border.rep, border.other)
-  miss_now = @miss(rep) + @miss(other)
-  charge_now = prices[rep] * F64(@miss(rep)) + prices[other] * F64(@miss(other))
+  now = (@miss(rep), @miss(other))
+  charge_now = prices[rep] * F64(now.0) + prices[other] * F64(now.1)
 
   // A gain has to be more than rounding error, or trades could go around in a circle forever.
   var best: Trade? = none
@@ -231,7 +245,7 @@ fn State.best_trade(self, border: Border, prices: [F64], may_unbalance: Bool) ->
       miss = @miss_at(rep, @loads[rep] - given.work + taken.work)
       other_miss = @miss_at(other, @loads[other] + given.work - taken.work)
       cost = travel + prices[rep] * F64(miss) + prices[other] * F64(other_miss)
-      if cost < best_cost and (may_unbalance or miss + other_miss <= miss_now) {
+      if cost < best_cost and allowed.covers(now, (miss, other_miss)) {
         (best, best_cost) = (Trade { rep, other, given, taken }, cost)
       }
     }
@@ -240,17 +254,30 @@ fn State.best_trade(self, border: Border, prices: [F64], may_unbalance: Bool) ->
   best
 }
 
+// Makes distant trades at any cost in travel. Returns false as soon as someone can't be helped.
+fn State.relieve_all(edit self, edit unsettled: [Bool]) -> Bool {
+  heaviest = @costs.work[@goals.movable[0]]
+  prices = List.filled(@loads.size, F64(heaviest) * @costs.imbalance_km())
+  for rep in 0..@loads.size {
+    @relieve(rep, prices, edit unsettled)
+    if @miss(rep) > 0 { return false }
+  }
+
+  true
+}
+
+fn State.relieve(edit self, rep: Size, prices: [F64], edit unsettled: [Bool]) {
+  while @miss(rep) > 0 and @distant_trade(rep, prices) is some(trade) {
+    @make(trade, edit unsettled)
+  }
+}
+
 // Looks among all the territories for a trade that brings `rep` nearer its band and takes the other
 // side no farther from its own. Returns the one with the least travel.
 fn State.distant_trade(self, rep: Size, prices: [F64]) -> Trade? {
   @goals.open_reps()
     .filter(other => other != rep)
-    .filter_map(other => @best_trade(@border(rep, other), prices, may_unbalance: false))
-    .filter(trade => {
-      shift = trade.given.work - trade.taken.work
-      @miss_at(rep, @loads[rep] - shift) < @miss(rep)
-        and @miss_at(trade.other, @loads[trade.other] + shift) <= @miss(trade.other)
-    })
+    .filter_map(other => @best_trade(@border(rep, other), prices, :relief))
     .min_by(trade => trade.given.extra_travel() + trade.taken.extra_travel())
 }
 

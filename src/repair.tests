@@ -30,8 +30,8 @@ test "a run of trades ends as it would if the border were found afresh for each"
   start = List.filled_by(300, _ => Size(rng.below(4) / 3))
   var quick = State.new(distances, wanted, start), plain = State.new(distances, wanted, start)
   var unsettled = [true, true], prices = [50.0, 50.0]
-  quick.settle_pair(0, 1, prices, edit unsettled, may_unbalance: true)
-  while plain.best_trade(plain.border(0, 1), prices, may_unbalance: true) is some(trade) {
+  quick.settle_pair(0, 1, prices, edit unsettled, :anything)
+  while plain.best_trade(plain.border(0, 1), prices, :anything) is some(trade) {
     plain.make(trade, edit unsettled)
   }
 
