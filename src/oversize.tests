@@ -182,3 +182,21 @@ test "however locks leave no room for an account, the others share the shortfall
   ])
   expect market.spreads_shortfall(planner.draw(market.reps, market.accounts, 5).plan.rep_of)
 }
+
+test "they share it too if there's room for each large account, but not for them all" {
+  set_time_limit(120s)
+  var rng = random.new(u64(each(0..100))), market = Market { reps: [], accounts: [] }
+
+  // Everyone has one, and the first has two. Each share is the capacity.
+  (team, short_by) = (4 + rng.below(3), 8 + 2 * rng.below(3))
+  big = (100 + short_by * (team - 1)) / 2
+  for at in 0..team {
+    base = place(500.0 * rng.float(), 500.0 * rng.float())
+    market.reps.push(Rep { id: "rep", base, capacity: 100 })
+    large = Account { ..account(0.0, Quantity(big), :held(at)), place: base }
+    market.accounts.append(List.filled(if at == 0 { 2 } else { 1 }, large))
+    if at > 0 { market.add_small(at, 100 - short_by - big, 1, edit rng) }
+  }
+
+  expect market.spreads_shortfall(planner.draw(market.reps, market.accounts, 5).plan.rep_of)
+}

@@ -40,5 +40,61 @@ def two_offices(seed):
     return reps, accounts, "--band", band
 
 
+def half_timers(seed, teams, sizes):
+    """Each half-timer has one or two accounts that are too much for them. Exchanging those for the
+    small ones of a full-timer balances everyone exactly, once any strays are returned. Also returns
+    how many moves that is."""
+    rng = random.Random(seed)
+    team, largest = rng.choice(teams), rng.choice(sizes)
+    halves = rng.randint(1, min(4, team // 2))
+    reps = [
+        (rng.uniform(38, 43), rng.uniform(-92, -82), 100 if at < halves else 200)
+        for at in range(team)
+    ]
+    accounts, moves = [], 0
+
+    def add(rep, workloads, locked=""):
+        lat, lon, _ = reps[rep]
+        for workload in workloads:
+            accounts.append((rng.gauss(lat, 0.5), rng.gauss(lon, 0.5), workload, rep, locked))
+        return len(workloads)
+
+    def small(work):
+        workloads = []
+        while sum(workloads) < work:
+            workloads.append(min(work - sum(workloads), rng.randint(1, largest)))
+        return workloads
+
+    for half in range(halves):
+        big, full = rng.randint(108, 190), halves + half
+        moves += add(half, rng.choice([[big], [big], [big // 2, big - big // 2]]))
+        moves += add(full, small(100))
+        add(full, small(200 - big), rng.choice(["", "yes"]))
+    for rep in range(2 * halves, team):
+        locked, large = rng.choice([(0, 0), (0, 70), (0, 190), (50, 140), (120, 0)])
+        add(rep, [locked], "yes")
+        add(rep, [large] + small(200 - locked - large))
+
+    strays = rng.choice([0, 0, 0.1])
+    for at, (*site, workload, _, locked) in enumerate(accounts):
+        if workload <= 40 and not locked and rng.random() < strays:
+            accounts[at] = (*site, workload, rng.randrange(team), "")
+            moves += 1
+    return (reps, accounts, "--band", rng.choice([2, 5, 5, 10, 15])), moves
+
+
 missed = [seed for seed in range(100) if not is_balanced(*two_offices(seed))]
 assert not missed, f"two offices weren't balanced for seeds {missed}"
+
+missed = []
+for seed in range(200):
+    run, moves = half_timers(seed, teams=[2, 3, 4, 6, 10, 25], sizes=[1, 1, 3, 10, 20, 40])
+    for limit in "100%", moves * 5 // 4 + 1, 2 * moves:
+        if not is_balanced(*run, "--max-moves", limit):
+            missed.append((seed, limit))
+assert not missed, f"half-timers weren't balanced for these seeds and limits: {missed}"
+
+# On a short list, the accounts that make up for a large one aren't small either.
+runs = [half_timers(seed, teams=[2, 3, 4], sizes=[60, 100])[0] for seed in range(500)]
+missed = [seed for seed, run in enumerate(runs) if not is_balanced(*run)]
+assert not missed, f"short lists weren't balanced for seeds {missed}"
