@@ -89,7 +89,8 @@ branch, decide, and to leave the other key accounts unprotected.
 - A plan that isn't balanced is still printed and saved.
 - The handicaps are the transport problem's, so an account that repair traded, that stayed where it
   is today, or that went to a shared office, may not be with its nearest handicapped base. Someone
-  with no room for more work has none.
+  with no room for more work has none. If large customers had to be placed first to make room, the
+  handicaps are those of locking them.
 - The same input always gives the same plan.
 - In `--out`, a cell that a spreadsheet would run as a formula gets a `'` before it. An id such
   as `007` is written as it is, though a spreadsheet may open it as 7.

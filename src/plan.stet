@@ -63,7 +63,7 @@ fn average_km(rep: Rep, accounts: [Account], branches: [Size]) -> F64 {
   branches.sum(at => rep.base.km_to(accounts[at].place)) / F64(branches.size)
 }
 
-// What to save first on a dormant customer that somebody could keep.
+// What to save first in choosing who gets a customer.
 pub type Thrift = distance | moves
 
 // `proposed` has a representative for each customer. A lock overrides it, and a dormant customer

@@ -1,6 +1,7 @@
 // Searches for the usual plan, which has no limit on moves. Most lists take one try.
 import ./balance { Quota }
 import ./costs { Costs }
+import ./crowding
 import ./customers { Customers }
 import ./goals { Goals }
 import ./repair
@@ -8,6 +9,9 @@ import ./roster { Account, Rep }
 import ./rounding
 import ./transport
 import ./wedges
+
+// How many more tries a list gets while large customers are crowded out.
+const most_retries = 4
 
 // `rep_of` has a representative for each customer.
 pub data Proposal { goals: Goals, handicaps: List<F64>, rep_of: List<Size> }
@@ -20,7 +24,7 @@ pub fn propose(
   quotas: [Quota],
 ) -> Proposal {
   search = Search { reps, accounts, grouped, costs, quotas }
-  search.held_to_today(search.with_wedges(search.solve(grouped.locks)))
+  search.held_to_today(search.with_wedges(search.with_room()))
 }
 
 type Search {
@@ -38,6 +42,36 @@ fn Search.solve(self, pins: [Size?]) -> Proposal {
   rounded = rounding.round(@costs, wanted, solution)
   rep_of = repair.improve(@costs, wanted, solution.handicaps, rounded)
   Proposal { goals: wanted, handicaps: solution.handicaps, rep_of }
+}
+
+// Tries again as long as some large customer has no room where it is, and returns the best try.
+fn Search.with_room(self) -> Proposal {
+  var latest = @solve(@grouped.locks)
+  var best = copy latest
+  for _ in 0..most_retries {
+    wanted = latest.goals
+    highs = wanted.of_rep.map(goal => goal.band.high)
+    pins =
+      crowding.make_room(@costs, highs, wanted.open_reps(), wanted.fixed, latest.rep_of) else break
+    latest = @leveled(@solve(pins))
+    if @is_better(latest, best.rep_of) { best = latest }
+  }
+
+  best
+}
+
+// As in repair, balance comes first, but a sliver of it isn't worth any amount of travel. Between
+// equal totals, what counts is how evenly the shortfall is spread, which the retry's goals say.
+fn Search.is_better(self, retry: Proposal, known: [Size]) -> Bool {
+  outside = @outside_by(retry.rep_of)
+  var gain = @outside_by(known) - outside
+  if gain < 0 { return false }
+  if gain > 0 and outside == 0 { return true }
+  if gain == 0 {
+    gain = @short_by(known, retry.goals) - @short_by(retry.rep_of, retry.goals)
+  }
+
+  @travel(retry.rep_of) - @travel(known) < F64(gain) * @costs.imbalance_km()
 }
 
 // Returns `usual`, unless today's plan is better balanced. Then it tries to match that with the
@@ -87,3 +121,19 @@ fn Search.loads(self, rep_of: [Size]) -> List<Int> {
 }
 
 fn Search.outside_by(self, rep_of: [Size]) -> Int { balance.outside_by(@quotas, @loads(rep_of)) }
+
+// How far the loads are below their goals, in all.
+fn Search.short_by(self, rep_of: [Size], wanted: Goals) -> Int {
+  var total = 0
+  for rep, load in @loads(rep_of) { total += max(wanted.of_rep[rep].band.low - load, 0) }
+  total
+}
+
+fn Search.travel(self, rep_of: [Size]) -> F64 {
+  var total = 0.0
+  for customer, rep in rep_of {
+    total += F64(@costs.work[customer]) * @costs.km_from(rep, customer)
+  }
+
+  total
+}
