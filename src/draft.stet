@@ -27,7 +27,7 @@ pub type Draft {
   bands: List<Band>,
   ties: List<Ties>,
   score: Score,
-  best_score: Score,
+  pub readonly best_score: Score,
   changed: Groups,     // The customers that have moved since the best state.
   guests: Groups,      // For each representative, the customers that are new to them.
   all_guests: Groups,  // The same, in one group.
@@ -128,6 +128,19 @@ pub fn Draft.hand_over(edit self, customer: Size, taker: Size) {
   @note_guest(customer)
 }
 
+// Hands these customers over for good, and forgets any better state.
+pub fn Draft.pin(edit self, pins: [Size?]) {
+  for customer in copy @movable {
+    rep = pins[customer] else continue
+    @hand_over(customer, rep)
+    @guests.remove(rep, customer)
+    @all_guests.remove(0, customer)
+  }
+
+  @movable.retain(customer => pins[customer] is none)
+  @keep()
+}
+
 fn Draft.note_guest(edit self, customer: Size) {
   rep = @rep_of[customer]
   if rep == @home(customer) and @ties[customer].held > 0 { return }
@@ -138,7 +151,10 @@ fn Draft.note_guest(edit self, customer: Size) {
 // The limit comes first, then balance, and then travel.
 pub fn Draft.keep_if_best(edit self) {
   if @spare_moves < 0 { return }
-  if (@score.miss, @score.travel) >= (@best_score.miss, @best_score.travel) { return }
+  if (@score.miss, @score.travel) < (@best_score.miss, @best_score.travel) { @keep() }
+}
+
+fn Draft.keep(edit self) {
   @best_score = @score
   while @changed.lists[0].last() is some(customer) {
     @best[customer] = @rep_of[customer]

@@ -7,9 +7,10 @@ import parallel
 import random
 import ./balance { Quota }
 import ./costs { Costs }
+import ./crowding
 import ./customers { Customers }
 import ./draft { Draft }
-import ./plan { Plan }
+import ./plan { Plan, Thrift }
 
 // Most handovers that are drawn go to one of this many bases, nearest to the customer.
 const near_count = 8
@@ -32,8 +33,27 @@ pub fn propose(
   quotas: [Quota],
   spare_moves: Int,
 ) -> List<Size> {
-  var draft = Draft.new(usual, grouped, costs, quotas, spare_moves)
-  if draft.movable.is_empty() { return draft.best }
+  start = Draft.new(usual, grouped, costs, quotas, spare_moves)
+  var best = anneal(start, usual, grouped, quotas), tried = Set.of([start.rep_of])
+
+  // If a large customer has no room where it is today, it's tried with the nearest room, and then
+  // with the one that takes the fewest moves to make.
+  (highs, able) = (quotas.map(quota => quota.band.high), balance.with_capacity(quotas))
+  for thrift in Thrift.all {
+    if best.best_score.miss == 0 { break }
+    pins = crowding.make_room(costs, highs, able, grouped.locks, start.rep_of, thrift) else break
+    var pinned = copy start
+    pinned.pin(pins)
+    if pinned.spare_moves < 0 or not tried.add(pinned.rep_of) { continue }
+    found = anneal(pinned, usual, grouped, quotas)
+    if found.best_score.miss < best.best_score.miss { best = found }
+  }
+
+  best.best
+}
+
+fn anneal(take draft: Draft, usual: Plan, grouped: Customers, quotas: [Quota]) -> Draft {
+  if draft.movable.is_empty() { return draft }
 
   // The usual plan may be over the limit only because of its dormant customers.
   branches = grouped.branches()
@@ -51,7 +71,7 @@ pub fn propose(
   search.shake()
   search.draft.return_to_best()
   search.polish(steps * 5 / 100)
-  search.draft.best
+  search.draft
 }
 
 // As many steps as take about as long as the usual plan does. A short list can afford more for its
