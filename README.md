@@ -169,23 +169,21 @@ misses this many, and the tests require that it miss no more:
 
 | Workloads | Accounts for each representative | At a band of 5% | At 2% |
 |-|-:|-:|-:|
-| 1 to 30 | 3 | 0 | 3 |
-| 1 to 30 | 5 or 10 | 0 | 0 |
-| 1 to 730, most of them small | 3 | 13 | 26 |
-| 1 to 730, most of them small | 5 | 2 | 7 |
-| 1 to 730, most of them small | 10 | 1 | 0 |
+| 1 to 30 | 3, 5 or 10 | 0 | 0 |
+| 1 to 730, most of them small | 3 | 1 | 19 |
+| 1 to 730, most of them small | 5 or 10 | 0 | 0 |
 
 Other lists give other figures, and a larger team can do much worse. Measured by hand, 30
-representatives with 3 of the uneven accounts each had 44 of 100 plans missed at 5%, and 99 at 2%.
+representatives with 3 of the uneven accounts each had 9 of 100 plans missed at 5%, and 75 at 2%.
 
 **A balanced plan may not have the least travel, and there's no limit on the excess.** One test
 compares the search with trying every plan, on about 200 lists that can be balanced at 5%. They have
 only 2 or 3 representatives and 5 to 8 accounts. It requires that:
-- at least 98% are balanced, and at least 90% of those get the least weighted travel
+- all are balanced, and at least 90% get the least weighted travel
 - the excess averages under 1%, is above 5% for at most 4% of them, and is always under 26%
 
-That last limit holds only of those lists. Of 2,375 like them, measured by hand, 12 weren't
-balanced, 96 had more than 5% of extra travel, and the worst had 109%.
+That last limit holds only of those lists. Of 2,375 like them, measured by hand, all were
+balanced, 97 had more than 5% of extra travel, and the worst had 109%.
 
 The tests also require the search to:
 - come within 1% of a lower bound on weighted travel, on three maps of 1,000 accounts and 12

@@ -130,7 +130,7 @@ test "nearly as good as trying every plan" {
   }
 
   solved = extra_travel.size
-  expect solvable > 150 and solved * 100 >= solvable * 98
+  expect solvable > 150 and solved == solvable
   expect math.sum(extra_travel) / F64(solved) < 0.01
 
   // The average hides a few lists that do far worse.

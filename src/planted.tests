@@ -50,12 +50,12 @@ fn misses(workloads: Workloads, per_rep: Size, band: Tolerance) -> Int {
 test "the search misses no more planted plans than README.md says" {
   set_time_limit(120s)
   (workloads, per_rep, at_five, at_two): (Workloads, Size, Int, Int) = each(
-    (:similar, 3, 0, 3),
+    (:similar, 3, 0, 0),
     (:similar, 5, 0, 0),
     (:similar, 10, 0, 0),
-    (:uneven, 3, 13, 26),
-    (:uneven, 5, 2, 7),
-    (:uneven, 10, 1, 0),
+    (:uneven, 3, 1, 19),
+    (:uneven, 5, 0, 0),
+    (:uneven, 10, 0, 0),
   )
   expect misses(workloads, per_rep, 5) <= at_five
   expect misses(workloads, per_rep, 2) <= at_two

@@ -7,6 +7,7 @@
 import random
 import ./costs { Costs }
 import ./goals { Goals }
+import ./packing
 
 // How many territories each one trades with, and how many customers each side offers.
 const neighbor_count = 12
@@ -58,6 +59,10 @@ pub fn improve(costs: Costs, goals: Goals, handicaps: [F64], rounded: [Size]) ->
   // any travel to leave no imbalance at all.
   var mended = copy best
   if mended.relieve_all(edit unsettled) { best = mended }
+
+  if best.total_miss() > 0 and packing.find(costs, goals, best.rep_of) is some(packed) {
+    best = State.new(costs, goals, packed)
+  }
 
   // Finally, take every trade that saves travel at no cost in balance.
   unsettled.fill(true)
