@@ -1514,3 +1514,93 @@ test "a shortfall is spread when locks leave nobody room for a large account" wi
     }
   }, reps)
 }
+
+test "branches stay together, whichever Turkish i their name was typed with" with scenarios {
+  accounts = """
+    id,lat,lon,workload,customer,rep
+    Mill,40,-89.8,30,Yılmaz,Ann
+    Depot,40,-87.5,10,YILMAZ,Bob
+    Store,40,-86.2,30,İpek,Bob
+    Kiosk,40,-88.5,10,ipek,Ann
+    Farm,40,-89.5,10,Göl,Ann
+    Dock,40,-86.5,10,Gol,Bob
+
+    """
+  reps = "id,lat,lon,capacity\nAnn,40,-90,100\nBob,40,-86,100\n"
+  with_files(accounts, () => {
+    expect run_command("accounts reps") == CommandResult {
+      stdout: """
+        Balanced: every workload is within 5% of its share.
+        6 accounts (0 locked), 2 representatives.
+
+        Territories
+        Rep  Accounts  Capacity  Workload  Off share  Handicap km  Travel km
+        Ann         3       100        50       0.0%          0.0      272.6
+        Bob         3       100        50       0.0%          0.0      272.6
+
+        Ann: Mill, Depot, Farm
+        Bob: Store, Kiosk, Dock
+
+        Travel
+                 Accounts  Total km  Average km, by workload
+        Today           6     374.8                     44.3
+        Planned         6     545.1                     61.3
+
+        Accounts that change hands: 2
+        Account  From  To   Workload
+        Depot    Bob   Ann        10
+        Kiosk    Ann   Bob        10
+
+        Imbalance that remains: none
+
+        """,
+    }
+  }, reps)
+}
+
+test "a representative keeps his key accounts, whichever his was typed with" with scenarios {
+  accounts = """
+    id,lat,lon,workload,rep
+    Hotel,40,-86.5,50,YILMAZ
+    Mill,40,-89.5,25,Bob
+    Yard,40,-89,25,Bob
+
+    """
+  reps = "id,lat,lon,capacity\nYılmaz,40,-90,100\nBob,40,-86,100\n"
+  with_files(accounts, () => {
+    expect run_command("accounts reps --protect 50") == CommandResult {
+      stdout: """
+        Balanced: every workload is within 5% of its share.
+        3 accounts (0 locked, 1 protected), 2 representatives.
+
+        Territories
+        Rep     Accounts  Capacity  Workload  Off share  Handicap km  Travel km
+        Yılmaz         1       100        50       0.0%            -      298.1
+        Bob            2       100        50       0.0%          0.0      553.6
+
+        Yılmaz: Hotel
+        Bob: Mill, Yard
+
+        Travel
+                 Accounts  Total km  Average km, by workload
+        Today           3     851.8                    287.5
+        Planned         3     851.8                    287.5
+
+        Accounts that change hands: 0
+
+        Imbalance that remains: none
+
+        """,
+    }
+  }, reps)
+}
+
+test "two representatives whose names differ only in those letters are refused" with scenarios {
+  with_files(
+    "id,lat,lon,workload\nMill,40,-89.5,25\nYard,40,-86.5,25\n",
+    () => {
+      expect run_command("accounts reps") == refusal("reps: line 3: ipek is listed twice")
+    },
+    "id,lat,lon,capacity\nİpek,40,-90,100\nipek,40,-86,100\n",
+  )
+}
