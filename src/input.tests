@@ -189,3 +189,47 @@ test "account ids match only if their white space is the same too" (first: Gaps,
   outcome = accounts_error("\"{one}\",0,0,1,,,\n\"{other}\",0,0,1,,,")
   expect (outcome == "accepted") == (one != other)
 }
+
+// Ways to type a few letters. Two are the same letter exactly if they have the same `plain`.
+table Typed          | text: Str  | plain: Str {
+  small_i            | "i"        | "i"
+  small_dotless      | "ı"        | "i"
+  capital_i          | "I"        | "i"
+  capital_dotted     | "İ"        | "i"
+  capital_and_dot    | "I\u{307}" | "i"
+  small_and_dot      | "i\u{307}" | "i"
+  acute              | "í"        | "í"
+  capital_and_acute  | "I\u{301}" | "í"
+  dotless_and_acute  | "ı\u{301}" | "í"
+  dotted_and_acute   | "İ\u{301}" | "í"
+  dot_below          | "ị"        | "ị"
+  dotted_and_below   | "İ\u{323}" | "ị"
+  small_o            | "o"        | "o"
+  umlaut             | "ö"        | "ö"
+  capital_and_umlaut | "O\u{308}" | "ö"
+  small_z            | "z"        | "z"
+  dotted_z           | "Ż"        | "ż"
+  z_and_dot          | "z\u{307}" | "ż"
+}
+
+test "names match exactly when they have the same letters, with i, ı, I and İ as one" (
+  before: List<Typed>,
+  after: List<Typed>,
+) {
+  set_time_limit(120s)
+  (first, second) = (each(Typed.all), each(Typed.all))
+  (start, end) =
+    (before.map(letter => letter.text).join(""), after.map(letter => letter.text).join(""))
+  (one, other) = ("{start}{first.text}{end}", "{start}{second.text}{end}")
+  is_same = first.plain == second.plain
+  reps = read_reps("{reps_header}{one},0,0,1\n").rows
+  accounts =
+    read_accounts("{accounts_header}a,0,0,1,{one},,\nb,0,0,1,{other},{other},\n", reps).rows
+  expect (accounts[0].customer == accounts[1].customer) == is_same
+  expect reps[0].id == one
+  expect accounts[1].holder == if is_same { :held(0) } else { :departed(other) }
+  expect reps_error("{one},0,0,1\n{other},0,0,1").ends_with("is listed twice") == is_same
+
+  // Account ids still have to match exactly.
+  expect (accounts_error("{one},0,0,1,,,\n{other},0,0,1,,,") == "accepted") == (one != other)
+}

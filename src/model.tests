@@ -112,7 +112,8 @@ pub fn Force.accounts_csv(self) -> Text {
   var text = "id,lat,lon,workload,customer,rep,locked\n"
   for at, row in @rows {
     gap = [" ", "\u{a0}", " \t"][at % 3]
-    customer = row.customer.map(chain => "{chain.name}{gap}corp") else ""
+    inc = ["inc", "ınc", "İnc", "inc"][at % 4]
+    customer = row.customer.map(chain => "{chain.name}{gap}{inc}") else ""
     text.add("a{at},{row.site.cells()},{figure(row.work.units)},")
     text.add("{if at % 2 == 0 { customer } else { customer.upper_ascii() }},{row.holder_name()},")
     text.add(if row.holder is :locked(_) { "yes\n" } else { "\n" })
