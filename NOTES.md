@@ -13,7 +13,7 @@ branch, decide, and to leave the other key accounts unprotected.
 1. Every account has exactly one representative, who is on the team.
 2. A locked account never moves.
 3. The branches of one customer have the same representative, however the spaces inside its name
-   were typed.
+   were typed, and whichever of `i`, `ı`, `I` and `İ` it was typed with.
 4. A plan is called balanced only if every workload, in whole accounts, is within the allowed band.
    Otherwise everyone who is outside it is named.
 5. The accounts that are listed as changing hands are exactly those whose representative changes.
@@ -43,6 +43,7 @@ branch, decide, and to leave the other key accounts unprotected.
 - Inside a customer's or a representative's name, any run of white space matches one space. That
   includes tabs, line breaks and non-breaking spaces, but not characters of no width. `AcmeCorp`
   isn't `Acme Corp`. Two representatives whose names match are refused as listed twice.
+- In those names, `i`, `ı`, `I` and `İ` are one letter. Other accents count, so `Göl` isn't `Gol`.
 - Someone on the team is printed and saved as the representatives' file spells them.
 - Rows of blank cells are skipped, even above the header. Any other row is refused unless it has a
   cell for each column.

@@ -85,7 +85,8 @@ Both files are UTF-8 CSV with a header row, and the columns may be in any order.
 | accounts | `locked` (optional) | `yes` if it has to stay with `rep` |
 
 Customers' and representatives' names match in any case, and any run of white space inside one
-counts as a single space. Account ids have to match exactly.
+counts as a single space. Turkish `i`, `ı`, `I` and `İ` are one letter, but other accents count.
+Account ids have to match exactly.
 
 ## What's proved, and what's tested
 The proofs start from the accounts and representatives as they were read. They cover the runs that

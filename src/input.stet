@@ -48,7 +48,20 @@ pub fn read_accounts(text: Str, reps: [Rep]) -> Sheet<Account> {
 }
 
 // Customers' and representatives' names match in any case, and any run of white space is one space.
-fn match_key(name: Str) -> Text { unicode.words(unicode.name_key(name)).join(" ") }
+fn match_key(name: Str) -> Text { unicode.words(with_one_i(unicode.name_key(name))).join(" ") }
+
+// Turkish pairs ı with I and i with İ, so all four are one letter. Lower case has already made I an
+// i, and İ an i with a dot above it. An accent below the letter comes before that dot.
+fn with_one_i(key: Str) -> Text {
+  var plain = "", is_on_i = false
+  for char in unicode.nfd(key).chars {
+    if is_on_i and char == '\u{307}' { continue }
+    plain.push_char(if char == 'ı' { 'i' } else { char })
+    is_on_i = char is 'i' | 'ı' or (is_on_i and unicode.nfd("\u{307}{char}").ends_with("\u{307}"))
+  }
+
+  plain
+}
 
 // A row of data, under the header's names.
 type Row { line: Size, names: [Text], cells: [Text] }
