@@ -1,14 +1,5 @@
 # Notes
 
-## Open question
-**What should `--protect` do when it would split a customer?** Two branches may be key accounts of
-different representatives today, or one may be a key account while another is locked to someone
-else. Then no plan keeps rules 2, 3 and 12, and the ticket doesn't say what gives way. For now the
-run is refused, as it would be with those accounts locked by hand, and the message names two of
-them. So a low cut-off is refused on a list with a split customer, until the cut-off is raised or
-the file gives those branches one `rep`. The alternative is to let the lock, or else the largest
-branch, decide, and to leave the other key accounts unprotected.
-
 ## Rules that must always hold
 1. Every account has exactly one representative, who is on the team.
 2. A locked account never moves.
@@ -84,14 +75,14 @@ branch, decide, and to leave the other key accounts unprotected.
   is today. Short of that, a sliver of balance isn't worth any amount of travel.
 - If locks or very large customers leave too little work to bring everyone up to the band, the
   shortfall is spread over the others in proportion to capacity.
-- Even if some moves are forced, the usual plan is no less balanced than today's would be with just
-  those customers placed where the search first put them.
+- If some moves are forced, the usual plan is no less balanced than today's would be with only those
+  customers moved, to where the search first put them.
 - The search may miss a balanced plan, above all on a short, uneven list. README.md has its limits.
 - A plan that isn't balanced is still printed and saved.
 - The handicaps are the transport problem's, so an account that repair traded, that stayed where it
   is today, or that went to a shared office, may not be with its nearest handicapped base. Someone
-  with no room for more work has none. If large customers had to be placed first to make room, the
-  handicaps are those of locking them.
+  with no room for more work has none. If the search had to place large customers first, to make
+  room for them, the handicaps are those of locking them there.
 - The same input always gives the same plan.
 - In `--out`, a cell that a spreadsheet would run as a formula gets a `'` before it. An id such
   as `007` is written as it is, though a spreadsheet may open it as 7.

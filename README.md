@@ -28,6 +28,8 @@ The first run's report begins:
   count as 54.8 km farther from her than they are.
 - **Travel** is the great-circle distance from the base to each account, one way. The plan tries to
   minimize its average weighted by workload, since more work means more visits.
+- If no move is forced, **a plan is never less balanced than today's,** by the total of "Outside by"
+  in the report's last table. That outranks travel, wedges and the even spread of a shortfall.
 - `--max-moves` limits how many accounts change hands, as the next section describes.
 - `--protect` keeps the largest accounts where they are, as the section after that describes.
 - `--out` saves a CSV with each account's `id`, `rep`, `previous_rep` and `km`.
@@ -88,6 +90,19 @@ Customers' and representatives' names match in any case, and any run of white sp
 counts as a single space. Turkish `i`, `ı`, `I` and `İ` are one letter, but other accents count.
 Account ids have to match exactly.
 
+## Known limits
+- **A misspelled `rep` counts as departed,** so `Anne` for `Ann` takes away a key account's
+  protection. The same slip on a locked account is refused.
+- **Names that look alike can be two customers,** with no warning: `Acme` with and without an
+  invisible character, `Macy's` and `Macy’s`, or `Οδός` and `ΟΔΟΣ`, whose capitals drop the accent.
+- **Any text in `customer` is a name,** so all the accounts marked `N/A` go to one representative.
+  Leave the cell blank instead.
+- **Two stray quotes in one column swallow the rows between them,** even locked ones, as one
+  account. Only the report's count of accounts shows it.
+- **If every account is at a base,** as with places looked up by city, the margin that keeps
+  accounts from changing hands for a trifle is next to nothing. Many may move for no gain, unless
+  you set `--max-moves`.
+
 ## What's proved, and what's tested
 The proofs start from the accounts and representatives as they were read. They cover the runs that
 finish, so that the program never crashes or hangs is only tested.
@@ -126,6 +141,7 @@ finish, so that the program never crashes or hangs is only tested.
 
 **Checked on every run:** each chosen representative is on the team, someone with a capacity of 0
 gets only the customers that are locked to them, and no more accounts change hands than the limit.
+If no move is forced, the total of "Outside by" is no more than today's, with or without a limit.
 It's proved that the program would stop sooner than give a plan that breaks one of these rules. It's
 only tested that it never has to, and so that any limit that covers the forced moves gets a plan.
 
@@ -149,8 +165,9 @@ only tested that it never has to, and so that any limit that covers the forced m
 - That you get the usual plan if it's within the limit. It's proved that a first plan is kept if it
   fits, but not that this plan, the row "Without it" or the handicaps are what a run without the
   option gives.
-- With a limit: who gets a customer with no work, and that if no move is forced, the total of
-  "Outside by" is never above today's.
+- With a limit: who gets a customer with no work.
+- That a shortfall is spread in proportion to capacity, and who gets an account that nobody has room
+  for.
 - With `--protect`: that the plan and the rest of the report are what locking the same accounts by
   hand gives, and the count of protected accounts.
 - That large chains or a very heavy account don't make a run far slower.
@@ -162,8 +179,22 @@ Another does the same with a limit on moves. Both try their lists with and witho
 
 ## How good the search is
 The search is a heuristic, so **"NOT balanced" means that it found no balanced plan, and not that
-there's none.** It misses most often when each representative has only a few customers, of very
-uneven size, and the band is narrow. Then try a wider band.
+there's none.** It may miss one when:
+- each representative has only a few customers, of very uneven size, and the band is narrow. With up
+  to 100 customers free to move, it ends by trying plans one by one, but stops after a million
+  steps. That covers every plan for 3 representatives and 12 customers, or 5 and 8.
+- many large customers compete for little room. One that's too large for its representative is given
+  the nearest room, and the list is solved again, up to four times. The room may be the wrong one if
+  there are too few small accounts to give in return. Such a list takes a few times as long.
+- the band is so narrow, for some or all of the team, that workloads have to add up almost exactly.
+
+Then try another band, or lock a large account to someone who has room for it. If a plan isn't
+balanced, its total of "Outside by" may not be the least, since a sliver of balance isn't worth any
+amount of travel, and a shortfall is spread only to within half the band.
+
+`test/balanced.py` requires balance of 100 drawn lists with two large offices, and of 700 in which
+half-timers have accounts that only others have room for. 200 of those are also run at limits of
+1.25 and 2 times the moves that are known to be enough.
 
 The tests plant a balanced plan in lists with 3 to 30 representatives. Of 50 such lists, the search
 misses this many, and the tests require that it miss no more:
@@ -193,8 +224,10 @@ The tests also require the search to:
   together, on the small lists above
 
 ## How good the search is with a limit
-This search is a heuristic too. It may miss a balanced plan when the limit barely allows one, and a
-higher limit can give slightly more travel than a lower one.
+This search is a heuristic too. It may miss a balanced plan for the reasons above, or when the limit
+barely allows one. For an account that's too large for its representative, it tries only the nearest
+room and the one with most to spare, which can take three times as long. A higher limit can give
+more travel than a lower one, and now and then less balance.
 
 `test/limit.py` draws a plan, and then lets the workloads drift, or has one representative leave or
 join. It plans again with **half the usual moves**, at a band of 5%. Measured on four cores, every

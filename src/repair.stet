@@ -4,6 +4,7 @@
 // if it lowers travel plus those charges. Whoever is still outside then has the price raised, until
 // it's worth pushing the problem onto a neighbor, who passes it on to someone with room. If no
 // price is high enough, a few random trades shake the territory loose. The best plan seen is kept.
+// If that still misses a goal, distant trades are tried, and on a short list, other plans.
 import random
 import ./costs { Costs }
 import ./goals { Goals }
