@@ -76,7 +76,7 @@
 - If locks or very large customers leave too little work to bring everyone up to the band, the
   shortfall is spread over the others in proportion to capacity.
 - If some moves are forced, the usual plan is no less balanced than today's would be with only those
-  customers moved, to where the search first put them.
+  customers moved, to where one of the search's tries put them.
 - The search may miss a balanced plan, above all on a short, uneven list. README.md has its limits.
 - A plan that isn't balanced is still printed and saved.
 - The handicaps are the transport problem's, so an account that repair traded, that stayed where it

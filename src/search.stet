@@ -88,8 +88,8 @@ fn Search.held_to_today(self, take usual: Proposal) -> Proposal {
   if @outside_by(even.rep_of) <= most { return even }
 
   // Today's plan meets these goals and is the one that repair has to beat. Wedges keep to them too.
-  lenient = Goals.no_worse_than(@loads(today), @costs, @quotas, @grouped.locks)
-  rep_of = repair.improve(@costs, lenient, even.handicaps, usual.rep_of)
+  lenient = Goals.no_worse_than(@loads(@as_today(even.rep_of)), @costs, @quotas, @grouped.locks)
+  rep_of = repair.improve(@costs, lenient, even.handicaps, even.rep_of)
   Proposal { ..even, rep_of: @with_wedges(Proposal { ..even, goals: lenient, rep_of }).rep_of }
 }
 
