@@ -34,6 +34,43 @@ test "a column with no name is pointed out, unless it's empty" with scenarios {
   })
 }
 
+test "a spreadsheet's untidy export is planned, and its unknown column is named" with scenarios {
+  accounts = "\u{feff},,,,,,\r\nLocked,Workload,ID,Region,LON,Lat,Rep\r\n"
+    + "TRUE,30,\"Hotel, Old\",East,-86.5,40,ann\r\n,,,,,,\r\nn, 30 ,Mill,West,-89,40, BOB \r\n"
+    + "0,20.5000,Forge,West,-89.8,40,Ann\r\n,19.5,Yard,East,-86.2,40,\r\n"
+  reps = "id,lat,lon,capacity\nAnn,40,-90,100\nBob,40,-86,100\n"
+  with_files(accounts, () => {
+    expect run_command("accounts reps") == CommandResult {
+      stdout: """
+        Balanced: every workload is within 5% of its share.
+        4 accounts (1 locked), 2 representatives.
+
+        Territories
+        Rep  Accounts  Capacity  Workload  Off share  Handicap km  Travel km
+        Ann         2       100      50.5      +1.0%          0.0      315.1
+        Bob         2       100      49.5      -1.0%       -169.7      272.6
+
+        Ann: Hotel, Old, Forge
+        Bob: Mill, Yard
+
+        Travel
+                                Accounts  Total km  Average km, by workload
+        Today                          3     570.7                    210.7
+        Planned, same accounts         3     570.7                    210.7
+        Planned                        4     587.7                    172.9
+
+        Accounts that change hands: 1
+        Account  From      To   Workload
+        Yard     (nobody)  Bob      19.5
+
+        Imbalance that remains: none
+
+        """,
+      stderr: "territories: accounts: ignoring columns: region\n",
+    }
+  }, reps)
+}
+
 const header = "id,lat,lon,workload,customer,rep,locked\n"
 
 test "a balanced plan is described in full" with scenarios {
@@ -91,6 +128,88 @@ test "a plan that isn't balanced says so, and exits with 1" with scenarios {
   })
 }
 
+test "a band may have decimals, and its edges are inside it" with scenarios {
+  accounts = """
+    id,lat,lon,workload,rep
+    Mill,40,-89.8,50,Ann
+    Forge,40,-89.2,30,Ann
+    Kiosk,40,-88.4,10,Ann
+    Yard,40,-86.3,70,Bob
+
+    """
+  reps = "id,lat,lon,capacity\nAnn,40,-90,100\nBob,40,-86,100\n"
+  with_files(accounts, () => {
+    expect run_command("accounts reps --band 12.5") == CommandResult {
+      stdout: """
+        Balanced: every workload is within 12.5% of its share.
+        4 accounts (0 locked), 2 representatives.
+
+        Territories
+        Rep  Accounts  Capacity  Workload  Off share  Handicap km  Travel km
+        Ann         3       100        90     +12.5%          0.0      221.5
+        Bob         1       100        70     -12.5%          0.0       25.6
+
+        Ann: Mill, Forge, Kiosk
+        Bob: Yard
+
+        Travel
+                 Accounts  Total km  Average km, by workload
+        Today           4     247.0                     37.8
+        Planned         4     247.0                     37.8
+
+        Accounts that change hands: 0
+
+        Imbalance that remains: none
+
+        """,
+    }
+  }, reps)
+}
+
+test "a band that no workload could be in is shown as too narrow" with scenarios {
+  accounts = """
+    id,lat,lon,workload,rep
+    Mill,40,-89.8,33,Ann
+    Yard,40,-86.3,33,Bob
+    Dock,41.2,-88,34,Cy
+
+    """
+  reps = "id,lat,lon,capacity\nAnn,40,-90,100\nBob,40,-86,100\nCy,41,-88,100\n"
+  with_files(accounts, () => {
+    expect run_command("accounts reps --band 0") == CommandResult {
+      exit_code: 1,
+      stdout: """
+        NOT balanced: 3 workloads are more than 0% off share.
+        3 accounts (0 locked), 3 representatives.
+
+        Territories
+        Rep  Accounts  Capacity  Workload  Off share  Handicap km  Travel km
+        Ann         1       100        33      -1.0%          0.0       17.0
+        Bob         1       100        33      -1.0%         -8.4       25.6
+        Cy          1       100        34      +2.0%            -       22.2
+
+        Ann: Mill
+        Bob: Yard
+        Cy: Dock
+
+        Travel
+                 Accounts  Total km  Average km, by workload
+        Today           3      64.8                     21.6
+        Planned         3      64.8                     21.6
+
+        Accounts that change hands: 0
+
+        Imbalance that remains
+        Rep  Workload  Locked  Largest customer     Allowed    Outside by
+        Ann        33       0                33  too narrow  0.3334 under
+        Bob        33       0                33  too narrow  0.3334 under
+        Cy         34       0                34  too narrow   0.6667 over
+
+        """,
+    }
+  }, reps)
+}
+
 test "locks that would split a customer are refused" with scenarios {
   with_files("{header}a,0,0,1,Acme,Ann,yes\nb,0,0,1,acme,Bob,yes\n", () => {
     expect run_command("accounts reps") == refusal(
@@ -99,10 +218,68 @@ test "locks that would split a customer are refused" with scenarios {
   })
 }
 
+test "an account that's locked to a misspelled representative is refused" with scenarios {
+  accounts = """
+    id,lat,lon,workload,rep,locked
+    Mill,40,-89.5,25,Anne,yes
+    Yard,40,-86.5,25,Bob,
+
+    """
+  reps = "id,lat,lon,capacity\nAnn,40,-90,100\nBob,40,-86,100\n"
+  with_files(accounts, () => {
+    expect run_command("accounts reps")
+      == refusal("accounts: line 2: the account is locked to Anne, who isn't a representative")
+  }, reps)
+}
+
 test "no accounts, or no work, is balanced" with scenarios {
   with_files("{header}{each("", "a,0,0,0,,,\n")}", () => {
     expect run_command("accounts reps").exit_code == 0
   })
+}
+
+test "in a shared office, a new account goes to whoever works in its direction" with scenarios {
+  accounts = """
+    id,lat,lon,workload,rep
+    New East,40,-89.2,10,
+    Mill,40.2,-91,20,Ann
+    Forge,39.8,-91,20,Ann
+    Yard,40.2,-89,20,Bob
+    Dock,39.8,-89,20,Bob
+    New West,40,-90.8,10,
+
+    """
+  reps = "id,lat,lon,capacity\nAnn,40,-90,100\nBob,40,-90,100\n"
+  with_files(accounts, () => {
+    expect run_command("accounts reps") == CommandResult {
+      stdout: """
+        Balanced: every workload is within 5% of its share.
+        6 accounts (0 locked), 2 representatives.
+
+        Territories
+        Rep  Accounts  Capacity  Workload  Off share  Handicap km  Travel km
+        Ann         3       100        50       0.0%          0.0      244.2
+        Bob         3       100        50       0.0%          0.0      244.2
+
+        Ann: Mill, Forge, New West
+        Bob: New East, Yard, Dock
+
+        Travel
+                                Accounts  Total km  Average km, by workload
+        Today                          4     352.1                     88.0
+        Planned, same accounts         4     352.1                     88.0
+        Planned                        6     488.4                     84.1
+
+        Accounts that change hands: 2
+        Account   From      To   Workload
+        New East  (nobody)  Bob        10
+        New West  (nobody)  Ann        10
+
+        Imbalance that remains: none
+
+        """,
+    }
+  }, reps)
 }
 
 test "an id can't send codes to the terminal" with scenarios {
@@ -127,6 +304,19 @@ test "--out never replaces an input" with scenarios {
     expect run_command("accounts reps --out reps") == refusal("--out would replace reps")
     expect read_file("accounts") == header and read_file("reps") == two_reps
   })
+}
+
+test "--out is refused if it's the accounts' file by another path" with scenarios {
+  accounts = """
+    id,lat,lon,workload
+    Mill,40,-89.5,25
+    Yard,40,-86.5,25
+
+    """
+  reps = "id,lat,lon,capacity\nAnn,40,-90,100\nBob,40,-86,100\n"
+  with_files(accounts, () => {
+    expect run_command("accounts reps --out ./accounts") == refusal("--out would replace accounts")
+  }, reps)
 }
 
 test "whatever fails, --out is saved whole or not at all" with scenarios {
@@ -1058,6 +1248,24 @@ test "protection that would split a customer is refused, and nothing is saved" w
   })
 }
 
+test "a cut-off that reaches two representatives' branches of one customer is refused"
+    with scenarios {
+  accounts = """
+    id,lat,lon,workload,customer,rep
+    Acme West,40,-89.5,40,Acme,Ann
+    Acme East,40,-86.5,45,Acme,Bob
+    Mill,40,-88,85,,Bob
+
+    """
+  reps = "id,lat,lon,capacity\nAnn,40,-90,100\nBob,40,-86,100\n"
+  with_files(accounts, () => {
+    expect run_command("accounts reps --protect 40") == refusal(
+      "accounts: --protect would split a customer: "
+        + "Acme West is a key account with Ann, but Acme East is a key account with Bob"
+    )
+  }, reps)
+}
+
 test "a key branch forces its customer's other branches to join it" with scenarios {
   rows = "a,0,0.9,9,Acme,Ann,\nb,0,0.9,1,Acme,Bob,\nc,0,0.9,1,Acme,Bob,\nd,0,0.1,11,,Bob,\n"
   with_files("{header}{rows}", () => {
@@ -1509,6 +1717,65 @@ test "a shortfall is spread when locks leave nobody room for a large account" wi
         Bob        90      70                70  95 to 105     5 under
         Cy         90      70                70  95 to 105     5 under
         Di         90      70                70  95 to 105     5 under
+
+        """,
+    }
+  }, reps)
+}
+
+test "the handicaps are those of locking a large account where room was made for it"
+    with scenarios {
+  accounts = """
+    id,lat,lon,workload,rep,locked
+    Hotel,40,-90,80,Ann,yes
+    Big,41,-88,120,Cy,
+    s0,40.5,-89.4,10,Ann,
+    s1,40.5,-89.4,10,Ann,
+    s2,40.5,-89.4,10,Ann,
+    s3,40.5,-89.4,10,Ann,
+    s4,40.5,-89.4,10,Ann,
+    s5,40.5,-89.4,10,Ann,
+    s6,40.5,-89.4,10,Ann,
+    s7,40.5,-89.4,10,Ann,
+    s8,40.5,-89.4,10,Ann,
+    s9,40.5,-89.4,10,Ann,
+
+    """
+  reps = "id,lat,lon,capacity\nAnn,40,-90,200\nCy,41,-88,100\n"
+  with_files(accounts, () => {
+    expect run_command("accounts reps") == CommandResult {
+      stdout: """
+        Balanced: every workload is within 5% of its share.
+        12 accounts (1 locked), 2 representatives.
+
+        Territories
+        Rep  Accounts  Capacity  Workload  Off share  Handicap km  Travel km
+        Ann         2       200       200       0.0%          0.0      202.4
+        Cy         10       100       100       0.0%       +203.5     1303.8
+
+        Ann: Hotel, Big
+        Cy: s0, s1, s2, s3, s4, s5, s6, s7, s8, s9
+
+        Travel
+                 Accounts  Total km  Average km, by workload
+        Today          12     753.9                     25.1
+        Planned        12    1506.2                    124.4
+
+        Accounts that change hands: 11
+        Account  From  To   Workload
+        Big      Cy    Ann       120
+        s0       Ann   Cy         10
+        s1       Ann   Cy         10
+        s2       Ann   Cy         10
+        s3       Ann   Cy         10
+        s4       Ann   Cy         10
+        s5       Ann   Cy         10
+        s6       Ann   Cy         10
+        s7       Ann   Cy         10
+        s8       Ann   Cy         10
+        s9       Ann   Cy         10
+
+        Imbalance that remains: none
 
         """,
     }
