@@ -1,10 +1,8 @@
-// Mends a rounded plan by moving and swapping customers between neighboring territories.
+// Mends a rounded plan by moving and swapping customers between territories. `improve` has the
+// stages in order.
 //
-// Each representative has a price, in km, for every unit of work outside the band. A trade is made
-// if it lowers travel plus those charges. Whoever is still outside then has the price raised, until
-// it's worth pushing the problem onto a neighbor, who passes it on to someone with room. If no
-// price is high enough, a few random trades shake the territory loose. The best plan seen is kept.
-// If that still misses a goal, distant trades are tried, and on a short list, other plans.
+// Each representative has a price, in km, for every unit of work outside their goal. A trade is
+// made if it lowers travel plus those charges.
 import random
 import ./costs { Costs }
 import ./goals { Goals }
@@ -20,7 +18,7 @@ const longest_run = 1024
 // A price rises by a random fraction up to this, so that neighbors don't stay in a stalemate.
 const most_price_growth = 0.6
 
-// The search gives up after this many rounds with no better plan, or `max_rounds` in all.
+// Bargaining ends after this many rounds with no better plan, or `max_rounds` in all.
 const patience = 200
 const max_rounds = 2000
 
@@ -29,6 +27,37 @@ pub fn improve(costs: Costs, goals: Goals, handicaps: [F64], rounded: [Size]) ->
   if goals.movable.is_empty() { return rounded }
   neighbors = find_neighbors(costs, goals, handicaps, rounded)
 
+  // 1. Trades between neighbors are quick to find, and mend most plans.
+  var state = bargain(costs, goals, handicaps, rounded, neighbors)
+
+  // 2. A whole region can be too full or too empty, and then its neighbors are no help.
+  state.relieve_where_worthwhile()
+
+  // 3. A distant trade can cost more travel than the imbalance that it mends is worth. But it's
+  // worth any travel to leave no imbalance at all.
+  state.relieve_all_or_none()
+
+  // 4. A short list's few balanced plans may be too far apart for any trades to find.
+  if state.total_miss() > 0 and packing.find(costs, goals, state.rep_of) is some(packed) {
+    state = State.new(costs, goals, packed)
+  }
+
+  // 5. The stages above paid for balance in travel, and some of that can be won back.
+  state.shorten_travel(neighbors)
+  state.rep_of
+}
+
+// Trades between neighbors in rounds, and returns the best plan seen. Whoever still misses their
+// goal after a round has the price raised, until it's worth pushing the problem onto a neighbor,
+// who passes it on to someone with room. If no price is high enough, a few random trades shake the
+// territory loose.
+fn bargain(
+  costs: Costs,
+  goals: Goals,
+  handicaps: [F64],
+  rounded: [Size],
+  neighbors: [List<Size>],
+) -> State {
   // A handicap is what the transport problem paid for its last unit of balance.
   var prices = handicaps.map(handicap => handicap.abs() + 0.05 * costs.typical_km)
   var state = State.new(costs, goals, rounded)
@@ -52,23 +81,33 @@ pub fn improve(costs: Costs, goals: Goals, handicaps: [F64], rounded: [Size]) ->
     }
   }
 
-  // A whole region can be too full or too empty, and then its neighbors are no help.
-  prices.fill(costs.imbalance_km())
-  for rep in goals.open_reps() { best.relieve(rep, prices, edit unsettled) }
+  best
+}
 
-  // A distant swap can cost more travel than the imbalance that it mends is worth. But it's worth
-  // any travel to leave no imbalance at all.
-  var mended = copy best
-  if mended.relieve_all(edit unsettled) { best = mended }
+// Makes the distant trades that cost less travel than the imbalance that they mend is worth.
+fn State.relieve_where_worthwhile(edit self) {
+  prices = List.filled(@loads.size, @costs.imbalance_km())
+  for rep in @goals.open_reps() { @relieve(rep, prices) }
+}
 
-  if best.total_miss() > 0 and packing.find(costs, goals, best.rep_of) is some(packed) {
-    best = State.new(costs, goals, packed)
+// Makes distant trades at any cost in travel, but only if they bring everyone to their goal.
+fn State.relieve_all_or_none(edit self) {
+  heaviest = @costs.work[@goals.movable[0]]
+  prices = List.filled(@loads.size, F64(heaviest) * @costs.imbalance_km())
+  var mended = copy self
+  for rep in 0..@loads.size {
+    mended.relieve(rep, prices)
+    if mended.miss(rep) > 0 { return }
   }
 
-  // Finally, take every trade that saves travel at no cost in balance.
-  unsettled.fill(true)
-  best.settle(neighbors, prices, edit unsettled, :no_worse)
-  best.rep_of
+  self = mended
+}
+
+// Takes every trade between neighbors that saves travel at no cost in balance.
+fn State.shorten_travel(edit self, neighbors: [List<Size>]) {
+  prices = List.filled(@loads.size, @costs.imbalance_km())
+  var unsettled = List.filled(@loads.size, true)
+  @settle(neighbors, prices, edit unsettled, :no_worse)
 }
 
 fn keeping_today(costs: Costs, goals: Goals, rounded: [Size]) -> List<Size> {
@@ -180,7 +219,8 @@ fn State.settle_pair(
     var border = @border(rep, other, offer_count + run - 1)
     for _ in 0..run {
       trade = @best_trade(border, prices, allowed) else return
-      @make(trade, edit unsettled)
+      @make(trade)
+      trade.unsettle(edit unsettled)
       pass(trade.given, edit border.gifts, edit border.returns)
       pass(trade.taken, edit border.returns, edit border.gifts)
     }
@@ -207,7 +247,8 @@ fn State.shake(
       taken: returns[rng.below(returns.size)],
     }
 
-    @make(trade, edit unsettled)
+    @make(trade)
+    trade.unsettle(edit unsettled)
   }
 }
 
@@ -216,6 +257,12 @@ type Offer { customer: Size?, work: Int, extra_km: F64 }
 type Trade { rep: Size, other: Size, given: Offer, taken: Offer }
 
 fn Offer.extra_travel(self) -> F64 { F64(@work) * @extra_km }
+
+// After a trade, both sides may have new ones to make with their other neighbors.
+fn Trade.unsettle(self, edit unsettled: [Bool]) {
+  unsettled[@rep] = true
+  unsettled[@other] = true
+}
 
 // Each side's customers that are nearest to the other side, in order.
 type Border { rep: Size, other: Size, gifts: List<Offer>, returns: List<Offer> }
@@ -260,22 +307,8 @@ fn State.best_trade(self, border: Border, prices: [F64], allowed: Allowance) -> 
   best
 }
 
-// Makes distant trades at any cost in travel. Returns false as soon as someone can't be helped.
-fn State.relieve_all(edit self, edit unsettled: [Bool]) -> Bool {
-  heaviest = @costs.work[@goals.movable[0]]
-  prices = List.filled(@loads.size, F64(heaviest) * @costs.imbalance_km())
-  for rep in 0..@loads.size {
-    @relieve(rep, prices, edit unsettled)
-    if @miss(rep) > 0 { return false }
-  }
-
-  true
-}
-
-fn State.relieve(edit self, rep: Size, prices: [F64], edit unsettled: [Bool]) {
-  while @miss(rep) > 0 and @distant_trade(rep, prices) is some(trade) {
-    @make(trade, edit unsettled)
-  }
+fn State.relieve(edit self, rep: Size, prices: [F64]) {
+  while @miss(rep) > 0 and @distant_trade(rep, prices) is some(trade) { @make(trade) }
 }
 
 // Looks among all the territories for a trade that brings `rep` nearer its band and takes the other
@@ -321,12 +354,9 @@ fn pass(offer: Offer, edit giver: List<Offer>, edit taker: List<Offer>) {
   insert_in_order(edit taker, Offer { ..offer, extra_km: -offer.extra_km })
 }
 
-fn State.make(edit self, trade: Trade, edit unsettled: [Bool]) {
-  (rep, other) = (trade.rep, trade.other)
-  @hand_over(trade.given, rep, other)
-  @hand_over(trade.taken, other, rep)
-  unsettled[rep] = true
-  unsettled[other] = true
+fn State.make(edit self, trade: Trade) {
+  @hand_over(trade.given, trade.rep, trade.other)
+  @hand_over(trade.taken, trade.other, trade.rep)
 }
 
 fn State.hand_over(edit self, offer: Offer, giver: Size, taker: Size) {

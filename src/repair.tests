@@ -31,9 +31,7 @@ test "a run of trades ends as it would if the border were found afresh for each"
   var quick = State.new(distances, wanted, start), plain = State.new(distances, wanted, start)
   var unsettled = [true, true], prices = [50.0, 50.0]
   quick.settle_pair(0, 1, prices, edit unsettled, :anything)
-  while plain.best_trade(plain.border(0, 1), prices, :anything) is some(trade) {
-    plain.make(trade, edit unsettled)
-  }
+  while plain.best_trade(plain.border(0, 1), prices, :anything) is some(trade) { plain.make(trade) }
 
   expect quick.rep_of == plain.rep_of and quick.rep_of != start
 }
