@@ -19,7 +19,7 @@ pub data Score { miss: Int, travel: F64 }
 
 pub type Draft {
   pub readonly costs: read Costs,
-  pub readonly movable: List<Size>,  // The customers that have work, and no lock.
+  pub readonly movable: List<Size>,  // The customers that have work, and aren't pinned.
   pub readonly rep_of: List<Size>,
   pub readonly loads: List<Int>,
   pub readonly spare_moves: Int,  // Below 0 if the draft is over the limit.

@@ -1,18 +1,21 @@
-// Sets aside the customers that the solver can't move, and works out what's left to aim for.
+// Works out what one try of the search should aim for, given the customers that it can't move.
+//
+// Those are *pinned*. A *lock* is a pin that the user asked for, and the search adds pins of its
+// own for large customers. A list of pins has each customer's representative, or none.
 import ./balance { Band, Quota }
 import ./costs { Costs }
 
 pub data Goal {
   has_capacity: Bool,
-  is_open: Bool,  // Whether to give this representative any customers besides the fixed ones.
-  fixed_load: Int,
-  fair_load: F64,  // The share, or less if others' fixed loads leave too little work for that.
+  is_open: Bool,  // Whether to give this representative any customers besides the pinned ones.
+  pinned_load: Int,
+  fair_load: F64,  // The share, or less if others' pinned loads leave too little work for that.
   band: Band,      // The allowed band, unless that's plainly out of reach.
 }
 
 pub data Goals {
   of_rep: List<Goal>,
-  fixed: List<Size?>,   // For each customer, its representative if that's already settled.
+  pins: List<Size?>,
   movable: List<Size>,  // The other customers that have any work, heaviest first.
   movable_work: F64,
 }
@@ -21,46 +24,46 @@ pub fn Goals.open_reps(self) -> List<Size> {
   List.filled_by(@of_rep.size, rep => Size(rep)).filter(rep => @of_rep[rep].is_open)
 }
 
-pub fn Goals.new(costs: Costs, quotas: [Quota], locks: [Size?]) -> Goals {
-  var fixed = copy locks, (fixed_loads, unlocked) = set_aside(costs, locks)
-  most_room = List.filled_by(quotas.size, rep => quotas[rep].band.high - fixed_loads[rep]).max()
+pub fn Goals.new(costs: Costs, quotas: [Quota], given_pins: [Size?]) -> Goals {
+  var pins = copy given_pins, (pinned_loads, unpinned) = set_aside(costs, given_pins)
+  most_room = List.filled_by(quotas.size, rep => quotas[rep].band.high - pinned_loads[rep]).max()
     else panic("there's a team")
-  movable = unlocked.filter(customer => costs.work[customer] <= most_room)
+  movable = unpinned.filter(customer => costs.work[customer] <= most_room)
   work = movable.sum(customer => costs.work[customer])
 
   // The transport problem would split a customer that nobody has room for, and then rounding would
-  // leave holes in several territories. So such a customer is placed first.
-  for customer in unlocked.filter(customer => costs.work[customer] > most_room) {
-    rep = least_harmed(costs, customer, quotas, fixed_loads, work)
-    fixed[customer] = rep
-    fixed_loads[rep] += costs.work[customer]
+  // leave holes in several territories. So such a customer is pinned first.
+  for customer in unpinned.filter(customer => costs.work[customer] > most_room) {
+    rep = least_harmed(costs, customer, quotas, pinned_loads, work)
+    pins[customer] = rep
+    pinned_loads[rep] += costs.work[customer]
   }
 
   var step = 0
   for each_work in costs.work { step = step.gcd(each_work) }
   Goals {
-    of_rep: reachable_goals(quotas, fixed_loads, work, max(step, 1)),
-    fixed,
+    of_rep: reachable_goals(quotas, pinned_loads, work, max(step, 1)),
+    pins,
     movable,
     movable_work: F64(work),
   }
 }
 
 // Goals that leave nobody farther outside the band than these loads do.
-pub fn Goals.no_worse_than(loads: [Int], costs: Costs, quotas: [Quota], locks: [Size?]) -> Goals {
-  (fixed_loads, movable) = set_aside(costs, locks)
+pub fn Goals.no_worse_than(loads: [Int], costs: Costs, quotas: [Quota], pins: [Size?]) -> Goals {
+  (pinned_loads, movable) = set_aside(costs, pins)
   of_rep = List.filled_by(quotas.size, rep => {
     (load, Quota { has_capacity, band, .. }) = (loads[rep], quotas[rep])
     Goal {
       has_capacity,
       is_open: has_capacity,
-      fixed_load: fixed_loads[rep],
+      pinned_load: pinned_loads[rep],
       fair_load: F64(load),
       band: Band { low: min(band.low, load), high: max(band.high, load) },
     }
   })
 
-  Goals { of_rep, fixed: locks, movable, movable_work: F64(loads.sum() - fixed_loads.sum()) }
+  Goals { of_rep, pins, movable, movable_work: F64(loads.sum() - pinned_loads.sum()) }
 }
 
 // In a shortfall, any work that takes one person into the band leaves another farther below it. So
@@ -76,18 +79,18 @@ pub fn Goals.leveled(take self, quotas: [Quota]) -> Goals {
   self
 }
 
-// Returns each representative's locked work, and the other customers that have any, heaviest first.
-fn set_aside(costs: Costs, locks: [Size?]) -> (List<Int>, List<Size>) {
-  var loads = List.filled(costs.rep_count, 0), unlocked = List<Size>()
+// Returns each representative's pinned work, and the other customers that have any, heaviest first.
+fn set_aside(costs: Costs, pins: [Size?]) -> (List<Int>, List<Size>) {
+  var loads = List.filled(costs.rep_count, 0), unpinned = List<Size>()
   for customer, work in costs.work {
-    if locks[customer] is some(rep) {
+    if pins[customer] is some(rep) {
       loads[rep] += work
     } else if work > 0 {
-      unlocked.push(customer)
+      unpinned.push(customer)
     }
   }
 
-  (loads, unlocked.sorted_by(customer => -costs.work[customer]))
+  (loads, unpinned.sorted_by(customer => -costs.work[customer]))
 }
 
 // Weighs imbalance against travel, but accepts no more imbalance than where the customer is today.
@@ -120,17 +123,17 @@ fn least_harmed(
 // Every load is a multiple of `step`.
 fn reachable_goals(
   quotas: [Quota],
-  fixed_loads: [Int],
+  pinned_loads: [Int],
   movable_work: Int,
   step: Int,
 ) -> List<Goal> {
-  level = fill_level(quotas, fixed_loads, movable_work)
+  level = fill_level(quotas, pinned_loads, movable_work)
   var needed = 0
-  for rep, quota in quotas { needed += max(quota.band.low - fixed_loads[rep], 0) }
+  for rep, quota in quotas { needed += max(quota.band.low - pinned_loads[rep], 0) }
 
   var goals = List.filled_by(quotas.size, rep => {
     Quota { has_capacity, share, band } = quotas[rep]
-    fixed_load = fixed_loads[rep]
+    pinned_load = pinned_loads[rep]
     fair_load = level * share
 
     // If there's too little work to bring everyone up to the band, everyone falls short alike.
@@ -145,10 +148,10 @@ fn reachable_goals(
     (low, high) = (least.ceil_div(step) * step, most.floor_div(step) * step)
     Goal {
       has_capacity,
-      is_open: max(low, high) > fixed_load or fair_load > F64(fixed_load),
-      fixed_load,
-      fair_load: max(fair_load, F64(fixed_load)),
-      band: Band { low: min(low, high), high: max(max(low, high), fixed_load) },
+      is_open: max(low, high) > pinned_load or fair_load > F64(pinned_load),
+      pinned_load,
+      fair_load: max(fair_load, F64(pinned_load)),
+      band: Band { low: min(low, high), high: max(max(low, high), pinned_load) },
     }
   })
 
@@ -161,13 +164,13 @@ fn reachable_goals(
 }
 
 // Returns the fraction of a share that everyone can be topped up to with the movable work.
-fn fill_level(quotas: [Quota], fixed_loads: [Int], movable_work: Int) -> F64 {
+fn fill_level(quotas: [Quota], pinned_loads: [Int], movable_work: Int) -> F64 {
   var low = 0.0, high = 1.0
   for _ in 0..60 {
     level = (low + high) / 2.0
     var poured = 0.0
     for rep, quota in quotas {
-      poured += max(level * quota.share - F64(fixed_loads[rep]), 0.0)
+      poured += max(level * quota.share - F64(pinned_loads[rep]), 0.0)
     }
 
     if poured > F64(movable_work) { high = level } else { low = level }

@@ -21,15 +21,15 @@ test "the band is kept when it's within reach, even if one representative is pas
   expect goals.of_rep.map(goal => goal.is_open) == [false, true, true]
 }
 
-test "a customer that's too large for anyone is placed first, and the others share what's left" {
+test "a customer that's too large for anyone is pinned first, and the others share what's left" {
   goals = goals_for([account(190.0, 200), account(0.0, 49), account(0.0, 51)])
-  expect goals.fixed == [2, none, none]
+  expect goals.pins == [2, none, none]
   expect goals.of_rep.map(goal => goal.fair_load.round()) == [500_000.0, 500_000.0, 2_000_000.0]
   expect goals.of_rep[0].band.miss(450_000) == 0 and goals.of_rep[0].band.miss(440_000) > 0
 }
 
 test "two such customers don't go to one representative" {
-  expect goals_for([account(190.0, 140), account(190.0, 150), account(0.0, 10)]).fixed
+  expect goals_for([account(190.0, 140), account(190.0, 150), account(0.0, 10)]).pins
     == [1, 2, none]
 }
 

@@ -18,11 +18,11 @@ pub fn find(costs: Costs, goals: Goals, rep_of: [Size]) -> List<Size>? {
       goals.open_reps().sorted_by(rep => (rep != rep_of[customer], costs.km_from(rep, customer)))
     }),
     rep_of,
-    loads: goals.of_rep.map(goal => goal.fixed_load),
+    loads: goals.of_rep.map(goal => goal.pinned_load),
   }
 
   work = goals.movable.sum(customer => costs.work[customer])
-  needed = goals.of_rep.sum(goal => max(goal.band.low - goal.fixed_load, 0))
+  needed = goals.of_rep.sum(goal => max(goal.band.low - goal.pinned_load, 0))
   if packing.place_from(0, work - needed) { packing.rep_of } else { none }
 }
 

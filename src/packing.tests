@@ -11,7 +11,7 @@ type Rows = List<Row> where it.size <= 7
 fn meets(goals: Goals, costs: Costs, rep_of: [Size]) -> Bool {
   var loads = List.filled(3, 0)
   for customer, owner in rep_of {
-    if owner != (goals.fixed[customer] else owner) { return false }
+    if owner != (goals.pins[customer] else owner) { return false }
     loads[owner] += costs.work[customer]
   }
 
@@ -30,7 +30,7 @@ test "a choice that meets the goals is found exactly if there is one" (rows: Row
   grouped = customers.group(accounts)
   distances = Costs.new(reps, accounts, grouped)
   wanted = Goals.new(distances, balance.quotas(reps, accounts, tolerance), grouped.locks)
-  start = List.filled_by(rows.size, at => wanted.fixed[at] else Size(rows[at].start))
+  start = List.filled_by(rows.size, at => wanted.pins[at] else Size(rows[at].start))
   if find(distances, wanted, start) is some(found) {
     expect meets(wanted, distances, found)
     return

@@ -156,7 +156,7 @@ type State {
 
 fn State.new(costs: Costs, goals: Goals, rep_of: [Size]) -> State {
   var members = List.filled(costs.rep_count, List<Size>()), travel = 0.0
-  var loads = goals.of_rep.map(goal => goal.fixed_load)
+  var loads = goals.of_rep.map(goal => goal.pinned_load)
   for customer in goals.movable {
     rep = rep_of[customer]
     members[rep].push(customer)

@@ -8,9 +8,9 @@ const least_strength: F32 = 0.05
 
 // Returns a representative for each customer.
 pub fn round(costs: Costs, goals: Goals, solution: Solution) -> List<Size> {
-  // The rest of the search leaves alone the customers that are fixed or have no work.
+  // The rest of the search leaves alone the customers that are pinned or have no work.
   var chosen = List.filled_by(costs.work.size, customer => {
-    goals.fixed[customer] else nearest(costs, goals, solution, customer)
+    goals.pins[customer] else nearest(costs, goals, solution, customer)
   })
 
   // Giving each split customer to its largest part would send every tie the same way. So it goes to

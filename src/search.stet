@@ -35,7 +35,7 @@ type Search {
   quotas: [Quota],
 }
 
-// One try, in which the pinned customers are treated as locked.
+// One try, which doesn't move the pinned customers.
 fn Search.solve(self, pins: [Size?]) -> Proposal {
   wanted = Goals.new(@costs, @quotas, pins)
   solution = transport.solve(@costs, wanted)
@@ -52,7 +52,7 @@ fn Search.with_room(self) -> Proposal {
     wanted = latest.goals
     highs = wanted.of_rep.map(goal => goal.band.high)
     pins =
-      crowding.make_room(@costs, highs, wanted.open_reps(), wanted.fixed, latest.rep_of) else break
+      crowding.make_room(@costs, highs, wanted.open_reps(), wanted.pins, latest.rep_of) else break
     latest = @leveled(@solve(pins))
     if @is_better(latest, best.rep_of) { best = latest }
   }
@@ -81,10 +81,10 @@ fn Search.held_to_today(self, take usual: Proposal) -> Proposal {
   most = @outside_by(today)
   if @outside_by(usual.rep_of) <= most { return usual }
 
-  // The customers that were placed first go back to where they are today.
-  fixed = usual.goals.fixed
-  pins = List.filled_by(today.size, customer => fixed[customer].map(_ => today[customer]))
-  even = @with_wedges(@leveled(if pins == fixed { usual } else { @solve(pins) }))
+  // The customers that the search pinned go back to where they are today.
+  usual_pins = usual.goals.pins
+  pins = List.filled_by(today.size, customer => usual_pins[customer].map(_ => today[customer]))
+  even = @with_wedges(@leveled(if pins == usual_pins { usual } else { @solve(pins) }))
   if @outside_by(even.rep_of) <= most { return even }
 
   // Today's plan meets these goals and is the one that repair has to beat. Wedges keep to them too.

@@ -50,7 +50,7 @@ pub fn solve(costs: Costs, goals: Goals) -> Solution {
 fn aim(goal: Goal) -> Aim {
   low = min(F64(goal.band.low), goal.fair_load)
   high = max(F64(goal.band.high), goal.fair_load)
-  Aim { low: max(low - F64(goal.fixed_load), 0.0), high: high - F64(goal.fixed_load) }
+  Aim { low: max(low - F64(goal.pinned_load), 0.0), high: high - F64(goal.pinned_load) }
 }
 
 // Adjusts the handicaps until the loads fit, at the present smoothing.

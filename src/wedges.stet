@@ -17,8 +17,8 @@ type Lot {
   work: Int,
   heading: F64,
   seat: Size,     // Who the search gave it to.
-  stays: Bool,    // Whether it's fixed there, or has a branch there today.
-  holder: Size?,  // The seat that has all of it today, unless it's fixed.
+  stays: Bool,    // Whether it's pinned there, or has a branch there today.
+  holder: Size?,  // The seat that has all of it today, unless it's pinned.
 }
 
 // Returns the proposal with each office dealt again. Nobody who is within the band leaves it.
@@ -36,14 +36,14 @@ pub fn redraw(
     var lots = List<Lot>()
     for customer, rep in rep_of {
       seat = team.find(rep) else continue
-      (members, is_fixed) = (branches[customer], goals.fixed[customer] is not none)
+      (members, is_pinned) = (branches[customer], goals.pins[customer] is not none)
       lots.push(Lot {
         customer,
         work: costs.work[customer],
         heading: heading(reps[team[0]].base, accounts, members),
         seat,
-        stays: is_fixed or members.any(at => accounts[at].holder.rep() == rep),
-        holder: if costs.today[customer] is some(holder) and not is_fixed {
+        stays: is_pinned or members.any(at => accounts[at].holder.rep() == rep),
+        holder: if costs.today[customer] is some(holder) and not is_pinned {
           team.find(holder)
         } else {
           none
@@ -113,7 +113,7 @@ fn Office.new(lots: [Lot], quotas: [Quota], goals: [Goal]) -> Office {
   members = List.filled_by(goals.size, seat => {
     (load, kept) = (work_of(given[seat]), given[seat].filter(lot => not lot.is_loose(founder)))
     band = leeway(load, quotas[seat].band, goals[seat].band)
-    goal = Goal { ..goals[seat], fixed_load: work_of(kept), band }
+    goal = Goal { ..goals[seat], pinned_load: work_of(kept), band }
     Member { goal, kept, is_settled: settled[seat] }
   })
 
@@ -175,7 +175,7 @@ fn Office.deal(self) -> List<Size> {
   positions = @positions()
   wanted = Goals {
     of_rep: @members.map(member => member.goal),
-    fixed: List.filled(@loose.size, none),
+    pins: List.filled(@loose.size, none),
     movable: positions.filter(at => @loose[at].work > 0).sorted_by(at => -@loose[at].work),
     movable_work: F64(work_of(@loose)),
   }
@@ -214,9 +214,9 @@ fn Office.newcomers_parts(self, work: Int) -> List<(Size, F64)> {
   var rooms = List<(Size, Int, Int)>()
   for seat, member in @members {
     if member.is_settled { continue }
-    Goal { band, fixed_load, .. } = member.goal
-    least = max(band.low - fixed_load, 0)
-    rooms.push((seat, least, band.high - fixed_load - least))
+    Goal { band, pinned_load, .. } = member.goal
+    least = max(band.low - pinned_load, 0)
+    rooms.push((seat, least, band.high - pinned_load - least))
   }
 
   spare = work - rooms.sum(((_, least, _)) => least)

@@ -57,10 +57,10 @@ test "dealing again keeps each office's customers, and takes nobody out of the b
   (distances, quotas) =
     (Costs.new(reps, accounts, grouped), balance.quotas(reps, accounts, tolerance))
   wanted = Goals.new(distances, quotas, grouped.locks)
-  proposed = List.filled_by(accounts.size, at => wanted.fixed[at] else Size(rows[at].proposed))
+  proposed = List.filled_by(accounts.size, at => wanted.pins[at] else Size(rows[at].proposed))
   dealt = redraw(reps, accounts, grouped, distances, quotas, wanted, proposed)
   for at, owner in dealt {
-    expect (owner < 3) == (proposed[at] < 3) and owner == (wanted.fixed[at] else owner)
+    expect (owner < 3) == (proposed[at] < 3) and owner == (wanted.pins[at] else owner)
   }
 
   before = balance.judge(Plan.new(reps, accounts, grouped, proposed, 1.0), tolerance)
