@@ -113,6 +113,30 @@ pub fn Costs.row(self, customer: Size) -> [F32] {
 
 pub fn Costs.km_from(self, rep: Size, customer: Size) -> F64 { F64(@row(customer)[rep]) }
 
+// Travel, which both searches try to keep low, is work times km.
+pub fn Costs.travel(self, rep: Size, customer: Size) -> F64 {
+  F64(@work[customer]) * @km_from(rep, customer)
+}
+
+pub fn Costs.work_of(self, customers: [Size]) -> Int { customers.sum(customer => @work[customer]) }
+
+// Each representative's work, where `rep_of` has a representative for each customer.
+pub fn Costs.loads(self, rep_of: [Size]) -> List<Int> { @loads_by(customer => rep_of[customer]) }
+
+// Each representative's work from the pinned customers alone.
+pub fn Costs.pinned_loads(self, pins: [Size?]) -> List<Int> {
+  @loads_by(customer => pins[customer])
+}
+
+fn Costs.loads_by(self, rep_of: fn(Size) -> Size?) -> List<Int> {
+  var totals = List.filled(@rep_count, 0)
+  for customer, work in @work {
+    if rep_of(customer) is some(rep) { totals[rep] += work }
+  }
+
+  totals
+}
+
 // The least saving that's worth a change of hands.
 pub fn Costs.handover_km(self) -> F64 { handover * @typical_km }
 

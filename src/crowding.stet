@@ -47,7 +47,7 @@ pub fn make_room(
     for customer in unseated {
       rep = able.min_by(taker => {
         overload = work - max(rooms[taker], 0)
-        travel = F64(work) * costs.km_from(taker, customer)
+        travel = costs.travel(taker, customer)
         if overload > 0 {
           return (true, 0, travel + F64(overload) * costs.imbalance_km())
         }

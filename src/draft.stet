@@ -41,7 +41,7 @@ pub fn Draft.new(
   quotas: [Quota],
   spare_moves: Int,
 ) -> Draft {
-  var ties = List<Ties>(), movable = List<Size>(), loads = List.filled(quotas.size, 0)
+  var ties = List<Ties>(), movable = List<Size>()
   for customer, members in grouped.branches() {
     held = moves.holdings(usual.reps, usual.accounts, members)
     home = grouped.locks[customer]
@@ -49,14 +49,14 @@ pub fn Draft.new(
       else usual.rep_of[members[0]]
     others = held.filter_map((rep, count) => if rep == home { none } else { (rep, count) })
     ties.push(Ties { home, held: held.get(home) else 0, others })
-    loads[home] += costs.work[customer]
     if grouped.locks[customer] is none and costs.work[customer] > 0 { movable.push(customer) }
   }
 
   homes = ties.map(each_ties => each_ties.home)
+  loads = costs.loads(homes)
   score = Score {
-    miss: List.filled_by(quotas.size, rep => quotas[rep].band.miss(loads[rep])).sum(),
-    travel: movable.sum(customer => travel(costs, customer, homes[customer])),
+    miss: balance.outside_by(quotas, loads),
+    travel: movable.sum(customer => costs.travel(homes[customer], customer)),
   }
 
   var draft = Draft {
@@ -79,10 +79,6 @@ pub fn Draft.new(
   draft
 }
 
-fn travel(costs: Costs, customer: Size, rep: Size) -> F64 {
-  F64(costs.work[customer]) * costs.km_from(rep, customer)
-}
-
 pub fn Draft.home(self, customer: Size) -> Size { @ties[customer].home }
 
 // How far someone would be outside the band with `extra` more work.
@@ -94,7 +90,7 @@ pub fn Draft.extra_moves(self, customer: Size, taker: Size) -> Int {
 }
 
 pub fn Draft.extra_travel(self, customer: Size, taker: Size) -> F64 {
-  travel(@costs, customer, taker) - travel(@costs, customer, @rep_of[customer])
+  @costs.travel(taker, customer) - @costs.travel(@rep_of[customer], customer)
 }
 
 fn Draft.held_by(self, rep: Size, customer: Size) -> Int {

@@ -36,7 +36,10 @@ test "a draft's totals are a plan's, and its best is the best that was within th
     loads = balance.judge(plan, 5).loads
     expect draft.loads == loads and draft.spare_moves == limit - plan.changes().size
     expect draft.score.miss == [0, 1, 2].sum(seat => quotas[seat].band.miss(loads[seat]))
-    total = draft.movable.sum(customer => travel(costs, customer, draft.rep_of[customer]))
+    total = draft.movable.sum(customer => {
+      F64(costs.work[customer]) * costs.km_from(draft.rep_of[customer], customer)
+    })
+
     expect draft.score.travel.is_near(total, 0.01)
 
     is_better = (draft.score.miss, draft.score.travel) < (best_score.miss, best_score.travel)

@@ -25,11 +25,12 @@ pub fn Goals.open_reps(self) -> List<Size> {
 }
 
 pub fn Goals.new(costs: Costs, quotas: [Quota], given_pins: [Size?]) -> Goals {
-  var pins = copy given_pins, (pinned_loads, unpinned) = set_aside(costs, given_pins)
+  var pins = copy given_pins, pinned_loads = costs.pinned_loads(given_pins)
+  unpinned = unpinned_customers(costs, given_pins)
   most_room = List.filled_by(quotas.size, rep => quotas[rep].band.high - pinned_loads[rep]).max()
     else panic("there's a team")
   movable = unpinned.filter(customer => costs.work[customer] <= most_room)
-  work = movable.sum(customer => costs.work[customer])
+  work = costs.work_of(movable)
 
   // The transport problem would split a customer that nobody has room for, and then rounding would
   // leave holes in several territories. So such a customer is pinned first.
@@ -51,7 +52,7 @@ pub fn Goals.new(costs: Costs, quotas: [Quota], given_pins: [Size?]) -> Goals {
 
 // Goals that leave nobody farther outside the band than these loads do.
 pub fn Goals.no_worse_than(loads: [Int], costs: Costs, quotas: [Quota], pins: [Size?]) -> Goals {
-  (pinned_loads, movable) = set_aside(costs, pins)
+  (pinned_loads, movable) = (costs.pinned_loads(pins), unpinned_customers(costs, pins))
   of_rep = List.filled_by(quotas.size, rep => {
     (load, Quota { has_capacity, band, .. }) = (loads[rep], quotas[rep])
     Goal {
@@ -79,18 +80,12 @@ pub fn Goals.leveled(take self, quotas: [Quota]) -> Goals {
   self
 }
 
-// Returns each representative's pinned work, and the other customers that have any, heaviest first.
-fn set_aside(costs: Costs, pins: [Size?]) -> (List<Int>, List<Size>) {
-  var loads = List.filled(costs.rep_count, 0), unpinned = List<Size>()
-  for customer, work in costs.work {
-    if pins[customer] is some(rep) {
-      loads[rep] += work
-    } else if work > 0 {
-      unpinned.push(customer)
-    }
-  }
-
-  (loads, unpinned.sorted_by(customer => -costs.work[customer]))
+// The customers that have work and no pin, heaviest first.
+fn unpinned_customers(costs: Costs, pins: [Size?]) -> List<Size> {
+  List
+    .filled_by(pins.size, customer => Size(customer))
+    .filter(customer => pins[customer] is none and costs.work[customer] > 0)
+    .sorted_by(customer => -costs.work[customer])
 }
 
 // Weighs imbalance against travel, but accepts no more imbalance than where the customer is today.
@@ -116,7 +111,7 @@ fn least_harmed(
   }
 
   candidates.min_by(rep => {
-    F64(work) * costs.km_from(rep, customer) + F64(harms[rep]) * costs.imbalance_km()
+    costs.travel(rep, customer) + F64(harms[rep]) * costs.imbalance_km()
   }) else panic("someone has capacity")
 }
 

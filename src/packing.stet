@@ -21,7 +21,7 @@ pub fn find(costs: Costs, goals: Goals, rep_of: [Size]) -> List<Size>? {
     loads: goals.of_rep.map(goal => goal.pinned_load),
   }
 
-  work = goals.movable.sum(customer => costs.work[customer])
+  work = costs.work_of(goals.movable)
   needed = goals.of_rep.sum(goal => max(goal.band.low - goal.pinned_load, 0))
   if packing.place_from(0, work - needed) { packing.rep_of } else { none }
 }

@@ -1,5 +1,5 @@
 // Draws the territories.
-import ./balance { Tolerance }
+import ./balance { Quota, Tolerance }
 import ./costs { Costs }
 import ./customers { Customers, LockConflict }
 import ./handovers
@@ -66,7 +66,7 @@ pub fn draw(
   handover_km = distances.handover_km()
   usual = handovers.undo_needless(reps, accounts, grouped, proposal.rep_of, tolerance, handover_km)
 
-  drawn = within_limit(usual, grouped, distances, tolerance, most_moves)
+  drawn = within_limit(usual, grouped, distances, quotas, tolerance, most_moves, forced)
   if forced < 1 and not balance.matches_today(drawn, quotas) {
     panic("both searches are held to today's balance")
   }
@@ -85,8 +85,10 @@ fn within_limit(
   usual: Plan,
   grouped: Customers,
   distances: Costs,
+  quotas: [Quota],
   tolerance: Tolerance,
   most_moves: Int,
+  forced: Int,
 ) -> Plan {
   proved require grouped.describes(usual.accounts)
   proved require handovers.has_no_needless_move(usual, tolerance)
@@ -96,9 +98,7 @@ fn within_limit(
   claim identical(result, usual) or usual.changes().size > most_moves
 
   if usual.changes().size <= most_moves { return usual }
-  quotas = balance.quotas(usual.reps, usual.accounts, tolerance)
-  spare_moves = most_moves - moves.forced(usual.reps, usual.accounts, grouped)
-  proposed = rationing.propose(usual, grouped, distances, quotas, spare_moves)
+  proposed = rationing.propose(usual, grouped, distances, quotas, most_moves - forced)
   handover_km = distances.handover_km()
   limited = handovers.undo_needless(
     usual.reps, usual.accounts, grouped, proposed, tolerance, handover_km, :moves,

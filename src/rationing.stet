@@ -98,7 +98,7 @@ fn Search.new(take draft: Draft, quotas: [Quota]) -> Search {
   able = balance.with_capacity(quotas)
   var natives = List.filled(quotas.size, List<Size>())
   for customer in draft.movable { natives[draft.home(customer)].push(customer) }
-  typical_work = F64(draft.movable.sum(customer => costs.work[customer])) / F64(draft.movable.size)
+  typical_work = F64(costs.work_of(draft.movable)) / F64(draft.movable.size)
   near = parallel.filled_by(costs.work.size, customer => nearest(costs.row(customer), able))
   Search {
     draft,

@@ -150,20 +150,18 @@ type State {
   rep_of: List<Size>,
   members: List<List<Size>>,  // Each representative's movable customers.
   loads: List<Int>,
-  travel: F64,     // Work times km, summed over the movable customers.
+  travel: F64,     // Of the movable customers.
   surcharge: Int,  // Added to any miss, so that even the smallest is worth a trade.
 }
 
 fn State.new(costs: Costs, goals: Goals, rep_of: [Size]) -> State {
-  var members = List.filled(costs.rep_count, List<Size>()), travel = 0.0
-  var loads = goals.of_rep.map(goal => goal.pinned_load)
-  for customer in goals.movable {
-    rep = rep_of[customer]
-    members[rep].push(customer)
-    loads[rep] += costs.work[customer]
-    travel += F64(costs.work[customer]) * costs.km_from(rep, customer)
-  }
+  var members = List.filled(costs.rep_count, List<Size>())
+  for customer in goals.movable { members[rep_of[customer]].push(customer) }
+  loads = List.filled_by(members.size, rep => {
+    goals.of_rep[rep].pinned_load + costs.work_of(members[rep])
+  })
 
+  travel = goals.movable.sum(customer => costs.travel(rep_of[customer], customer))
   median_work = costs.work[goals.movable[goals.movable.size / 2]]
   State { costs, goals, rep_of, members, loads, travel, surcharge: median_work / 20 }
 }

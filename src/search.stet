@@ -88,7 +88,8 @@ fn Search.held_to_today(self, take usual: Proposal) -> Proposal {
   if @outside_by(even.rep_of) <= most { return even }
 
   // Today's plan meets these goals and is the one that repair has to beat. Wedges keep to them too.
-  lenient = Goals.no_worse_than(@loads(@as_today(even.rep_of)), @costs, @quotas, @grouped.locks)
+  lenient =
+    Goals.no_worse_than(@costs.loads(@as_today(even.rep_of)), @costs, @quotas, @grouped.locks)
   rep_of = repair.improve(@costs, lenient, even.handicaps, even.rep_of)
   Proposal { ..even, rep_of: @with_wedges(Proposal { ..even, goals: lenient, rep_of }).rep_of }
 }
@@ -114,26 +115,17 @@ fn Search.with_wedges(self, take proposal: Proposal) -> Proposal {
   Proposal { ..proposal, rep_of }
 }
 
-fn Search.loads(self, rep_of: [Size]) -> List<Int> {
-  var loads = List.filled(@reps.size, 0)
-  for customer, rep in rep_of { loads[rep] += @costs.work[customer] }
-  loads
+fn Search.outside_by(self, rep_of: [Size]) -> Int {
+  balance.outside_by(@quotas, @costs.loads(rep_of))
 }
-
-fn Search.outside_by(self, rep_of: [Size]) -> Int { balance.outside_by(@quotas, @loads(rep_of)) }
 
 // How far the loads are below their goals, in all.
 fn Search.short_by(self, rep_of: [Size], wanted: Goals) -> Int {
   var total = 0
-  for rep, load in @loads(rep_of) { total += max(wanted.of_rep[rep].band.low - load, 0) }
+  for rep, load in @costs.loads(rep_of) { total += max(wanted.of_rep[rep].band.low - load, 0) }
   total
 }
 
 fn Search.travel(self, rep_of: [Size]) -> F64 {
-  var total = 0.0
-  for customer, rep in rep_of {
-    total += F64(@costs.work[customer]) * @costs.km_from(rep, customer)
-  }
-
-  total
+  List.filled_by(rep_of.size, customer => @costs.travel(rep_of[customer], customer)).sum()
 }
