@@ -1,6 +1,6 @@
 // Groups accounts into customers, which are what a plan moves. An account with no customer name is
 // a customer by itself.
-import ./roster { Account }
+import ./roster { Account, Rep }
 
 pub data Customers {
   of_account: List<Size>,  // Each account's customer.
@@ -112,6 +112,31 @@ pub fn Customers.branches(self) -> List<List<Size>> {
   var branches = List.filled(@locks.size, List<Size>())
   for account, customer in @of_account { branches[customer].push(account) }
   branches
+}
+
+// For each representative with capacity who has some of a customer's accounts today, how many.
+pub fn holdings(reps: [Rep], accounts: [Account], members: [Size]) -> Map<Size, Int> {
+  require members.all(at => at < accounts.size)
+  claim every _, count in result { count > 0 }
+  claim every rep in 0..reps.size {
+    if reps[rep].capacity > 0 {
+      (result.get(rep) else 0) == members.count(at => accounts[at].holder.rep() == rep)
+    }
+  }
+
+  // Nobody else is listed.
+  claim every rep, _ in result {
+    rep < reps.size
+      and reps[rep].capacity > 0
+      and any at in members { accounts[at].holder.rep() == rep }
+  }
+
+  var counts = Map<Size, Int>()
+  for at in members {
+    if accounts[at].holder.rep() is some(rep) and reps[rep].capacity > 0 { counts.increment(rep) }
+  }
+
+  counts
 }
 
 // What `Customers.branches` lists for an account's customer are that account's branches.

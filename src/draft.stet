@@ -4,7 +4,6 @@ import random
 import ./balance { Band, Quota }
 import ./costs { Costs }
 import ./customers { Customers }
-import ./moves
 import ./plan { Plan }
 
 // What a customer costs in moves. Only those beyond the forced ones count here.
@@ -43,7 +42,7 @@ pub fn Draft.new(
 ) -> Draft {
   var ties = List<Ties>(), movable = List<Size>()
   for customer, members in grouped.branches() {
-    held = moves.holdings(usual.reps, usual.accounts, members)
+    held = customers.holdings(usual.reps, usual.accounts, members)
     home = grouped.locks[customer]
       else held.keys().min_by(rep => (-held[rep], costs.km_from(rep, customer)))
       else usual.rep_of[members[0]]

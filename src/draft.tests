@@ -1,3 +1,4 @@
+import ./moves
 import ./planner
 import ./roster { Account, Holder, Quantity }
 import ./samples { account, rep }

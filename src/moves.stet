@@ -169,24 +169,6 @@ fn forced_on(reps: [Rep], accounts: [Account], members: [Size], lock: Size?) -> 
 
   match lock {
     some(rep) => members.count(at => accounts[at].holder.rep() != rep)
-    none => members.size - (holdings(reps, accounts, members).values().max() else 0)
+    none => members.size - (customers.holdings(reps, accounts, members).values().max() else 0)
   }
-}
-
-// For each representative with capacity who has some of a customer's accounts today, how many.
-pub fn holdings(reps: [Rep], accounts: [Account], members: [Size]) -> Map<Size, Int> {
-  require members.all(at => at < accounts.size)
-  claim every _, count in result { count > 0 }
-  claim every rep in 0..reps.size {
-    if reps[rep].capacity > 0 {
-      (result.get(rep) else 0) == members.count(at => accounts[at].holder.rep() == rep)
-    }
-  }
-
-  var counts = Map<Size, Int>()
-  for at in members {
-    if accounts[at].holder.rep() is some(rep) and reps[rep].capacity > 0 { counts.increment(rep) }
-  }
-
-  counts
 }

@@ -173,25 +173,8 @@ fn holders_of(reps: [Rep], accounts: [Account], branches: [Size]) -> List<Stake>
     }
   }
 
-  var counts = Map<Size, Int>()
-  for done, at in branches {
-    invariant every i in 0..done {
-      if accounts[branches[i]].holder.rep() is some(rep) {
-        rep < reps.size and (counts.has(rep) or reps[rep].capacity == 0)
-      }
-    }
-
-    invariant every rep, _ in counts {
-      rep < reps.size
-        and reps[rep].capacity > 0
-        and any other in branches { accounts[other].holder.rep() == rep }
-    }
-
-    if accounts[at].holder.rep() is some(rep) and reps[rep].capacity > 0 { counts.increment(rep) }
-  }
-
   var holders = List<Stake>()
-  for rep, branch_count in counts {
+  for rep, branch_count in customers.holdings(reps, accounts, branches) {
     holders.push(Stake { rep, branch_count, km: average_km(reps[rep], accounts, branches) })
   }
 
