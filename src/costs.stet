@@ -120,6 +120,16 @@ pub fn Costs.travel(self, rep: Size, customer: Size) -> F64 {
 
 pub fn Costs.work_of(self, customers: [Size]) -> Int { customers.sum(customer => @work[customer]) }
 
+// The customers that have work and no pin.
+pub fn Costs.unpinned(self, pins: [Size?]) -> List<Size> {
+  everyone = List.filled_by(@work.size, customer => Size(customer))
+  everyone.filter(customer => pins[customer] is none and @work[customer] > 0)
+}
+
+pub fn Costs.heaviest_first(self, customers: [Size]) -> List<Size> {
+  customers.sorted_by(customer => -@work[customer])
+}
+
 // Each representative's work, where `rep_of` has a representative for each customer.
 pub fn Costs.loads(self, rep_of: [Size]) -> List<Int> { @loads_by(customer => rep_of[customer]) }
 

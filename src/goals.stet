@@ -24,22 +24,9 @@ pub fn Goals.open_reps(self) -> List<Size> {
   List.filled_by(@of_rep.size, rep => Size(rep)).filter(rep => @of_rep[rep].is_open)
 }
 
-pub fn Goals.new(costs: Costs, quotas: [Quota], given_pins: [Size?]) -> Goals {
-  var pins = copy given_pins, pinned_loads = costs.pinned_loads(given_pins)
-  unpinned = unpinned_customers(costs, given_pins)
-  most_room = List.filled_by(quotas.size, rep => quotas[rep].band.high - pinned_loads[rep]).max()
-    else panic("there's a team")
-  movable = unpinned.filter(customer => costs.work[customer] <= most_room)
+pub fn Goals.new(costs: Costs, quotas: [Quota], take pins: List<Size?>) -> Goals {
+  (pinned_loads, movable) = (costs.pinned_loads(pins), costs.heaviest_first(costs.unpinned(pins)))
   work = costs.work_of(movable)
-
-  // The transport problem would split a customer that nobody has room for, and then rounding would
-  // leave holes in several territories. So such a customer is pinned first.
-  for customer in unpinned.filter(customer => costs.work[customer] > most_room) {
-    rep = least_harmed(costs, customer, quotas, pinned_loads, work)
-    pins[customer] = rep
-    pinned_loads[rep] += costs.work[customer]
-  }
-
   var step = 0
   for each_work in costs.work { step = step.gcd(each_work) }
   Goals {
@@ -52,7 +39,7 @@ pub fn Goals.new(costs: Costs, quotas: [Quota], given_pins: [Size?]) -> Goals {
 
 // Goals that leave nobody farther outside the band than these loads do.
 pub fn Goals.no_worse_than(loads: [Int], costs: Costs, quotas: [Quota], pins: [Size?]) -> Goals {
-  (pinned_loads, movable) = (costs.pinned_loads(pins), unpinned_customers(costs, pins))
+  (pinned_loads, movable) = (costs.pinned_loads(pins), costs.heaviest_first(costs.unpinned(pins)))
   of_rep = List.filled_by(quotas.size, rep => {
     (load, Quota { has_capacity, band, .. }) = (loads[rep], quotas[rep])
     Goal {
@@ -78,41 +65,6 @@ pub fn Goals.leveled(take self, quotas: [Quota]) -> Goals {
   }
 
   self
-}
-
-// The customers that have work and no pin, heaviest first.
-fn unpinned_customers(costs: Costs, pins: [Size?]) -> List<Size> {
-  List
-    .filled_by(pins.size, customer => Size(customer))
-    .filter(customer => pins[customer] is none and costs.work[customer] > 0)
-    .sorted_by(customer => -costs.work[customer])
-}
-
-// Weighs imbalance against travel, but accepts no more imbalance than where the customer is today.
-fn least_harmed(
-  costs: Costs,
-  customer: Size,
-  quotas: [Quota],
-  loads: [Int],
-  movable_work: Int,
-) -> Size {
-  work = costs.work[customer]
-  needs = List.filled_by(quotas.size, rep => max(quotas[rep].band.low - loads[rep], 0))
-  shortfall = needs.sum() - movable_work
-
-  // It takes one person over the band, and may leave too little work for the others.
-  harms = List.filled_by(quotas.size, rep => {
-    min(loads[rep] - quotas[rep].band.high, 0) + work + max(shortfall - needs[rep], 0)
-  })
-
-  var candidates = balance.with_capacity(quotas)
-  if costs.today[customer] is some(holder) and quotas[holder].has_capacity {
-    candidates.retain(rep => harms[rep] <= harms[holder])
-  }
-
-  candidates.min_by(rep => {
-    costs.travel(rep, customer) + F64(harms[rep]) * costs.imbalance_km()
-  }) else panic("someone has capacity")
 }
 
 // Every load is a multiple of `step`.

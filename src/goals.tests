@@ -1,5 +1,6 @@
 import ./balance
 import ./customers
+import ./large_customers
 import ./roster { Account, Quantity }
 import ./samples { account, rep }
 
@@ -7,7 +8,8 @@ import ./samples { account, rep }
 fn goals_for(accounts: [Account]) -> Goals {
   reps = [rep(0.0), rep(100.0), rep(200.0)]
   grouped = customers.group(accounts)
-  Goals.new(Costs.new(reps, accounts, grouped), balance.quotas(reps, accounts, 10), grouped.locks)
+  (distances, quotas) = (Costs.new(reps, accounts, grouped), balance.quotas(reps, accounts, 10))
+  Goals.new(distances, quotas, large_customers.pin_oversize(distances, quotas, grouped.locks))
 }
 
 fn between(low: Quantity, high: Quantity) -> Band { Band { low: low.units, high: high.units } }

@@ -1,5 +1,6 @@
 import ./balance { Tolerance }
 import ./customers
+import ./large_customers
 import ./roster { Account, Holder, Quantity }
 import ./samples { account, rep }
 
@@ -29,7 +30,9 @@ test "a choice that meets the goals is found exactly if there is one" (rows: Row
 
   grouped = customers.group(accounts)
   distances = Costs.new(reps, accounts, grouped)
-  wanted = Goals.new(distances, balance.quotas(reps, accounts, tolerance), grouped.locks)
+  quotas = balance.quotas(reps, accounts, tolerance)
+  wanted =
+    Goals.new(distances, quotas, large_customers.pin_oversize(distances, quotas, grouped.locks))
   start = List.filled_by(rows.size, at => wanted.pins[at] else Size(rows[at].start))
   if find(distances, wanted, start) is some(found) {
     expect meets(wanted, distances, found)

@@ -7,7 +7,7 @@ import parallel
 import random
 import ./balance { Quota }
 import ./costs { Costs }
-import ./crowding
+import ./large_customers
 import ./customers { Customers }
 import ./draft { Draft }
 import ./plan { Plan, Thrift }
@@ -41,7 +41,8 @@ pub fn propose(
   (highs, able) = (quotas.map(quota => quota.band.high), balance.with_capacity(quotas))
   for thrift in Thrift.all {
     if best.best_score.miss == 0 { break }
-    pins = crowding.make_room(costs, highs, able, grouped.locks, start.rep_of, thrift) else break
+    pins =
+      large_customers.make_room(costs, highs, able, grouped.locks, start.rep_of, thrift) else break
     var pinned = copy start
     pinned.pin(pins)
     if pinned.spare_moves < 0 or not tried.add(pinned.rep_of) { continue }

@@ -1,7 +1,7 @@
 // Searches for the usual plan, which has no limit on moves. Most lists take one try.
 import ./balance { Quota }
 import ./costs { Costs }
-import ./crowding
+import ./large_customers
 import ./customers { Customers }
 import ./goals { Goals }
 import ./repair
@@ -37,7 +37,7 @@ type Search {
 
 // One try, which doesn't move the pinned customers.
 fn Search.solve(self, pins: [Size?]) -> Proposal {
-  wanted = Goals.new(@costs, @quotas, pins)
+  wanted = Goals.new(@costs, @quotas, large_customers.pin_oversize(@costs, @quotas, pins))
   solution = transport.solve(@costs, wanted)
   rounded = rounding.round(@costs, wanted, solution)
   rep_of = repair.improve(@costs, wanted, solution.handicaps, rounded)
@@ -51,8 +51,8 @@ fn Search.with_room(self) -> Proposal {
   for _ in 0..most_retries {
     wanted = latest.goals
     highs = wanted.of_rep.map(goal => goal.band.high)
-    pins =
-      crowding.make_room(@costs, highs, wanted.open_reps(), wanted.pins, latest.rep_of) else break
+    pins = large_customers.make_room(@costs, highs, wanted.open_reps(), wanted.pins, latest.rep_of)
+      else break
     latest = @leveled(@solve(pins))
     if @is_better(latest, best.rep_of) { best = latest }
   }

@@ -1,6 +1,7 @@
 import random
 import ./balance { Tolerance }
 import ./customers
+import ./large_customers
 import ./plan { Plan }
 import ./planner
 import ./roster { Holder, Quantity }
@@ -56,7 +57,8 @@ test "dealing again keeps each office's customers, and takes nobody out of the b
   grouped = customers.group(accounts)
   (distances, quotas) =
     (Costs.new(reps, accounts, grouped), balance.quotas(reps, accounts, tolerance))
-  wanted = Goals.new(distances, quotas, grouped.locks)
+  wanted =
+    Goals.new(distances, quotas, large_customers.pin_oversize(distances, quotas, grouped.locks))
   proposed = List.filled_by(accounts.size, at => wanted.pins[at] else Size(rows[at].proposed))
   dealt = redraw(reps, accounts, grouped, distances, quotas, wanted, proposed)
   for at, owner in dealt {
