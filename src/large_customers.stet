@@ -6,7 +6,6 @@
 //   `make_room`.
 import ./balance { Quota }
 import ./costs { Costs }
-import ./plan { Thrift }
 
 // A customer is large if its representative couldn't have ten like it, and huge if not four.
 const large = 10
@@ -61,62 +60,105 @@ fn burden(costs: Costs, rep: Size, customer: Size, harm: Int) -> F64 {
   costs.travel(rep, customer) + F64(harm) * costs.imbalance_km()
 }
 
+// Which room a crowded-out customer gets, of those that are large enough.
+pub type RoomChoice =
+  | nearest
+  | most_spare  // Whoever has least work to give up for it, which saves moves.
+
 // Returns `pins` with the crowded-out customers added, or none if `rep_of` has none. Moving such a
 // customer takes many small ones in return, and a search that trades one or two at a time sees only
 // the hole that it would leave.
 //
 // `highs` is the most work that each representative should have, and `able` is who may take more.
-// A customer goes to the nearest room, or to save moves, to whoever has least to give up for it.
 pub fn make_room(
   costs: Costs,
   highs: [Int],
   able: [Size],
   pins: [Size?],
   rep_of: [Size],
-  thrift: Thrift = :distance,
+  choice: RoomChoice = :nearest,
 ) -> List<Size?>? {
-  // Customers are seated heaviest first. `rooms` counts only those so far, and `spare` all of them.
-  var rooms = copy highs, spare = copy highs, loose = List<Size>()
-  for customer, work in costs.work {
-    spare[rep_of[customer]] -= work
-    if pins[customer] is some(rep) { rooms[rep] -= work } else { loose.push(customer) }
+  moved = pin_crowded_out(costs, highs, able, pins, rep_of, choice)
+  if moved == pins { none } else { pin_huge(costs, highs, moved, rep_of) }
+}
+
+// Seats the customers where they are in `rep_of`, heaviest first. A large one that's left without a
+// seat is pinned to another room.
+fn pin_crowded_out(
+  costs: Costs,
+  highs: [Int],
+  able: [Size],
+  take pins: List<Size?>,
+  rep_of: [Size],
+  choice: RoomChoice,
+) -> List<Size?> {
+  var seating = Seating {
+    costs,
+    able,
+    rooms: left_of(highs, costs.pinned_loads(pins)),
+    spare: left_of(highs, costs.loads(rep_of)),
   }
 
-  loose.sort_by(customer => -costs.work[customer])
-  var pinned = copy pins, is_crowded = false
-  for alike in loose.chunks_by(customer => costs.work[customer]) {
+  // Of customers that are equally heavy, those that can stay are seated before any is moved.
+  in_order = costs.heaviest_first(costs.unpinned(pins))
+  for alike in in_order.chunks_by(customer => costs.work[customer]) {
     work = costs.work[alike[0]]
-    var unseated = List<Size>()
+    var crowded_out = List<Size>()
     for customer in alike {
       own = rep_of[customer]
-      if work <= rooms[own] {
-        rooms[own] -= work
-
-        // If it were left free, the next search could crowd it in with another in the same way.
-        if work > highs[own] / huge { pinned[customer] = own }
+      if work <= seating.rooms[own] {
+        seating.rooms[own] -= work
       } else if work > highs[own] / large {
-        unseated.push(customer)
+        crowded_out.push(customer)
       }
     }
 
-    for customer in unseated {
-      rep = able.min_by(taker => {
-        overload = work - max(rooms[taker], 0)
-        travel = costs.travel(taker, customer)
-        if overload > 0 {
-          return (true, 0, travel + F64(overload) * costs.imbalance_km())
-        }
-
-        (false, if thrift is :moves { -spare[taker] } else { 0 }, travel)
-      }) else panic("someone can take work")
-
-      pinned[customer] = rep
-      rooms[rep] -= work
-      spare[rep_of[customer]] += work
-      spare[rep] -= work
-      is_crowded = true
+    for customer in crowded_out {
+      taker = seating.taker_for(customer, choice)
+      pins[customer] = taker
+      seating.rooms[taker] -= work
+      seating.spare[rep_of[customer]] += work
+      seating.spare[taker] -= work
     }
   }
 
-  if is_crowded { pinned } else { none }
+  pins
+}
+
+// How much more work each representative could have.
+type Seating {
+  costs: read Costs,
+  able: [Size],
+  rooms: List<Int>,  // Beside the customers that are seated so far.
+  spare: List<Int>,  // Beside all their customers, so it's below 0 if they have to give some up.
+}
+
+fn left_of(highs: [Int], loads: [Int]) -> List<Int> {
+  List.filled_by(highs.size, rep => highs[rep] - loads[rep])
+}
+
+// Anyone with room comes before everyone without. Among those without, overload is weighed against
+// travel.
+fn Seating.taker_for(self, customer: Size, choice: RoomChoice) -> Size {
+  work = @costs.work[customer]
+  with_room = @able.filter(rep => work <= @rooms[rep])
+  chosen = match choice {
+    :nearest => with_room.min_by(rep => @costs.travel(rep, customer))
+    :most_spare => with_room.min_by(rep => (-@spare[rep], @costs.travel(rep, customer)))
+  }
+
+  chosen
+    else @able.min_by(rep => burden(@costs, rep, customer, work - max(@rooms[rep], 0)))
+    else panic("someone can take work")
+}
+
+// Pins the other huge customers where they are. If one were left free, the next try could crowd it
+// in with another in the same way.
+fn pin_huge(costs: Costs, highs: [Int], take pins: List<Size?>, rep_of: [Size]) -> List<Size?> {
+  for customer in costs.unpinned(pins) {
+    own = rep_of[customer]
+    if costs.work[customer] > highs[own] / huge { pins[customer] = own }
+  }
+
+  pins
 }

@@ -4,13 +4,13 @@ import ./samples { account, rep }
 
 // Three representatives, 100 km apart, who may have 100, 200 and 200. Every account is at the first
 // one's base, and is given as its workload and its representative.
-fn pins_for(rows: [(Int, Size)], thrift: Thrift = :distance) -> List<Size?>? {
+fn pins_for(rows: [(Int, Size)], choice: RoomChoice = :nearest) -> List<Size?>? {
   reps = [rep(0.0), rep(100.0), rep(200.0)]
   accounts = rows.map(((workload, _)) => account(0.0, Quantity(workload)))
   grouped = customers.group(accounts)
   highs = [100, 200, 200].map(high => Quantity(high).units)
   rep_of = rows.map(((_, owner)) => owner)
-  make_room(Costs.new(reps, accounts, grouped), highs, [0, 1, 2], grouped.locks, rep_of, thrift)
+  make_room(Costs.new(reps, accounts, grouped), highs, [0, 1, 2], grouped.locks, rep_of, choice)
 }
 
 test "nothing is pinned if only small customers are over the limit" {
@@ -20,7 +20,7 @@ test "nothing is pinned if only small customers are over the limit" {
 test "a large customer goes to the nearest room, or to whoever has least to give up for it" {
   rows: [(Int, Size)] = [(120, 0), (20, 1), (10, 2)]
   expect pins_for(rows) == [1, none, none]
-  expect pins_for(rows, :moves) == [2, none, none]
+  expect pins_for(rows, :most_spare) == [2, none, none]
 }
 
 test "a customer that's as heavy keeps its place, and a lighter one makes way" {

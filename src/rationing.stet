@@ -7,10 +7,10 @@ import parallel
 import random
 import ./balance { Quota }
 import ./costs { Costs }
-import ./large_customers
 import ./customers { Customers }
 import ./draft { Draft }
-import ./plan { Plan, Thrift }
+import ./large_customers { RoomChoice }
+import ./plan { Plan }
 
 // Most handovers that are drawn go to one of this many bases, nearest to the customer.
 const near_count = 8
@@ -39,10 +39,10 @@ pub fn propose(
   // If a large customer has no room where it is today, it's tried with the nearest room, and then
   // with the one that takes the fewest moves to make.
   (highs, able) = (quotas.map(quota => quota.band.high), balance.with_capacity(quotas))
-  for thrift in Thrift.all {
+  for choice in RoomChoice.all {
     if best.best_score.miss == 0 { break }
     pins =
-      large_customers.make_room(costs, highs, able, grouped.locks, start.rep_of, thrift) else break
+      large_customers.make_room(costs, highs, able, grouped.locks, start.rep_of, choice) else break
     var pinned = copy start
     pinned.pin(pins)
     if pinned.spare_moves < 0 or not tried.add(pinned.rep_of) { continue }
