@@ -1,9 +1,11 @@
-// Searches for the usual plan, which has no limit on moves. Most lists take one try.
+// Searches for the usual plan, which has no limit on moves. `propose` has the stages in order.
+//
+// A *try* pins some customers, and plans the rest around them. Most lists take only one.
 import ./balance { Quota }
 import ./costs { Costs }
-import ./large_customers
 import ./customers { Customers }
 import ./goals { Goals }
+import ./large_customers
 import ./repair
 import ./roster { Account, Rep }
 import ./rounding
@@ -24,7 +26,27 @@ pub fn propose(
   quotas: [Quota],
 ) -> Proposal {
   search = Search { reps, accounts, grouped, costs, quotas }
-  search.held_to_today(search.with_wedges(search.with_room()))
+
+  // 1. The first try starts from the locks alone. It isn't leveled, so that it can use the play in
+  // its goals to save travel. Every later try is made for the sake of balance, and so is leveled.
+  first = search.solve(grouped.locks)
+
+  // 2. Trades can't move a large customer that's crowded out, so that takes more tries.
+  roomy = search.with_room(first)
+
+  // 3. Distance can't tell apart the people in one office, so direction divides their customers.
+  usual = search.with_wedges(roomy)
+
+  // 4. Those stages weigh balance against travel, so today's plan may be better balanced. If it is,
+  // a last try aims to match it with any shortfall still spread evenly.
+  today = search.as_today(usual.rep_of)
+  most_outside = search.outside_by(today)
+  if search.outside_by(usual.rep_of) <= most_outside { return usual }
+  even = search.with_wedges(search.with_pins_as(today, usual))
+  if search.outside_by(even.rep_of) <= most_outside { return even }
+
+  // 5. Today's balance outranks the even spread, so if that falls short, the spread is given up.
+  search.no_worse_for_anyone(even)
 }
 
 type Search {
@@ -35,7 +57,7 @@ type Search {
   quotas: [Quota],
 }
 
-// One try, which doesn't move the pinned customers.
+// Makes one try: finds the handicaps, rounds to whole customers, and repairs the result.
 fn Search.solve(self, pins: [Size?]) -> Proposal {
   wanted = Goals.new(@costs, @quotas, large_customers.pin_oversize(@costs, @quotas, pins))
   solution = transport.solve(@costs, wanted)
@@ -44,9 +66,17 @@ fn Search.solve(self, pins: [Size?]) -> Proposal {
   Proposal { goals: wanted, handicaps: solution.handicaps, rep_of }
 }
 
-// Tries again as long as some large customer has no room where it is, and returns the best try.
-fn Search.with_room(self) -> Proposal {
-  var latest = @solve(@grouped.locks)
+// In a shortfall, a try's goals have play that can raise its total of "Outside by". This repairs it
+// again without that play.
+fn Search.leveled(self, take proposal: Proposal) -> Proposal {
+  strict = proposal.goals.leveled(@quotas)
+  if strict == proposal.goals { return proposal }
+  rep_of = repair.improve(@costs, strict, proposal.handicaps, proposal.rep_of)
+  Proposal { ..proposal, goals: strict, rep_of }
+}
+
+// Tries again as long as the latest try has a customer that's crowded out, and returns the best.
+fn Search.with_room(self, take latest: Proposal) -> Proposal {
   var best = copy latest
   for _ in 0..most_retries {
     wanted = latest.goals
@@ -74,24 +104,10 @@ fn Search.is_better(self, retry: Proposal, known: [Size]) -> Bool {
   @travel(retry.rep_of) - @travel(known) < F64(gain) * @costs.imbalance_km()
 }
 
-// Returns `usual`, unless today's plan is better balanced. Then it tries to match that with the
-// shortfall still spread evenly, and failing that, leaves nobody farther outside than today.
-fn Search.held_to_today(self, take usual: Proposal) -> Proposal {
-  today = @as_today(usual.rep_of)
-  most = @outside_by(today)
-  if @outside_by(usual.rep_of) <= most { return usual }
-
-  // The customers that the search pinned go back to where they are today.
-  usual_pins = usual.goals.pins
-  pins = List.filled_by(today.size, customer => usual_pins[customer].map(_ => today[customer]))
-  even = @with_wedges(@leveled(if pins == usual_pins { usual } else { @solve(pins) }))
-  if @outside_by(even.rep_of) <= most { return even }
-
-  // Today's plan meets these goals and is the one that repair has to beat. Wedges keep to them too.
-  lenient =
-    Goals.no_worse_than(@costs.loads(@as_today(even.rep_of)), @costs, @quotas, @grouped.locks)
-  rep_of = repair.improve(@costs, lenient, even.handicaps, even.rep_of)
-  Proposal { ..even, rep_of: @with_wedges(Proposal { ..even, goals: lenient, rep_of }).rep_of }
+fn Search.with_wedges(self, take proposal: Proposal) -> Proposal {
+  rep_of =
+    wedges.redraw(@reps, @accounts, @grouped, @costs, @quotas, proposal.goals, proposal.rep_of)
+  Proposal { ..proposal, rep_of }
 }
 
 // Returns `rep_of`, with every customer that can stay where it is today put back there.
@@ -102,17 +118,23 @@ fn Search.as_today(self, rep_of: [Size]) -> List<Size> {
   })
 }
 
-fn Search.leveled(self, take proposal: Proposal) -> Proposal {
-  strict = proposal.goals.leveled(@quotas)
-  if strict == proposal.goals { return proposal }
-  rep_of = repair.improve(@costs, strict, proposal.handicaps, proposal.rep_of)
-  Proposal { ..proposal, goals: strict, rep_of }
+// Returns a leveled try in which the customers that `usual` pinned are where `today` has them.
+fn Search.with_pins_as(self, today: [Size], take usual: Proposal) -> Proposal {
+  pins =
+    List.filled_by(today.size, customer => usual.goals.pins[customer].map(_ => today[customer]))
+
+  @leveled(if pins == usual.goals.pins { usual } else { @solve(pins) })
 }
 
-fn Search.with_wedges(self, take proposal: Proposal) -> Proposal {
-  rep_of =
-    wedges.redraw(@reps, @accounts, @grouped, @costs, @quotas, proposal.goals, proposal.rep_of)
-  Proposal { ..proposal, rep_of }
+// Repairs a try so that nobody is farther outside the band than today. Today's plan meets these
+// goals and is the one that repair has to beat. Wedges keep to them too.
+fn Search.no_worse_for_anyone(self, take even: Proposal) -> Proposal {
+  loads_today = @costs.loads(@as_today(even.rep_of))
+  lenient = Goals.no_worse_than(loads_today, @costs, @quotas, @grouped.locks)
+  rep_of = repair.improve(@costs, lenient, even.handicaps, even.rep_of)
+
+  // The try keeps its own goals, since they say who has a handicap.
+  Proposal { ..even, rep_of: @with_wedges(Proposal { ..even, goals: lenient, rep_of }).rep_of }
 }
 
 fn Search.outside_by(self, rep_of: [Size]) -> Int {
