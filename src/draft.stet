@@ -13,8 +13,8 @@ type Ties {
   others: List<(Size, Int)>,  // The same for its other holders.
 }
 
-// `miss` is the total of "Outside by", and `travel` is in work times km.
-pub data Score { miss: Int, travel: F64 }
+// Both are totals for the whole team.
+pub data Score { outside_by: Int, travel: F64 }
 
 pub type Draft {
   pub readonly costs: read Costs,
@@ -54,7 +54,7 @@ pub fn Draft.new(
   homes = ties.map(each_ties => each_ties.home)
   loads = costs.loads(homes)
   score = Score {
-    miss: balance.outside_by(quotas, loads),
+    outside_by: balance.outside_by(quotas, loads),
     travel: movable.sum(customer => costs.travel(homes[customer], customer)),
   }
 
@@ -81,7 +81,9 @@ pub fn Draft.new(
 pub fn Draft.home(self, customer: Size) -> Size { @ties[customer].home }
 
 // How far someone would be outside the band with `extra` more work.
-pub fn Draft.miss(self, rep: Size, extra: Int = 0) -> Int { @bands[rep].miss(@loads[rep] + extra) }
+pub fn Draft.outside_by(self, rep: Size, extra: Int = 0) -> Int {
+  @bands[rep].miss(@loads[rep] + extra)
+}
 
 // How many more accounts would change hands if a customer went to `taker`.
 pub fn Draft.extra_moves(self, customer: Size, taker: Size) -> Int {
@@ -111,7 +113,8 @@ pub fn Draft.guest_of(self, rep: Size, edit rng: random.Rng) -> Size? {
 pub fn Draft.hand_over(edit self, customer: Size, taker: Size) {
   (giver, work) = (@rep_of[customer], @costs.work[customer])
   if giver == taker { return }
-  @score.miss += @miss(giver, -work) - @miss(giver) + @miss(taker, work) - @miss(taker)
+  @score.outside_by += @outside_by(giver, -work) - @outside_by(giver)
+  @score.outside_by += @outside_by(taker, work) - @outside_by(taker)
   @score.travel += @extra_travel(customer, taker)
   @spare_moves -= @extra_moves(customer, taker)
   @loads[giver] -= work
@@ -146,7 +149,7 @@ fn Draft.note_guest(edit self, customer: Size) {
 // The limit comes first, then balance, and then travel.
 pub fn Draft.keep_if_best(edit self) {
   if @spare_moves < 0 { return }
-  if (@score.miss, @score.travel) < (@best_score.miss, @best_score.travel) { @keep() }
+  if (@score.outside_by, @score.travel) < (@best_score.outside_by, @best_score.travel) { @keep() }
 }
 
 fn Draft.keep(edit self) {

@@ -33,17 +33,18 @@ test "a draft's totals are a plan's, and its best is the best that was within th
     draft.hand_over(draft.movable[Int(pick) % draft.movable.size], taker)
     draft.keep_if_best()
 
-    plan = Plan.new(reps, accounts, grouped, draft.rep_of, 1.0, :moves)
+    plan = Plan.new(reps, accounts, grouped, draft.rep_of, 1.0, :save_moves)
     loads = balance.judge(plan, 5).loads
     expect draft.loads == loads and draft.spare_moves == limit - plan.changes().size
-    expect draft.score.miss == [0, 1, 2].sum(seat => quotas[seat].band.miss(loads[seat]))
+    expect draft.score.outside_by == [0, 1, 2].sum(seat => quotas[seat].band.miss(loads[seat]))
     total = draft.movable.sum(customer => {
       F64(costs.work[customer]) * costs.km_from(draft.rep_of[customer], customer)
     })
 
     expect draft.score.travel.is_near(total, 0.01)
 
-    is_better = (draft.score.miss, draft.score.travel) < (best_score.miss, best_score.travel)
+    is_better =
+      (draft.score.outside_by, draft.score.travel) < (best_score.outside_by, best_score.travel)
     if is_better and plan.changes().size <= limit {
       (best, best_score) = (draft.rep_of, draft.score)
     }

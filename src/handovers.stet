@@ -4,18 +4,18 @@
 // farther away, after later trades have made room for it where it is today.
 import ./balance { Tolerance, Verdict, is_fair_load, load_of }
 import ./customers { Customers, branches_of }
-import ./plan { Plan, Thrift }
+import ./plan { Plan, DormantRule }
 import ./roster { Account, Rep }
 
 // A customer with work never goes to someone who has none of it and is no nearer than someone who
 // has a branch, if both representatives would be within the band without that move.
 pub spec fn has_no_needless_move(plan: Plan, tolerance: Tolerance) -> Bool {
   every i in 0..plan.accounts.size {
-    may_go_to(plan.rep_of[i], plan, tolerance, branches_of(plan.accounts, i))
+    working_may_go_to(plan.rep_of[i], plan, tolerance, branches_of(plan.accounts, i))
   }
 }
 
-spec fn may_go_to(after: Int, plan: Plan, tolerance: Tolerance, branches: [Size]) -> Bool {
+spec fn working_may_go_to(after: Int, plan: Plan, tolerance: Tolerance, branches: [Size]) -> Bool {
   work = branches.sum(at => plan.accounts[at].workload.units)
   is_stranger = every at in branches { plan.accounts[at].holder.rep() != after }
   every before in 0..plan.reps.size {
@@ -48,7 +48,7 @@ pub fn undo_needless(
   take proposed: List<Size>,
   tolerance: Tolerance,
   handover_km: F64,
-  thrift: Thrift = :distance,
+  dormant_rule: DormantRule = :save_distance,
 ) -> Plan {
   require handover_km > 0.0
   proved require grouped.describes(accounts)
@@ -58,11 +58,11 @@ pub fn undo_needless(
   branches = grouped.branches()
   proof customers.lists_branches(grouped, accounts, branches)
   loop {
-    drawn = Plan.new(reps, accounts, grouped, proposed, handover_km, thrift)
+    drawn = Plan.new(reps, accounts, grouped, proposed, handover_km, dormant_rule)
     undone = needless_moves(drawn, branches, tolerance, handover_km)
     if undone.is_empty() {
       prove every i in 0..accounts.size {
-        may_go_to(drawn.rep_of[i], drawn, tolerance, branches_of(accounts, i))
+        working_may_go_to(drawn.rep_of[i], drawn, tolerance, branches_of(accounts, i))
       } by {
         spec members = branches[grouped.of_account[i]]
         prove members.has(i)
@@ -78,7 +78,7 @@ pub fn undo_needless(
 }
 
 spec fn is_settled(members: [Size], drawn: Plan, tolerance: Tolerance) -> Bool {
-  members.is_empty() or may_go_to(drawn.rep_of[members[0]], drawn, tolerance, members)
+  members.is_empty() or working_may_go_to(drawn.rep_of[members[0]], drawn, tolerance, members)
 }
 
 // Returns some moves that can all be undone together.

@@ -38,12 +38,12 @@ pub type Plan {
 
   // No dormant customer changes hands for nothing.
   claim every i in 0..@accounts.size {
-    may_go_to(@rep_of[i], @reps, @accounts, branches_of(@accounts, i))
+    dormant_may_go_to(@rep_of[i], @reps, @accounts, branches_of(@accounts, i))
   }
 
 // A customer with no work never goes to someone who has none of it and is no nearer than someone
 // with capacity who has a branch.
-spec fn may_go_to(after: Int, reps: [Rep], accounts: [Account], branches: [Size]) -> Bool {
+spec fn dormant_may_go_to(after: Int, reps: [Rep], accounts: [Account], branches: [Size]) -> Bool {
   is_dormant = every at in branches { accounts[at].workload == 0 }
   is_stranger = every at in branches { accounts[at].holder.rep() != after }
   every before in 0..reps.size {
@@ -63,8 +63,8 @@ fn average_km(rep: Rep, accounts: [Account], branches: [Size]) -> F64 {
   branches.sum(at => rep.base.km_to(accounts[at].place)) / F64(branches.size)
 }
 
-// What to save first in choosing who gets a customer.
-pub type Thrift = distance | moves
+// What to save first in choosing who gets a dormant customer.
+pub type DormantRule = save_distance | save_moves
 
 // `proposed` has a representative for each customer. A lock overrides it, and a dormant customer
 // follows it only to save at least `handover_km` on everyone who could keep it. If it's moves that
@@ -75,7 +75,7 @@ pub fn Plan.new(
   grouped: Customers,
   proposed: [Size],
   handover_km: F64,
-  thrift: Thrift = :distance,
+  dormant_rule: DormantRule = :save_distance,
 ) -> Plan {
   require handover_km > 0.0
   proved require grouped.describes(accounts)
@@ -93,8 +93,14 @@ pub fn Plan.new(
 
   branches = grouped.branches()
   chosen = List.filled_by(branches.size, customer => {
-    grouped.locks[customer]
-      else stay_or_move(reps, accounts, branches[customer], proposed[customer], handover_km, thrift)
+    grouped.locks[customer] else stay_or_move(
+      reps,
+      accounts,
+      branches[customer],
+      proposed[customer],
+      handover_km,
+      dormant_rule,
+    )
   })
 
   proof customers.lists_branches(grouped, accounts, branches)
@@ -118,17 +124,17 @@ fn stay_or_move(
   branches: [Size],
   proposed: Size,
   handover_km: F64,
-  thrift: Thrift,
+  dormant_rule: DormantRule,
 ) -> Size {
   require handover_km > 0.0
   proved require every at in branches { at < accounts.size }
-  claim may_go_to(result, reps, accounts, branches)
+  claim dormant_may_go_to(result, reps, accounts, branches)
   claim result == proposed or reps[result].capacity > 0
 
   if branches.any(at => accounts[at].workload > 0) { return proposed }
   holders = holders_of(reps, accounts, branches)
   nearest_km = holders.map(holder => holder.km).min() else return proposed
-  if thrift is :moves { return largest_holder(holders).rep }
+  if dormant_rule is :save_moves { return largest_holder(holders).rep }
   proposed_km = average_km(reps[proposed], accounts, branches)
   if holders.all(holder => holder.km - proposed_km >= handover_km) { return proposed }
 

@@ -99,7 +99,7 @@ test "a dormant customer follows the proposal only to beat every holder, or else
 fn keeper(east: F64, holders: [Holder]) -> Size {
   accounts = holders.map(holder => Account { ..account(east, 0, holder), customer: "chain" })
   reps = [rep(10.0), rep(110.0), rep(60.0, 0), rep(60.0)]
-  Plan.new(reps, accounts, customers.group(accounts), [3], 2.0, :moves).rep_of[0]
+  Plan.new(reps, accounts, customers.group(accounts), [3], 2.0, :save_moves).rep_of[0]
 }
 
 test "to save moves, a dormant customer goes to the holder with most of it, however far" {

@@ -101,7 +101,7 @@ fn within_limit(
   proposed = rationing.propose(usual, grouped, distances, quotas, most_moves - forced)
   handover_km = distances.handover_km()
   limited = handovers.undo_needless(
-    usual.reps, usual.accounts, grouped, proposed, tolerance, handover_km, :moves,
+    usual.reps, usual.accounts, grouped, proposed, tolerance, handover_km, :save_moves,
   )
   if limited.changes().size > most_moves { panic("the search keeps to the limit") }
   limited

@@ -40,14 +40,14 @@ pub fn propose(
   // with the one that takes the fewest moves to make.
   (highs, able) = (quotas.map(quota => quota.band.high), balance.with_capacity(quotas))
   for choice in RoomChoice.all {
-    if best.best_score.miss == 0 { break }
+    if best.best_score.outside_by == 0 { break }
     pins =
       large_customers.make_room(costs, highs, able, grouped.locks, start.rep_of, choice) else break
     var pinned = copy start
     pinned.pin(pins)
     if pinned.spare_moves < 0 or not tried.add(pinned.rep_of) { continue }
     found = anneal(pinned, usual, grouped, quotas)
-    if found.best_score.miss < best.best_score.miss { best = found }
+    if found.best_score.outside_by < best.best_score.outside_by { best = found }
   }
 
   best.best
@@ -65,14 +65,14 @@ fn anneal(take draft: Draft, usual: Plan, grouped: Customers, quotas: [Quota]) -
   draft.keep_if_best()
 
   steps = step_count(draft.movable.size, quotas.size)
-  var search = Search.new(draft, quotas)
-  search.bargain(steps * 65 / 100)
-  search.tighten(steps * 20 / 100)
-  search.polish(steps * 10 / 100)
-  search.shake()
-  search.draft.return_to_best()
-  search.polish(steps * 5 / 100)
-  search.draft
+  var annealer = Annealer.new(draft, quotas)
+  annealer.bargain(steps * 65 / 100)
+  annealer.tighten(steps * 20 / 100)
+  annealer.polish(steps * 10 / 100)
+  annealer.shake()
+  annealer.draft.return_to_best()
+  annealer.polish(steps * 5 / 100)
+  annealer.draft
 }
 
 // As many steps as take about as long as the usual plan does. A short list can afford more for its
@@ -82,33 +82,33 @@ fn step_count(customer_count: Size, rep_count: Size) -> Int {
   25_000 + min(10 * choices, 400_000) + 2 * choices
 }
 
-type Search {
+type Annealer {
   draft: Draft,
   able: List<Size>,  // The representatives who have capacity.
   near: List<[u32; near_count]>,  // For each customer, the nearest of them, in order.
   natives: List<List<Size>>,  // Each representative's movable customers, after the forced moves.
   typical_work: F64,
-  move_price: F64,         // In work times km.
-  miss_prices: List<F64>,  // In km, for each representative.
+  move_price: F64,              // In work times km.
+  imbalance_prices: List<F64>,  // In km, for each representative.
   rng: random.Rng,
   cursor: Size = 0,  // The position among the movable customers of the last one taken.
 }
 
-fn Search.new(take draft: Draft, quotas: [Quota]) -> Search {
+fn Annealer.new(take draft: Draft, quotas: [Quota]) -> Annealer {
   costs = draft.costs
   able = balance.with_capacity(quotas)
   var natives = List.filled(quotas.size, List<Size>())
   for customer in draft.movable { natives[draft.home(customer)].push(customer) }
   typical_work = F64(costs.work_of(draft.movable)) / F64(draft.movable.size)
   near = parallel.filled_by(costs.work.size, customer => nearest(costs.row(customer), able))
-  Search {
+  Annealer {
     draft,
     able,
     near,
     natives,
     typical_work,
     move_price: 0.02 * typical_work * costs.typical_km,
-    miss_prices: List.filled(quotas.size, 0.3 * costs.typical_km),
+    imbalance_prices: List.filled(quotas.size, 0.3 * costs.typical_km),
     rng: random.new(1),  // The seed is fixed, so that the same input gives the same plan.
   }
 }
@@ -127,11 +127,11 @@ fn nearest(km: [F32], able: [Size]) -> [u32; near_count] {
   places
 }
 
-fn Search.typical_travel(self) -> F64 { @typical_work * @draft.costs.typical_km }
+fn Annealer.typical_travel(self) -> F64 { @typical_work * @draft.costs.typical_km }
 
 // Lets the draft break both the limit and the bands, while the prices find the levels at which it
 // just keeps them. A limit that's barely met shows which moves are worth most.
-fn Search.bargain(edit self, steps: Int) {
+fn Annealer.bargain(edit self, steps: Int) {
   highest_km = 10.0 * @draft.costs.imbalance_km()
   for round in 0..2 * rounds {
     if round >= rounds and @draft.spare_moves >= 0 { return }
@@ -141,8 +141,8 @@ fn Search.bargain(edit self, steps: Int) {
 
     @move_price *= if @draft.spare_moves < 0 { 1.2 } else { 0.9 }
     @move_price = max(@move_price, 0.001 * @typical_travel())
-    for rep, edit price in @miss_prices {
-      factor = if @draft.miss(rep) > 0 { 1.1 } else if done < 0.7 { 0.97 } else { 1.0 }
+    for rep, edit price in @imbalance_prices {
+      factor = if @draft.outside_by(rep) > 0 { 1.1 } else if done < 0.7 { 0.97 } else { 1.0 }
       price = min(price * factor, highest_km)
     }
   }
@@ -151,12 +151,12 @@ fn Search.bargain(edit self, steps: Int) {
 }
 
 // Holds the draft to the limit, while the price of imbalance rises for everyone.
-fn Search.tighten(edit self, steps: Int) {
+fn Annealer.tighten(edit self, steps: Int) {
   costs = @draft.costs
   for round in 0..rounds {
     done = F64(round) / F64(rounds)
     least_km = ramp(costs.typical_km, 100.0 * costs.imbalance_km(), done)
-    for edit price in @miss_prices { price = max(price, least_km) }
+    for edit price in @imbalance_prices { price = max(price, least_km) }
     @move_price *= 0.975
     @run(steps / rounds, 0.06 * @move_price, may_overspend: false)
   }
@@ -164,10 +164,10 @@ fn Search.tighten(edit self, steps: Int) {
 
 // On a short list, the few balanced plans lie far apart. So this starts hot enough to ignore the
 // bands, and cools slowly.
-fn Search.shake(edit self) {
+fn Annealer.shake(edit self) {
   price = @draft.costs.imbalance_km()
   @move_price = 0.0
-  @miss_prices.fill(price)
+  @imbalance_prices.fill(price)
   for round in 0..rounds {
     heat = ramp(2.0, 0.1, F64(round) / F64(rounds)) * price * @typical_work
     @run(shake_steps / rounds, heat, may_overspend: false)
@@ -176,10 +176,10 @@ fn Search.shake(edit self) {
 
 // Takes whatever improves the draft, including any move that the limit still allows. The least
 // imbalance now outweighs the longest trip of the heaviest customer.
-fn Search.polish(edit self, steps: Int) {
+fn Annealer.polish(edit self, steps: Int) {
   heaviest = @draft.costs.work.max() else panic("some customer is movable")
   @move_price = 0.0
-  @miss_prices.fill(F64(heaviest) * @draft.costs.imbalance_km())
+  @imbalance_prices.fill(F64(heaviest) * @draft.costs.imbalance_km())
   @run(steps, 0.0, may_overspend: false)
 }
 
@@ -189,7 +189,7 @@ fn ramp(first: F64, last: F64, done: F64) -> F64 { first * (last / first).pow(do
 type Handover { customer: Size, giver: Size, taker: Size }
 
 // `heat` is the most that a step may cost.
-fn Search.run(edit self, steps: Int, heat: F64, may_overspend: Bool) {
+fn Annealer.run(edit self, steps: Int, heat: F64, may_overspend: Bool) {
   for _ in 0..steps {
     first = @draw_first()
     if first.taker == first.giver { continue }
@@ -212,7 +212,7 @@ fn Search.run(edit self, steps: Int, heat: F64, may_overspend: Bool) {
 }
 
 // What a handover costs, supposing that an `earlier` one has been made.
-fn Search.cost(self, handover: Handover, earlier: Handover?) -> F64 {
+fn Annealer.cost(self, handover: Handover, earlier: Handover?) -> F64 {
   Handover { customer, giver, taker } = handover
   work = @draft.costs.work[customer]
   @draft.extra_travel(customer, taker)
@@ -221,17 +221,18 @@ fn Search.cost(self, handover: Handover, earlier: Handover?) -> F64 {
     + @charge(taker, work, earlier)
 }
 
-fn Search.charge(self, rep: Size, work: Int, earlier: Handover?) -> F64 {
+fn Annealer.charge(self, rep: Size, work: Int, earlier: Handover?) -> F64 {
   var gained = 0
   if earlier is some(made) {
     gained = (Int(rep == made.taker) - Int(rep == made.giver)) * @draft.costs.work[made.customer]
   }
 
-  @miss_prices[rep] * F64(@draft.miss(rep, gained + work) - @draft.miss(rep, gained))
+  @imbalance_prices[rep]
+    * F64(@draft.outside_by(rep, gained + work) - @draft.outside_by(rep, gained))
 }
 
 // Few customers have changed hands, so those are drawn more often, as is whoever got them.
-fn Search.draw_first(edit self) -> Handover {
+fn Annealer.draw_first(edit self) -> Handover {
   guest = if @rng.below(4) == 0 { @draft.any_guest(edit @rng) } else { none }
   customer = guest else @next_customer()
   (giver, home) = (@draft.rep_of[customer], @draft.home(customer))
@@ -245,7 +246,7 @@ fn Search.draw_first(edit self) -> Handover {
   Handover { customer, giver, taker }
 }
 
-fn Search.next_customer(edit self) -> Size {
+fn Annealer.next_customer(edit self) -> Size {
   count = @draft.movable.size
   @cursor += 1
   if @rng.below(run_length) == 0 { @cursor = @rng.below(count) }
@@ -254,7 +255,7 @@ fn Search.next_customer(edit self) -> Size {
 }
 
 // Draws a handover that may make up for the first, by passing work on or by taking a move back.
-fn Search.draw_second(edit self, first: Handover, needs_moves: Bool) -> Handover? {
+fn Annealer.draw_second(edit self, first: Handover, needs_moves: Bool) -> Handover? {
   if needs_moves and @rng.below(4) == 0 {
     customer = try @draft.any_guest(edit @rng)
     return Handover { customer, giver: @draft.rep_of[customer], taker: @draft.home(customer) }
@@ -273,7 +274,7 @@ fn Search.draw_second(edit self, first: Handover, needs_moves: Bool) -> Handover
 }
 
 // The nearer a base is, the likelier.
-fn Search.draw_near(edit self, customer: Size) -> Size {
+fn Annealer.draw_near(edit self, customer: Size) -> Size {
   near = @near[customer]
   reach = 1 + @rng.below(near.size)
   rep = Size(near[@rng.below(1 + @rng.below(reach))])

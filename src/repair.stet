@@ -38,7 +38,7 @@ pub fn improve(costs: Costs, goals: Goals, handicaps: [F64], rounded: [Size]) ->
   state.relieve_all_or_none()
 
   // 4. A short list's few balanced plans may be too far apart for any trades to find.
-  if state.total_miss() > 0 and packing.find(costs, goals, state.rep_of) is some(packed) {
+  if state.total_penalty() > 0 and packing.find(costs, goals, state.rep_of) is some(packed) {
     state = State.new(costs, goals, packed)
   }
 
@@ -69,9 +69,9 @@ fn bargain(
   for round in 0..max_rounds {
     state.settle(neighbors, prices, edit unsettled, :anything)
     if state.is_better_than(best) { (best, best_round) = (copy state, round) }
-    if state.total_miss() == 0 or round - best_round >= patience { break }
+    if state.total_penalty() == 0 or round - best_round >= patience { break }
     for rep in 0..costs.rep_count {
-      if state.miss(rep) == 0 { continue }
+      if state.penalty(rep) == 0 { continue }
       unsettled[rep] = true
       prices[rep] *= 1.0 + most_price_growth * rng.float()
       if prices[rep] > 100.0 * costs.imbalance_km() {
@@ -97,7 +97,7 @@ fn State.relieve_all_or_none(edit self) {
   var mended = copy self
   for rep in 0..@loads.size {
     mended.relieve(rep, prices)
-    if mended.miss(rep) > 0 { return }
+    if mended.penalty(rep) > 0 { return }
   }
 
   self = mended
@@ -166,16 +166,18 @@ fn State.new(costs: Costs, goals: Goals, rep_of: [Size]) -> State {
   State { costs, goals, rep_of, members, loads, travel, surcharge: median_work / 20 }
 }
 
-fn State.miss(self, rep: Size) -> Int { @miss_at(rep, @loads[rep]) }
+// How far someone misses their goal, plus the surcharge if they miss it at all. A goal can differ
+// from the allowed band, so this isn't the report's "Outside by".
+fn State.penalty(self, rep: Size) -> Int { @penalty_at(rep, @loads[rep]) }
 
-fn State.miss_at(self, rep: Size, load: Int) -> Int {
-  outside_by = @goals.of_rep[rep].band.miss(load)
-  if outside_by > 0 { outside_by + @surcharge } else { 0 }
+fn State.penalty_at(self, rep: Size, load: Int) -> Int {
+  miss = @goals.of_rep[rep].band.miss(load)
+  if miss > 0 { miss + @surcharge } else { 0 }
 }
 
-fn State.total_miss(self) -> Int {
+fn State.total_penalty(self) -> Int {
   var total = 0
-  for rep in 0..@loads.size { total += @miss(rep) }
+  for rep in 0..@loads.size { total += @penalty(rep) }
   total
 }
 
@@ -183,7 +185,7 @@ fn State.total_miss(self) -> Int {
 fn State.is_better_than(self, other: State) -> Bool { @rank() < other.rank() }
 
 fn State.rank(self) -> (Bool, F64) {
-  (@total_miss() > 0, @travel + F64(@total_miss()) * @costs.imbalance_km())
+  (@total_penalty() > 0, @travel + F64(@total_penalty()) * @costs.imbalance_km())
 }
 
 // Trades until no unsettled representative has a trade that's worth making.
@@ -268,10 +270,10 @@ type Border { rep: Size, other: Size, gifts: List<Offer>, returns: List<Offer> }
 // What a trade may do to balance.
 type Allowance =
   | anything
-  | no_worse  // The two sides together miss their bands by no more.
-  | relief    // The first side gets nearer its band, and the other no farther from its own.
+  | no_worse  // The two sides together have no higher a penalty.
+  | relief    // The first side gets nearer its goal, and the other no farther from its own.
 
-// Takes each side's miss, before and after a trade.
+// Takes each side's penalty, before and after a trade.
 fn Allowance.covers(self, before: (Int, Int), after: (Int, Int)) -> Bool {
   match self {
     :anything => true
@@ -282,7 +284,7 @@ fn Allowance.covers(self, before: (Int, Int), after: (Int, Int)) -> Bool {
 
 fn State.best_trade(self, border: Border, prices: [F64], allowed: Allowance) -> Trade? {
   (rep, other) = (border.rep, border.other)
-  now = (@miss(rep), @miss(other))
+  now = (@penalty(rep), @penalty(other))
   charge_now = prices[rep] * F64(now.0) + prices[other] * F64(now.1)
 
   // A gain has to be more than rounding error, or trades could go around in a circle forever.
@@ -293,10 +295,10 @@ fn State.best_trade(self, border: Border, prices: [F64], allowed: Allowance) -> 
     for taken in returns {
       travel = given.extra_travel() + taken.extra_travel()
       if travel >= best_cost { continue }
-      miss = @miss_at(rep, @loads[rep] - given.work + taken.work)
-      other_miss = @miss_at(other, @loads[other] + given.work - taken.work)
-      cost = travel + prices[rep] * F64(miss) + prices[other] * F64(other_miss)
-      if cost < best_cost and allowed.covers(now, (miss, other_miss)) {
+      penalty = @penalty_at(rep, @loads[rep] - given.work + taken.work)
+      other_penalty = @penalty_at(other, @loads[other] + given.work - taken.work)
+      cost = travel + prices[rep] * F64(penalty) + prices[other] * F64(other_penalty)
+      if cost < best_cost and allowed.covers(now, (penalty, other_penalty)) {
         (best, best_cost) = (Trade { rep, other, given, taken }, cost)
       }
     }
@@ -306,10 +308,10 @@ fn State.best_trade(self, border: Border, prices: [F64], allowed: Allowance) -> 
 }
 
 fn State.relieve(edit self, rep: Size, prices: [F64]) {
-  while @miss(rep) > 0 and @distant_trade(rep, prices) is some(trade) { @make(trade) }
+  while @penalty(rep) > 0 and @distant_trade(rep, prices) is some(trade) { @make(trade) }
 }
 
-// Looks among all the territories for a trade that brings `rep` nearer its band and takes the other
+// Looks among all the territories for a trade that brings `rep` nearer its goal and takes the other
 // side no farther from its own. Returns the one with the least travel.
 fn State.distant_trade(self, rep: Size, prices: [F64]) -> Trade? {
   @goals.open_reps()
