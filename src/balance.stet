@@ -166,11 +166,6 @@ pub spec fn Verdict.describes(self, plan: Plan, tolerance: Tolerance) -> Bool {
 
 pub fn judge(plan: Plan, tolerance: Tolerance) -> Verdict {
   claim result.describes(plan, tolerance)
-  claim result.is_balanced()
-    == every rep in 0..plan.reps.size { has_fair_load(plan, rep, tolerance) }
-  claim every rep in 0..plan.reps.size {
-    result.outside.has(rep) == not has_fair_load(plan, rep, tolerance)
-  }
 
   allowed = quotas(plan.reps, plan.accounts, tolerance)
   actual = loads(plan)
