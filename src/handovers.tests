@@ -3,7 +3,7 @@
 import random
 import ./planner
 import ./roster { Quantity }
-import ./samples { account, branch, place, rep }
+import ./samples { account, branch, drawn_place, drawn_workload, place, rep }
 
 // The search's distances are F32s, so a saving of 2% can show as a hair less.
 const least_saving = 0.01999
@@ -41,20 +41,20 @@ fn drawn_map(
 ) -> (List<Rep>, List<Account>) {
   var rng = random.new(u64(seed)), reps = List<Rep>(), accounts = List<Account>()
   for at in 0..team {
-    site = place(100.0 * rng.float(), 100.0 * rng.float())
+    site = drawn_place(100.0, edit rng)
     base = if at < offices { site } else { reps[at % offices].base }
     reps.push(Rep { id: "rep", base, capacity: 0 })
   }
 
   for _ in 0..team * per_rep {
-    site = place(100.0 * rng.float(), 100.0 * rng.float())
+    site = drawn_place(100.0, edit rng)
     var guesses = List<F64>()
     for member in reps {
       guesses.push(member.base.km_to(site) + error_km * rng.float())
     }
 
     holder = guesses.find_min_by(km => km) else panic("there's a team")
-    workload = Quantity(1 + rng.below(30))
+    workload = drawn_workload(edit rng)
     accounts.push(Account { ..account(0.0, workload, :held(holder)), place: site })
     reps[holder].capacity += workload
   }
@@ -301,7 +301,7 @@ fn replanned(
   for at, owner in planner.draw(reps, accounts, 20).plan.rep_of {
     edit each_account = accounts[at]
     each_account.holder = :held(owner)
-    if rng.below(4) == 0 { each_account.workload = Quantity(1 + rng.below(30)) }
+    if rng.below(4) == 0 { each_account.workload = drawn_workload(edit rng) }
   }
 
   usual = planner.draw(reps, accounts, Tolerance(percent)).plan

@@ -3,7 +3,7 @@ import random
 import ./balance
 import ./planner
 import ./roster { Account, Holder, Quantity, Rep }
-import ./samples { account, account_at, place, rep, rep_at }
+import ./samples { account, account_at, drawn_place, rep, rep_at }
 
 test "a very large account stays with the only one who nearly has room, among many small ones" {
   reps = [rep_at(40.0, -90.0, 110), rep_at(40.0, -80.0, 90), rep_at(41.0, -85.0, 100)]
@@ -29,7 +29,7 @@ fn drawn_market(seed: Int) -> Market {
   var rng = random.new(u64(seed)), market = Market { reps: [], accounts: [] }
   holders = 1 + rng.below(2)
   for at in 0..3 + rng.below(6) {
-    site = place(500.0 * rng.float(), 500.0 * rng.float())
+    site = drawn_place(500.0, edit rng)
     base = if at > 0 and rng.below(4) == 0 { market.reps[at - 1].base } else { site }
     capacity = if at < holders { 110 } else { 110 - 5 * rng.below(5) }
     market.reps.push(Rep { id: "rep", base, capacity: Quantity(capacity) })
@@ -54,7 +54,7 @@ fn Market.add_small(edit self, holder: Size, work: Int, largest: Int, edit rng: 
   var left = work
   while left > 0 {
     workload = min(left, 1 + rng.below(largest))
-    site = place(500.0 * rng.float(), 500.0 * rng.float())
+    site = drawn_place(500.0, edit rng)
     @accounts.push(Account { ..account(0.0, Quantity(workload), :held(holder)), place: site })
     left -= workload
   }
@@ -166,7 +166,7 @@ test "however locks leave no room for an account, the others share the shortfall
   (percent, big) = (88 + rng.below(6), 190 + rng.below(15))
   var shortfall = 0
   for at in 0..4 + rng.below(3) {
-    base = place(500.0 * rng.float(), 500.0 * rng.float())
+    base = drawn_place(500.0, edit rng)
     capacity = if at == 0 { 200 } else { 100 + 50 * rng.below(3) }
     market.reps.push(Rep { id: "rep", base, capacity: Quantity(capacity) })
     if at == 0 { continue }
@@ -191,7 +191,7 @@ test "they share it too if there's room for each large account, but not for them
   (team, short_by) = (4 + rng.below(3), 8 + 2 * rng.below(3))
   big = (100 + short_by * (team - 1)) / 2
   for at in 0..team {
-    base = place(500.0 * rng.float(), 500.0 * rng.float())
+    base = drawn_place(500.0, edit rng)
     market.reps.push(Rep { id: "rep", base, capacity: 100 })
     large = Account { ..account(0.0, Quantity(big), :held(at)), place: base }
     market.accounts.append(List.filled(if at == 0 { 2 } else { 1 }, large))

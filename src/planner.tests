@@ -1,7 +1,7 @@
 import math
 import random
 import ./roster { Amount, Holder, Quantity }
-import ./samples { account, account_at, branch, place, rep, rep_at }
+import ./samples { account, account_at, branch, drawn_place, drawn_workload, place, rep, rep_at }
 
 // Returns `count` accounts of one unit each, evenly spaced along a road.
 fn road(count: Size, first_km: F64, step_km: F64) -> List<Account> {
@@ -61,7 +61,7 @@ type Case { reps: List<Rep>, accounts: List<Account> }
 fn small_case(seed: u64) -> Case {
   var rng = random.new(seed), reps = List<Rep>(), accounts = List<Account>()
   for _ in 0..2 + rng.below(2) {
-    base = place(100.0 * rng.float(), 100.0 * rng.float())
+    base = drawn_place(100.0, edit rng)
     reps.push(Rep { id: "rep", base, capacity: Quantity(2 + rng.below(2)) })
   }
 
@@ -69,8 +69,8 @@ fn small_case(seed: u64) -> Case {
     accounts.push(Account {
       id: "account",
       customer: if i == 1 or i == 2 { "chain" } else { none },
-      place: place(100.0 * rng.float(), 100.0 * rng.float()),
-      workload: Quantity(1 + rng.below(30)),
+      place: drawn_place(100.0, edit rng),
+      workload: drawn_workload(edit rng),
       holder: if i < 2 and rng.below(3) == 0 { :locked(rng.below(reps.size)) } else { :nobody },
     })
   }
@@ -195,7 +195,7 @@ fn fan(count: Size, first_heading: F64, arc: F64, edit rng: random.Rng) -> List<
   List.filled_by(count, i => {
     (angle, km) = (first_heading + arc * F64(i) / F64(count), 20.0 + 80.0 * rng.float())
     site = place(km * angle.cos(), km * angle.sin())
-    Account { ..account(0.0, Quantity(1 + rng.below(30))), place: site }
+    Account { ..account(0.0, drawn_workload(edit rng)), place: site }
   })
 }
 
@@ -233,11 +233,11 @@ test "work crosses an ocean only when it has to" {
   var rng = random.new(each(1, 2, 3)), reps = List<Rep>(), accounts = List<Account>()
   for (shore_km, count) in [(0.0, 408), (5000.0, 392)] {
     for _ in 0..20 {
-      reps.push(Rep { ..rep(0.0), base: place(shore_km + 99.0 * rng.float(), 99.0 * rng.float()) })
+      reps.push(Rep { ..rep(0.0), base: drawn_place(99.0, edit rng, west: shore_km) })
     }
 
     for _ in 0..count {
-      site = place(shore_km + 99.0 * rng.float(), 99.0 * rng.float())
+      site = drawn_place(99.0, edit rng, west: shore_km)
       accounts.push(Account { ..account(0.0), place: site })
     }
   }
@@ -254,11 +254,11 @@ test "work crosses an ocean only when it has to" {
 test "a crowded map is balanced, within 1% of the least travel that's possible" {
   var rng = random.new(each(1, 2, 3))
   reps = List.filled_by(12, _ => {
-    Rep { id: "rep", base: place(500.0 * rng.float(), 500.0 * rng.float()), capacity: 1 }
+    Rep { id: "rep", base: drawn_place(500.0, edit rng), capacity: 1 }
   })
 
   accounts = List.filled_by(1000, _ => Account {
-    ..account(0.0, Quantity(1 + rng.below(30))),
+    ..account(0.0, drawn_workload(edit rng)),
     place: place(500.0 * rng.float().powi(2), 500.0 * rng.float().powi(2)),
   })
 
@@ -352,7 +352,7 @@ test "a dormant customer changes hands only to save 2% of the typical distance" 
     for customer in 0..20 {
       holder: Holder = :held(rng.below(case.reps.size))
       for _ in 0..1 + rng.below(3) {
-        site = place(100.0 * rng.float(), 100.0 * rng.float())
+        site = drawn_place(100.0, edit rng)
         case.accounts.push(Account {
           ..account(0.0, 0, holder),
           customer: "{customer}",

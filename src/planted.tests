@@ -3,7 +3,7 @@ import random
 import ./balance { Tolerance }
 import ./planner
 import ./roster { Account, Quantity, Rep }
-import ./samples { account, place }
+import ./samples { account, drawn_place }
 
 // Similar workloads are from 1 to 30. Uneven ones are from 1 to 730, and most are small.
 type Workloads = similar | uneven
@@ -22,12 +22,12 @@ fn planted(
     for _ in 0..per_rep {
       workload =
         Quantity(1 + if workloads is :similar { rng.below(30) } else { rng.below(10).pow(3) })
-      site = place(100.0 * rng.float(), 100.0 * rng.float())
+      site = drawn_place(100.0, edit rng)
       accounts.push(Account { ..account(0.0, workload), place: site })
       capacity += workload
     }
 
-    reps.push(Rep { id: "rep", base: place(100.0 * rng.float(), 100.0 * rng.float()), capacity })
+    reps.push(Rep { id: "rep", base: drawn_place(100.0, edit rng), capacity })
   }
 
   (reps, accounts)

@@ -3,7 +3,7 @@ import ./balance
 import ./moves
 import ./planner
 import ./roster { Account, Holder, Quantity, Rep }
-import ./samples { account, place, rep }
+import ./samples { account, drawn_place, drawn_workload, rep }
 
 test "if dormant moves put the usual plan over the limit, its other moves are kept" {
   accounts = [account(10.0, 1, :held(1)), account(90.0, 1, :held(0)), account(5.0, 0, :held(1))]
@@ -20,7 +20,7 @@ type Case { reps: List<Rep>, accounts: List<Account> }
 fn small_case(seed: Int) -> Case {
   var rng = random.new(u64(seed)), reps = List<Rep>(), accounts = List<Account>()
   for _ in 0..2 + rng.below(2) {
-    base = place(100.0 * rng.float(), 100.0 * rng.float())
+    base = drawn_place(100.0, edit rng)
     reps.push(Rep { id: "rep", base, capacity: Quantity(2 + rng.below(2)) })
   }
 
@@ -30,8 +30,8 @@ fn small_case(seed: Int) -> Case {
     accounts.push(Account {
       id: "account",
       customer: if 1 <= i <= 3 { "chain" } else { none },
-      place: place(100.0 * rng.float(), 100.0 * rng.float()),
-      workload: Quantity(1 + rng.below(30)),
+      place: drawn_place(100.0, edit rng),
+      workload: drawn_workload(edit rng),
       holder: holders[if i == 0 { rng.below(3) } else { 0 }],
     })
   }

@@ -1,7 +1,7 @@
 import ./balance
 import ./customers
 import ./roster { Account, Quantity }
-import ./samples { account, place, rep }
+import ./samples { account, drawn_place, drawn_workload, rep }
 
 test "a region that's too full hands work to one that's no neighbor of it" {
   // Each of 30 representatives should have two accounts, but the first region has 31 for its 15.
@@ -20,8 +20,8 @@ test "a run of trades ends as it would if the border were found afresh for each"
   var rng = random.new(each(1, 2, 3))
   reps = [rep(0.0), rep(100.0, each(1, 3))]
   accounts = List.filled_by(300, _ => Account {
-    ..account(0.0, Quantity(1 + rng.below(30))),
-    place: place(100.0 * rng.float(), 100.0 * rng.float()),
+    ..account(0.0, drawn_workload(edit rng)),
+    place: drawn_place(100.0, edit rng),
   })
 
   grouped = customers.group(accounts)

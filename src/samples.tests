@@ -1,13 +1,22 @@
 // Builds representatives and accounts for tests. Places are in km east and north of where the
 // equator meets the prime meridian.
+import random
 import ./geo { Place }
-import ./roster { Account, Amount, Holder, Rep }
+import ./roster { Account, Amount, Holder, Quantity, Rep }
 
 const km_per_degree = 111.19508
 
 pub fn place(east: F64, north: F64 = 0.0) -> Place {
   Place.at(north / km_per_degree, east / km_per_degree)
 }
+
+// Anywhere in a square whose southwest corner is at `place(west)`. README.md's figures rest on the
+// lists that the tests draw, so keep the order in which they take numbers from `rng`.
+pub fn drawn_place(side_km: F64, edit rng: random.Rng, west: F64 = 0.0) -> Place {
+  place(west + side_km * rng.float(), side_km * rng.float())
+}
+
+pub fn drawn_workload(edit rng: random.Rng) -> Quantity { Quantity(1 + rng.below(30)) }
 
 pub fn rep(east: F64, capacity: Amount = 1) -> Rep {
   Rep { id: "rep", base: place(east), capacity }

@@ -5,7 +5,7 @@ import ./large_customers
 import ./plan { Plan }
 import ./planner
 import ./roster { Holder, Quantity }
-import ./samples { account, place, rep }
+import ./samples { account, drawn_place, drawn_workload, place, rep }
 
 // An account 50 km from the origin.
 fn facing(angle: F64, workload: Quantity, holder: Holder) -> Account {
@@ -75,8 +75,8 @@ test "offices whose loads are at the edge of the band get wedges with few strays
   bases = [place(0.0), place(100.0), place(20.0, 30.0)]
   reps = List.filled_by(12, at => Rep { ..rep(0.0), base: bases[at / 4] })
   accounts = List.filled_by(1200, _ => Account {
-    ..account(0.0, Quantity(1 + rng.below(30))),
-    place: place(100.0 * rng.float(), 100.0 * rng.float()),
+    ..account(0.0, drawn_workload(edit rng)),
+    place: drawn_place(100.0, edit rng),
   })
 
   drawn = planner.draw(reps, accounts, 5).plan
