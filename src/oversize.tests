@@ -1,6 +1,7 @@
 // Tests lists that can't be balanced, because of accounts that nobody has room for.
 import random
 import ./balance
+import ./cases { Case }
 import ./planner
 import ./roster { Account, Holder, Quantity, Rep }
 import ./samples { account, account_at, drawn_place, rep, rep_at }
@@ -20,13 +21,11 @@ test "a very large account stays with the only one who nearly has room, among ma
   expect drawing.handicaps == locked.handicaps
 }
 
-type Market { reps: List<Rep>, accounts: List<Account> }
-
 // The one or two people with the most capacity each have an account that's too large even for them.
 // It's at anyone's base, and may be locked. The others divide what's left by capacity, so today's
 // plan is hard to beat. Some share an office.
-fn drawn_market(seed: Int) -> Market {
-  var rng = random.new(u64(seed)), market = Market { reps: [], accounts: [] }
+fn drawn_market(seed: Int) -> Case {
+  var rng = random.new(u64(seed)), market = Case { reps: [], accounts: [] }
   holders = 1 + rng.below(2)
   for at in 0..3 + rng.below(6) {
     site = drawn_place(500.0, edit rng)
@@ -50,7 +49,7 @@ fn drawn_market(seed: Int) -> Market {
 }
 
 // Gives someone `work` in all, in accounts of up to `largest` that may be anywhere.
-fn Market.add_small(edit self, holder: Size, work: Int, largest: Int, edit rng: random.Rng) {
+fn Case.add_small(edit self, holder: Size, work: Int, largest: Int, edit rng: random.Rng) {
   var left = work
   while left > 0 {
     workload = min(left, 1 + rng.below(largest))
@@ -60,27 +59,8 @@ fn Market.add_small(edit self, holder: Size, work: Int, largest: Int, edit rng: 
   }
 }
 
-fn Market.today(self) -> List<Size> {
+fn Case.today(self) -> List<Size> {
   @accounts.map(each_account => each_account.holder.rep() else panic("every account is held"))
-}
-
-fn Market.loads(self, rep_of: [Size]) -> List<Int> {
-  var loads = List.filled(@reps.size, 0)
-  for at, owner in rep_of { loads[owner] += @accounts[at].workload.units }
-  loads
-}
-
-// The total of "Outside by", at a band of 5%.
-fn Market.outside(self, rep_of: [Size]) -> Int {
-  (loads, team) = (@loads(rep_of), @reps.sum(member => member.capacity.units))
-  var total = 0
-  for at, member in @reps {
-    share = loads.sum() * member.capacity.units
-    (low, high) = ((share * 95).ceil_div(team * 100), share * 105 / (team * 100))
-    total += max(low - loads[at], 0) + max(loads[at] - high, 0)
-  }
-
-  total
 }
 
 test "if no move is forced, no plan is less balanced than today's, with or without a limit" {
@@ -152,7 +132,7 @@ test "three people who are equally short today keep their many small accounts" {
 
 // Whether all but the busiest have the same part of their capacity, give or take 3% of it and one
 // account of 1.
-fn Market.spreads_shortfall(self, rep_of: [Size]) -> Bool {
+fn Case.spreads_shortfall(self, rep_of: [Size]) -> Bool {
   loads = @loads(rep_of)
   team = List.filled_by(loads.size, at => (F64(loads[at]), F64(@reps[at].capacity.units)))
   others = team.sorted_by(((load, capacity)) => -load / capacity)[1..]
@@ -162,7 +142,7 @@ fn Market.spreads_shortfall(self, rep_of: [Size]) -> Bool {
 
 test "however locks leave no room for an account, the others share the shortfall by capacity" {
   set_time_limit(120s)
-  var rng = random.new(u64(each(0..100))), market = Market { reps: [], accounts: [] }
+  var rng = random.new(u64(each(0..100))), market = Case { reps: [], accounts: [] }
   (percent, big) = (88 + rng.below(6), 190 + rng.below(15))
   var shortfall = 0
   for at in 0..4 + rng.below(3) {
@@ -185,7 +165,7 @@ test "however locks leave no room for an account, the others share the shortfall
 
 test "they share it too if there's room for each large account, but not for them all" {
   set_time_limit(120s)
-  var rng = random.new(u64(each(0..100))), market = Market { reps: [], accounts: [] }
+  var rng = random.new(u64(each(0..100))), market = Case { reps: [], accounts: [] }
 
   // Everyone has one, and the first has two. Each share is the capacity.
   (team, short_by) = (4 + rng.below(3), 8 + 2 * rng.below(3))

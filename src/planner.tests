@@ -1,5 +1,6 @@
 import math
 import random
+import ./cases { Case, small_case }
 import ./roster { Amount, Holder, Quantity }
 import ./samples { account, account_at, branch, drawn_place, drawn_workload, place, rep, rep_at }
 
@@ -55,73 +56,16 @@ test "a swap balances what no single move can" {
   expect draw([rep(0.0), rep(100.0)], accounts, 0).plan.rep_of == [0, 1, 1, 0]
 }
 
-type Case { reps: List<Rep>, accounts: List<Account> }
-
-// A few accounts of uneven size, scattered over a square. Some are locked, and two are branches.
-fn small_case(seed: u64) -> Case {
-  var rng = random.new(seed), reps = List<Rep>(), accounts = List<Account>()
-  for _ in 0..2 + rng.below(2) {
-    base = drawn_place(100.0, edit rng)
-    reps.push(Rep { id: "rep", base, capacity: Quantity(2 + rng.below(2)) })
-  }
-
-  for i in 0..5 + rng.below(4) {
-    accounts.push(Account {
-      id: "account",
-      customer: if i == 1 or i == 2 { "chain" } else { none },
-      place: drawn_place(100.0, edit rng),
-      workload: drawn_workload(edit rng),
-      holder: if i < 2 and rng.below(3) == 0 { :locked(rng.below(reps.size)) } else { :nobody },
-    })
-  }
-
-  Case { reps, accounts }
-}
-
-// Checks the spec's rules directly, with a band of 5%.
-fn Case.allows(self, rep_of: [Size]) -> Bool {
-  if rep_of[1] != rep_of[2] { return false }
-  var loads = List.filled(@reps.size, 0)
-  for i, each_account in @accounts {
-    if each_account.holder is :locked(owner) and owner != rep_of[i] { return false }
-    loads[rep_of[i]] += each_account.workload.units
-  }
-
-  team = @reps.sum(member => member.capacity.units)
-  for i, member in @reps {
-    share = loads.sum() * member.capacity.units
-    if (loads[i] * team - share).abs() * 20 > share { return false }
-  }
-
-  true
-}
-
-fn Case.travel(self, rep_of: [Size]) -> F64 {
-  var total = 0.0
-  for i, each_account in @accounts {
-    total += F64(each_account.workload) * @reps[rep_of[i]].base.km_to(each_account.place)
-  }
-
-  total
-}
-
-// Tries every plan, and returns the balanced ones.
-fn Case.balanced_plans(self) -> List<List<Size>> {
-  var plans = List<List<Size>>(), rep_of = List.filled(@accounts.size, Size(0))
-  loop {
-    if @allows(rep_of) { plans.push(rep_of) }
-    digit = rep_of.find_where(owner => owner < @reps.size - 1) else return plans
-    rep_of[..digit].fill(0)
-    rep_of[digit] += 1
-  }
+fn balanced_plans(case: Case) -> List<List<Size>> {
+  case.every_plan().filter(rep_of => case.outside(rep_of) == 0)
 }
 
 // The search is a heuristic, so this pins down how good it is.
 test "nearly as good as trying every plan" {
   var solvable = 0, extra_travel = List<F64>()
   for seed in 0..400 {
-    case = small_case(u64(seed))
-    best = case.balanced_plans().min_by(rep_of => case.travel(rep_of)) else continue
+    case = small_case(seed, :unheld)
+    best = balanced_plans(case).min_by(rep_of => case.travel(rep_of)) else continue
     solvable += 1
     rep_of = draw(case.reps, case.accounts, 5).plan.rep_of
     if case.allows(rep_of) {
@@ -141,8 +85,8 @@ test "nearly as good as trying every plan" {
 
 test "if today's plan is balanced, so is the new one, with no more travel" {
   for seed in 0..400 {
-    case = small_case(u64(seed))
-    plans = case.balanced_plans().sorted_by(rep_of => case.travel(rep_of))
+    case = small_case(seed, :unheld)
+    plans = balanced_plans(case).sorted_by(rep_of => case.travel(rep_of))
     for today in plans.first_items(2) + plans.last_items(1) {
       var accounts = copy case.accounts
       for i, owner in today {
@@ -345,7 +289,7 @@ fn Case.dormant_savings(self, rep_of: [Size]) -> List<F64> {
 test "a dormant customer changes hands only to save 2% of the typical distance" {
   var savings = List<F64>()
   for seed in 0..200 {
-    var case = small_case(u64(seed)), rng = random.new(u64(1000 + seed))
+    var case = small_case(seed, :unheld), rng = random.new(u64(1000 + seed))
 
     // One more representative, who shares an office, and may have no capacity.
     case.reps.push(Rep { ..case.reps[0], capacity: Quantity(rng.below(3)) })

@@ -1,9 +1,9 @@
-import random
 import ./balance
+import ./cases { small_case }
 import ./moves
 import ./planner
-import ./roster { Account, Holder, Quantity, Rep }
-import ./samples { account, drawn_place, drawn_workload, rep }
+import ./roster { Account, Rep }
+import ./samples { account, rep }
 
 test "if dormant moves put the usual plan over the limit, its other moves are kept" {
   accounts = [account(10.0, 1, :held(1)), account(90.0, 1, :held(0)), account(5.0, 0, :held(1))]
@@ -13,71 +13,14 @@ test "if dormant moves put the usual plan over the limit, its other moves are ke
   expect planner.draw(reps, accounts, 5, :count(1)).plan.rep_of == [1, 0, 1]
 }
 
-// A few accounts of uneven size, held at random. Three are branches, and one may be locked or
-// have nobody.
-type Case { reps: List<Rep>, accounts: List<Account> }
-
-fn small_case(seed: Int) -> Case {
-  var rng = random.new(u64(seed)), reps = List<Rep>(), accounts = List<Account>()
-  for _ in 0..2 + rng.below(2) {
-    base = drawn_place(100.0, edit rng)
-    reps.push(Rep { id: "rep", base, capacity: Quantity(2 + rng.below(2)) })
-  }
-
-  for i in 0..7 + rng.below(3) {
-    seat = rng.below(reps.size)
-    holders: [Holder] = [:held(seat), :locked(seat), :nobody]
-    accounts.push(Account {
-      id: "account",
-      customer: if 1 <= i <= 3 { "chain" } else { none },
-      place: drawn_place(100.0, edit rng),
-      workload: drawn_workload(edit rng),
-      holder: holders[if i == 0 { rng.below(3) } else { 0 }],
-    })
-  }
-
-  Case { reps, accounts }
-}
-
-// `outside` is the total of "Outside by" at a band of 5%, and `km` is the average by workload.
-type Measures { moves: Int, outside: Int, km: F64 }
-
-fn Case.measure(self, rep_of: [Size]) -> Measures {
-  var loads = List.filled(@reps.size, 0), moved = 0, travel = 0.0, outside = 0
-  for at, each_account in @accounts {
-    loads[rep_of[at]] += each_account.workload.units
-    moved += Int(each_account.holder.rep() != rep_of[at])
-    travel += F64(each_account.workload.units) * @reps[rep_of[at]].base.km_to(each_account.place)
-  }
-
-  team = @reps.sum(member => member.capacity.units)
-  for at, member in @reps {
-    share = loads.sum() * member.capacity.units
-    (low, high) = ((share * 95).ceil_div(team * 100), share * 105 / (team * 100))
-    outside += max(low - loads[at], 0) + max(loads[at] - high, 0)
-  }
-
-  Measures { moves: moved, outside, km: travel / F64(loads.sum()) }
-}
-
-fn Case.every_plan(self) -> List<Measures> {
-  var plans = List<Measures>(), rep_of = List.filled(@accounts.size, Size(0))
-  loop {
-    breaks_lock = @accounts[0].holder is :locked(owner) and owner != rep_of[0]
-    if rep_of[1] == rep_of[2] == rep_of[3] and not breaks_lock { plans.push(@measure(rep_of)) }
-    digit = rep_of.find_where(owner => owner < @reps.size - 1) else return plans
-    rep_of[..digit].fill(0)
-    rep_of[digit] += 1
-  }
-}
-
 test "on short lists, every limit gets the best plan that there is" {
   set_time_limit(120s)
   var searched = 0
   batch = each(0..4)
   for seed in 25 * batch..25 * (batch + 1) {
-    case = small_case(seed)
-    (reps, accounts, plans) = (case.reps, case.accounts, case.every_plan())
+    case = small_case(seed, :held)
+    (reps, accounts) = (case.reps, case.accounts)
+    plans = case.every_plan().map(rep_of => case.measure(rep_of))
     fewest = plans.map(plan => plan.moves).min() else panic("there's a plan")
     expect planner.draw(reps, accounts, 5, :count(fewest - 1)) fails moves.TooLow { .. }
 
