@@ -2,25 +2,18 @@
 """Checks that the built program balances drawn lists of the kinds that trades between neighbors
 can't mend. An account is (lat, lon, workload, rep, locked), and a representative (lat, lon,
 capacity)."""
-import os
 import random
-import subprocess
+
+from program import Run
+
+
+def named(columns, rows):
+    return [dict(zip(columns.split(), (at, *row))) for at, row in enumerate(rows)]
 
 
 def is_balanced(reps, accounts, *options):
-    for name, header, rows in [
-        ("reps.csv", "id,lat,lon,capacity", reps),
-        ("accounts.csv", "id,lat,lon,workload,rep,locked", accounts),
-    ]:
-        with open(name, "w") as file:
-            print(header, file=file)
-            for at, row in enumerate(rows):
-                print(at, *row, sep=",", file=file)
-
-    command = [os.environ["PROGRAM"], "accounts.csv", "reps.csv", *map(str, options)]
-    code = subprocess.run(command, stdout=subprocess.DEVNULL).returncode
-    assert code in (0, 1)
-    return code == 0
+    lists = named("id lat lon workload rep locked", accounts), named("id lat lon capacity", reps)
+    return Run(*lists, *options, exit_codes=(0, 1)).exit_code == 0
 
 
 def two_offices(seed):

@@ -1,11 +1,10 @@
 #!/usr/bin/env python3
 """Plans a national sales force with the built program, and checks the result independently."""
-import csv
-import os
 import random
-import subprocess
 from collections import Counter, defaultdict
 from math import asin, cos, radians, sin, sqrt
+
+from program import Run
 
 ACCOUNTS, REPS = 20_000, 100
 rng = random.Random(1)
@@ -24,18 +23,9 @@ def km(a, b):
     return 2 * 6371.0088 * asin(sqrt(sin(north / 2) ** 2 + shrink * sin(east / 2) ** 2))
 
 
-def write(name, rows):
-    with open(name, "w", encoding="utf-8", newline="") as file:
-        writer = csv.DictWriter(file, rows[0].keys())
-        writer.writeheader()
-        writer.writerows(rows)
-
-
-def plan(*options):
-    command = [os.environ["PROGRAM"], "accounts.csv", "reps.csv", "--band", "2", "--out", "plan.csv"]
-    report = subprocess.run([*command, *options], check=True, capture_output=True, text=True).stdout
-    with open("plan.csv", encoding="utf-8-sig", newline="") as file:
-        return report, list(csv.DictReader(file))
+def plan(accounts, *options):
+    run = Run(accounts, reps, "--band", 2, *options, save=True)
+    return run.report, run.rows
 
 
 reps = [{"id": f"R{i}", **place(), "capacity": rng.choice([2000, 4000])} for i in range(REPS)]
@@ -50,10 +40,8 @@ accounts = [
     }
     for i in range(ACCOUNTS)
 ]
-write("reps.csv", reps)
-write("accounts.csv", accounts)
 
-report, rows = plan()
+report, rows = plan(accounts)
 assert report.startswith("Balanced")
 assert [row["id"] for row in rows] == [account["id"] for account in accounts]
 
@@ -95,17 +83,17 @@ assert optional > 100
 listed = report.split("Accounts that change hands")[1].split("\n\n")[0].splitlines()[2:]
 assert [line.split()[0] for line in listed] == moved
 
-assert plan() == (report, rows), "the same input gave a different plan"
+assert plan(accounts) == (report, rows), "the same input gave a different plan"
 
 # Planning again, with the new plan as today's, leaves almost everything where it is.
-write("accounts.csv", [{**account, "rep": row["rep"]} for account, row in zip(accounts, rows)])
-report, rows = plan()
+planned = [{**account, "rep": row["rep"]} for account, row in zip(accounts, rows)]
+report, rows = plan(planned)
 assert report.startswith("Balanced")
 assert sum(row["rep"] != row["previous_rep"] for row in rows) < ACCOUNTS / 100
 
 # A cut-off that no account reaches changes nothing, and one of 0 leaves everything where it is.
-assert plan("--protect", "1e12")[1] == rows
-report, rows = plan("--protect", "0")
+assert plan(planned, "--protect", "1e12")[1] == rows
+report, rows = plan(planned, "--protect", "0")
 assert f"({ACCOUNTS // 25} locked, {ACCOUNTS - ACCOUNTS // 25} protected)" in report
 assert all(row["rep"] == row["previous_rep"] for row in rows)
 
@@ -115,8 +103,7 @@ dormant = [
 ]
 for account in dormant:
     account["rep"] = min(reps, key=lambda rep: km(rep, account))["id"]
-write("accounts.csv", accounts + dormant)
-report, rows = plan()
+report, rows = plan(accounts + dormant)
 assert report.startswith("Balanced")
 assert [row["rep"] for row in rows[ACCOUNTS:]] == [account["rep"] for account in dormant]
 
@@ -124,8 +111,7 @@ assert [row["rep"] for row in rows[ACCOUNTS:]] == [account["rep"] for account in
 # someone who saves it on both. Each branch spells the customer's name differently.
 for at, account in enumerate(dormant):
     account["customer"] = f"Dormant\u00a0{at // 2}" if at % 2 else f"dormant  {at // 2}"
-write("accounts.csv", accounts + dormant)
-report, rows = plan()
+report, rows = plan(accounts + dormant)
 nearest_km = [min(km(rep, account) for rep in reps) for account in accounts + dormant]
 margin, strangers = 0.02 * sum(nearest_km) / len(nearest_km), 0
 for at in range(0, len(dormant), 2):

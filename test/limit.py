@@ -3,42 +3,21 @@
 After drift, it also replans with the key accounts protected.
 
 To measure other sizes, as for README.md, pass the numbers of accounts, representatives and maps."""
-import csv
-import os
 import random
-import resource
-import subprocess
 import sys
-import time
 from collections import Counter
 from statistics import median
+
+from program import Run
 
 ACCOUNTS, REPS, MAPS = map(int, sys.argv[1:]) if sys.argv[1:] else (2000, 25, 12)
 
 
-def write(name, rows):
-    with open(name, "w", newline="") as file:
-        writer = csv.DictWriter(file, rows[0].keys())
-        writer.writeheader()
-        writer.writerows(rows)
+class CheckedRun(Run):
+    """A run whose plan keeps the rules and is balanced, with its moves and its travel."""
 
-
-def cpu_seconds():
-    usage = resource.getrusage(resource.RUSAGE_CHILDREN)
-    return usage.ru_utime + usage.ru_stime
-
-
-class Run:
     def __init__(self, accounts, reps, *options):
-        write("accounts.csv", accounts)
-        write("reps.csv", reps)
-        command = [os.environ["PROGRAM"], "accounts.csv", "reps.csv", "--out", "plan.csv", *options]
-        started, used = time.monotonic(), cpu_seconds()
-        subprocess.run(command, check=True, stdout=subprocess.DEVNULL)
-        self.seconds, self.cpu_seconds = time.monotonic() - started, cpu_seconds() - used
-        with open("plan.csv", encoding="utf-8-sig", newline="") as file:
-            self.rows = list(csv.DictReader(file))
-
+        super().__init__(accounts, reps, *options, save=True)
         self.moves, self.travel, loads, owners = 0, 0, Counter(), {}
         for account, row in zip(accounts, self.rows):
             assert row["rep"] == account["rep"] or not account["locked"]
@@ -83,7 +62,7 @@ def years(seed):
         }
         for i in range(ACCOUNTS)
     ]
-    for account, row in zip(accounts, Run(accounts, reps).rows):
+    for account, row in zip(accounts, CheckedRun(accounts, reps).rows):
         account["rep"] = row["rep"]
         account["locked"] = "yes" if row["rep"] != "R0" and rng.random() < 0.03 else ""
 
@@ -102,8 +81,8 @@ def check_protection(accounts, reps, limit):
     """Protects the largest 5% of the accounts, with and without the limit."""
     cutoff = sorted(account["workload"] for account in accounts)[-ACCOUNTS // 20]
     keys = [at for at, account in enumerate(accounts) if account["workload"] >= cutoff]
-    for options in [], ["--max-moves", str(limit)]:
-        protected = Run(accounts, reps, "--protect", str(cutoff), *options)
+    for options in [], ["--max-moves", limit]:
+        protected = CheckedRun(accounts, reps, "--protect", cutoff, *options)
         assert all(protected.rows[at]["rep"] == accounts[at]["rep"] for at in keys)
         assert not options or protected.moves <= limit
 
@@ -111,13 +90,13 @@ def check_protection(accounts, reps, limit):
 results = {"drift": [], "leaver": [], "joiner": []}
 for seed in range(MAPS):
     for change, accounts, reps in years(seed):
-        usual = Run(accounts, reps)
-        limited = Run(accounts, reps, "--max-moves", str(usual.moves // 2))
+        usual = CheckedRun(accounts, reps)
+        limited = CheckedRun(accounts, reps, "--max-moves", usual.moves // 2)
         assert limited.moves <= usual.moves // 2
         results[change].append((usual, limited))
         if change == "drift":
             check_protection(accounts, reps, usual.moves // 2)
-    again = Run(accounts, reps, "--max-moves", str(usual.moves // 2))
+    again = CheckedRun(accounts, reps, "--max-moves", usual.moves // 2)
     assert again.rows == limited.rows, "the same input gave a different plan"
 
 for change, pairs in results.items():

@@ -1,9 +1,8 @@
 #!/usr/bin/env python3
 """Checks that the built program isn't far slower on an awkward list than on a plain one."""
-import os
 import random
-import resource
-import subprocess
+
+from program import Run
 
 ACCOUNTS = 100_000
 
@@ -17,22 +16,16 @@ def seconds(seed, reps, band, chained=0, heavy=0):
     rng = random.Random(seed)
 
     def place():
-        return f"{rng.uniform(30, 48):.5f},{rng.uniform(-122, -72):.5f}"
+        return {"lat": f"{rng.uniform(30, 48):.5f}", "lon": f"{rng.uniform(-122, -72):.5f}"}
 
-    with open("reps.csv", "w") as file:
-        file.write("id,lat,lon,capacity\n")
-        file.writelines(f"R{i},{place()},1\n" for i in range(reps))
-    with open("accounts.csv", "w") as file:
-        file.write("id,lat,lon,workload,customer\n")
-        file.write(f"H,{place()},{heavy * 15.5 * ACCOUNTS / reps:.0f},\n")
-        for i in range(ACCOUNTS):
-            customer = f"C{rng.randrange(reps - 1)}" if rng.random() < chained else ""
-            file.write(f"A{i},{place()},{rng.uniform(1, 30):.2f},{customer}\n")
-
-    command = [os.environ["PROGRAM"], "accounts.csv", "reps.csv", "--band", str(band)]
-    before = resource.getrusage(resource.RUSAGE_CHILDREN).ru_utime
-    subprocess.run(command, check=True, stdout=subprocess.DEVNULL)
-    return resource.getrusage(resource.RUSAGE_CHILDREN).ru_utime - before
+    team = [{"id": f"R{i}", **place(), "capacity": 1} for i in range(reps)]
+    heavy_workload = f"{heavy * 15.5 * ACCOUNTS / reps:.0f}"
+    accounts = [{"id": "H", **place(), "workload": heavy_workload, "customer": ""}]
+    for i in range(ACCOUNTS):
+        customer = f"C{rng.randrange(reps - 1)}" if rng.random() < chained else ""
+        site, workload = place(), f"{rng.uniform(1, 30):.2f}"
+        accounts.append({"id": f"A{i}", **site, "workload": workload, "customer": customer})
+    return Run(accounts, team, "--band", band).user_seconds
 
 
 def check(**shape):
