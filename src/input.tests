@@ -1,14 +1,14 @@
-const reps_header = "id,lat,lon,capacity\n"
-const accounts_header = "id,lat,lon,workload,customer,rep,locked\n"
+pub const reps_header = "id,lat,lon,capacity\n"
+pub const accounts_header = "id,lat,lon,workload,customer,rep,locked\n"
 
-fn team() -> List<Rep> { read_reps("{reps_header}Ann,0,0,1\nBob,0,1,1\n").rows }
+pub fn team() -> List<Rep> { read_reps("{reps_header}Ann,0,0,1\nBob,0,1,1\n").rows }
 
-fn reps_error(rows: Str) -> Text {
+pub fn reps_error(rows: Str) -> Text {
   _ = read_reps("{reps_header}{rows}") catch e { return e.message }
   "accepted"
 }
 
-fn accounts_error(rows: Str) -> Text {
+pub fn accounts_error(rows: Str) -> Text {
   _ = read_accounts("{accounts_header}{rows}", team()) catch e { return e.message }
   "accepted"
 }
@@ -26,13 +26,6 @@ test "a spreadsheet's export is read, whatever the order and case of its columns
       holder: :nobody,
     },
   ]
-}
-
-test "customers and representatives match in any case" {
-  rows = "a,0,0,1,Acme,bob,Yes\nA,0,0,1, ACME ,ANN,no\nb,0,0,1,,Cy,\n"
-  accounts = read_accounts("{accounts_header}{rows}", team()).rows
-  expect accounts.map(account => account.customer) == ["acme", "acme", none]
-  expect accounts.map(account => account.holder) == [:locked(1), :held(0), :departed("Cy")]
 }
 
 test "every spelling of a lock is read, in any case" {
@@ -150,86 +143,4 @@ test "every column whose values are dropped is pointed out, and so is every unkn
   }
 
   expect read_accounts(text, team()).ignored_columns.sorted() == expected.keys().sorted()
-}
-
-// Every character that Unicode calls white space.
-const spaces = "\t\n\u{b}\u{c}\r \u{85}\u{a0}\u{1680}\u{2028}\u{2029}\u{202f}\u{205f}\u{3000}"
-  + "\u{2000}\u{2001}\u{2002}\u{2003}\u{2004}\u{2005}\u{2006}\u{2007}\u{2008}\u{2009}\u{200a}"
-
-// The white space that someone typed at each of the two places where a name might be parted.
-type Gaps = [List<u8>; 2]
-
-fn typed(gaps: Gaps) -> Text {
-  choices = spaces.char_list()
-  runs = gaps.map(gap => gap.map(pick => "{choices[Int(pick) % choices.size]}").join(""))
-  "Ann{runs[0]}de{runs[1]}Lée"
-}
-
-test "names match exactly when they're parted in the same places, by any white space" (
-  first: Gaps,
-  second: Gaps,
-) {
-  (one, other) = (typed(first), unicode.upper(typed(second)))
-  is_same = first.map(gap => gap.is_empty()) == second.map(gap => gap.is_empty())
-  reps = read_reps("{reps_header}\"{one}\",0,0,1\n").rows
-  rows = "a,0,0,1,\"{one}\",\"{one}\",\nb,0,0,1,\"{other}\",\"{other}\",\n"
-  accounts = read_accounts("{accounts_header}{rows}", reps).rows
-  expect (accounts[0].customer == accounts[1].customer) == is_same
-
-  // A representative's name is kept as it was typed.
-  expect reps[0].id == one and accounts[0].holder == :held(0)
-  expect accounts[1].holder == if is_same { :held(0) } else { :departed(other) }
-
-  outcome = reps_error("\"{one}\",0,0,1\n\"{other}\",0,0,1")
-  expect if is_same { outcome.ends_with("{other} is listed twice") } else { outcome == "accepted" }
-}
-
-test "account ids match only if their white space is the same too" (first: Gaps, second: Gaps) {
-  (one, other) = (typed(first), typed(second))
-  outcome = accounts_error("\"{one}\",0,0,1,,,\n\"{other}\",0,0,1,,,")
-  expect (outcome == "accepted") == (one != other)
-}
-
-// Ways to type a few letters. Two are the same letter exactly if they have the same `plain`.
-table Typed          | text: Str  | plain: Str {
-  small_i            | "i"        | "i"
-  small_dotless      | "ı"        | "i"
-  capital_i          | "I"        | "i"
-  capital_dotted     | "İ"        | "i"
-  capital_and_dot    | "I\u{307}" | "i"
-  small_and_dot      | "i\u{307}" | "i"
-  acute              | "í"        | "í"
-  capital_and_acute  | "I\u{301}" | "í"
-  dotless_and_acute  | "ı\u{301}" | "í"
-  dotted_and_acute   | "İ\u{301}" | "í"
-  dot_below          | "ị"        | "ị"
-  dotted_and_below   | "İ\u{323}" | "ị"
-  small_o            | "o"        | "o"
-  umlaut             | "ö"        | "ö"
-  capital_and_umlaut | "O\u{308}" | "ö"
-  small_z            | "z"        | "z"
-  dotted_z           | "Ż"        | "ż"
-  z_and_dot          | "z\u{307}" | "ż"
-}
-
-test "names match exactly when they have the same letters, with i, ı, I and İ as one" (
-  before: List<Typed>,
-  after: List<Typed>,
-) {
-  set_time_limit(120s)
-  (first, second) = (each(Typed.all), each(Typed.all))
-  (start, end) =
-    (before.map(letter => letter.text).join(""), after.map(letter => letter.text).join(""))
-  (one, other) = ("{start}{first.text}{end}", "{start}{second.text}{end}")
-  is_same = first.plain == second.plain
-  reps = read_reps("{reps_header}{one},0,0,1\n").rows
-  accounts =
-    read_accounts("{accounts_header}a,0,0,1,{one},,\nb,0,0,1,{other},{other},\n", reps).rows
-  expect (accounts[0].customer == accounts[1].customer) == is_same
-  expect reps[0].id == one
-  expect accounts[1].holder == if is_same { :held(0) } else { :departed(other) }
-  expect reps_error("{one},0,0,1\n{other},0,0,1").ends_with("is listed twice") == is_same
-
-  // Account ids still have to match exactly.
-  expect (accounts_error("{one},0,0,1,,,\n{other},0,0,1,,,") == "accepted") == (one != other)
 }

@@ -2,13 +2,14 @@
 import server/scenarios { CommandResult, check_all_or_nothing, read_file, run_command }
 import ./model { Force, Outcome }
 
-const two_reps = "id,lat,lon,capacity\nAnn,0,0,20\nBob,0,1,20\n"
+pub const header = "id,lat,lon,workload,customer,rep,locked\n"
+pub const two_reps = "id,lat,lon,capacity\nAnn,0,0,20\nBob,0,1,20\n"
 
-fn with_files(accounts: [u8], scene: fn(), reps: [u8] = two_reps) {
+pub fn with_files(accounts: [u8], scene: fn(), reps: [u8] = two_reps) {
   scenarios.run(main, autostart: false, files: [("accounts", accounts), ("reps", reps)], scene)
 }
 
-fn refusal(message: Str) -> CommandResult {
+pub fn refusal(message: Str) -> CommandResult {
   CommandResult { exit_code: 2, stderr: "territories: {message}\n" }
 }
 
@@ -70,8 +71,6 @@ test "a spreadsheet's untidy export is planned, and its unknown column is named"
     }
   }, reps)
 }
-
-const header = "id,lat,lon,workload,customer,rep,locked\n"
 
 test "a balanced plan is described in full" with scenarios {
   rows = "a,0,0.1,10,,Ann,\nb,0,0.2,10.5,,Bob,\nc,0,0.8,10,,Cy,\nd,0,0.9,9.5,,,\n"
@@ -701,98 +700,6 @@ test "someone who has departed or has no capacity isn't a holder" with scenarios
         """,
     }
   }, reps: "{two_reps}Cleo,0,0.25,0\n")
-}
-
-test "branches stay together, whatever spaces are inside their customer's name" with scenarios {
-  acme = "a,0,0.1,10,Acme Corp,Ann,\nb,0,0.2,10,Acme\u{a0}Corp,Ann,\nc,0,0.7,10,acme  corp,Bob,\n"
-  others = "d,0,0.3,10,,Ann,\ne,0,0.8,10,AcmeCorp,Bob,\nf,0,0.9,10,,Bob,\n"
-  with_files(
-    "{header}{acme}{others}",
-    () => {
-      expect run_command("accounts reps") == CommandResult {
-        stdout: """
-          Balanced: every workload is within 5% of its share.
-          6 accounts (0 locked), 2 representatives.
-
-          Territories
-          Rep  Accounts  Capacity  Workload  Off share  Handicap km  Travel km
-          Ann         3        30        30       0.0%          0.0      111.2
-          Bob         3        30        30       0.0%        -37.2      111.2
-
-          Ann: a, b, c
-          Bob: d, e, f
-
-          Travel
-                   Accounts  Total km  Average km, by workload
-          Today           6     133.4                     22.2
-          Planned         6     222.4                     37.1
-
-          Accounts that change hands: 2
-          Account  From  To   Workload
-          c        Bob   Ann        10
-          d        Ann   Bob        10
-
-          Imbalance that remains: none
-
-          """,
-      }
-    },
-    reps: "id,lat,lon,capacity\nAnn,0,0,30\nBob,0,1,30\n",
-  )
-}
-
-test "a representative keeps her accounts, whatever spaces are inside her name" with scenarios {
-  rows = "a,0,0.05,10,,Ann  Lee,yes\nb,0,0.1,10,,ann\u{a0}lee,\n"
-    + "c,0,0.85,10,,Bob,\nd,0,0.9,10,,Bob,\n"
-  with_files(
-    "{header}{rows}",
-    () => {
-      expect run_command("accounts reps") == CommandResult {
-        stdout: """
-          Balanced: every workload is within 5% of its share.
-          4 accounts (1 locked), 2 representatives.
-
-          Territories
-          Rep      Accounts  Capacity  Workload  Off share  Handicap km  Travel km
-          Ann Lee         2        20        20       0.0%          0.0       16.7
-          Bob             2        20        20       0.0%         -9.5       27.8
-
-          Ann Lee: a, b
-          Bob: c, d
-
-          Travel
-                   Accounts  Total km  Average km, by workload
-          Today           4      44.5                     11.1
-          Planned         4      44.5                     11.1
-
-          Accounts that change hands: 0
-
-          Imbalance that remains: none
-
-          """,
-      }
-    },
-    reps: "id,lat,lon,capacity\nAnn Lee,0,0,20\nBob,0,1,20\n",
-  )
-}
-
-test "two representatives whose names differ only in spaces are refused" with scenarios {
-  rows = "a,0,0.05,10,,Ann Lee,yes\nb,0,0.1,10,,Ann Lee,\nc,0,0.85,10,,Bob,\nd,0,0.9,10,,Bob,\n"
-  with_files(
-    "{header}{rows}",
-    () => {
-      expect run_command("accounts reps") == refusal("reps: line 4: Ann  Lee is listed twice")
-    },
-    reps: "id,lat,lon,capacity\nAnn Lee,0,0,20\nBob,0,1,20\nAnn  Lee,0,2,20\n",
-  )
-}
-
-test "a tab in a customer's name doesn't hide locks that would split it" with scenarios {
-  with_files("{header}a,0,0.05,10,Acme Corp,Ann,yes\nb,0,0.9,10,Acme\tCorp,Bob,yes\n", () => {
-    expect run_command("accounts reps") == refusal(
-      "accounts: b is locked to a different representative than another branch of its customer"
-    )
-  })
 }
 
 const north_and_south = "id,lat,lon,capacity\nAnn,40,-90,100\nBob,42,-90,100\n"
@@ -1780,94 +1687,4 @@ test "the handicaps are those of locking a large account where room was made for
         """,
     }
   }, reps)
-}
-
-test "branches stay together, whichever Turkish i their name was typed with" with scenarios {
-  accounts = """
-    id,lat,lon,workload,customer,rep
-    Mill,40,-89.8,30,Yılmaz,Ann
-    Depot,40,-87.5,10,YILMAZ,Bob
-    Store,40,-86.2,30,İpek,Bob
-    Kiosk,40,-88.5,10,ipek,Ann
-    Farm,40,-89.5,10,Göl,Ann
-    Dock,40,-86.5,10,Gol,Bob
-
-    """
-  reps = "id,lat,lon,capacity\nAnn,40,-90,100\nBob,40,-86,100\n"
-  with_files(accounts, () => {
-    expect run_command("accounts reps") == CommandResult {
-      stdout: """
-        Balanced: every workload is within 5% of its share.
-        6 accounts (0 locked), 2 representatives.
-
-        Territories
-        Rep  Accounts  Capacity  Workload  Off share  Handicap km  Travel km
-        Ann         3       100        50       0.0%          0.0      272.6
-        Bob         3       100        50       0.0%          0.0      272.6
-
-        Ann: Mill, Depot, Farm
-        Bob: Store, Kiosk, Dock
-
-        Travel
-                 Accounts  Total km  Average km, by workload
-        Today           6     374.8                     44.3
-        Planned         6     545.1                     61.3
-
-        Accounts that change hands: 2
-        Account  From  To   Workload
-        Depot    Bob   Ann        10
-        Kiosk    Ann   Bob        10
-
-        Imbalance that remains: none
-
-        """,
-    }
-  }, reps)
-}
-
-test "a representative keeps his key accounts, whichever his was typed with" with scenarios {
-  accounts = """
-    id,lat,lon,workload,rep
-    Hotel,40,-86.5,50,YILMAZ
-    Mill,40,-89.5,25,Bob
-    Yard,40,-89,25,Bob
-
-    """
-  reps = "id,lat,lon,capacity\nYılmaz,40,-90,100\nBob,40,-86,100\n"
-  with_files(accounts, () => {
-    expect run_command("accounts reps --protect 50") == CommandResult {
-      stdout: """
-        Balanced: every workload is within 5% of its share.
-        3 accounts (0 locked, 1 protected), 2 representatives.
-
-        Territories
-        Rep     Accounts  Capacity  Workload  Off share  Handicap km  Travel km
-        Yılmaz         1       100        50       0.0%            -      298.1
-        Bob            2       100        50       0.0%          0.0      553.6
-
-        Yılmaz: Hotel
-        Bob: Mill, Yard
-
-        Travel
-                 Accounts  Total km  Average km, by workload
-        Today           3     851.8                    287.5
-        Planned         3     851.8                    287.5
-
-        Accounts that change hands: 0
-
-        Imbalance that remains: none
-
-        """,
-    }
-  }, reps)
-}
-
-test "two representatives whose names differ only in those letters are refused" with scenarios {
-  with_files(
-    "id,lat,lon,workload\nMill,40,-89.5,25\nYard,40,-86.5,25\n",
-    () => {
-      expect run_command("accounts reps") == refusal("reps: line 3: ipek is listed twice")
-    },
-    "id,lat,lon,capacity\nİpek,40,-90,100\nipek,40,-86,100\n",
-  )
 }
