@@ -4,6 +4,7 @@ import ./model { Force, Outcome }
 
 pub const header = "id,lat,lon,workload,customer,rep,locked\n"
 pub const two_reps = "id,lat,lon,capacity\nAnn,0,0,20\nBob,0,1,20\n"
+pub const north_and_south = "id,lat,lon,capacity\nAnn,40,-90,100\nBob,42,-90,100\n"
 
 pub fn with_files(accounts: [u8], scene: fn(), reps: [u8] = two_reps) {
   scenarios.run(main, autostart: false, files: [("accounts", accounts), ("reps", reps)], scene)
@@ -358,352 +359,6 @@ test "the report, --out and the exit code agree with a plain model" (drawn: Forc
   }, reps: force.reps_csv())
 }
 
-// The work is balanced today, but only because Bob has c, which is near Ann. So his handicap draws
-// everything east of c to him.
-const lopsided = "a,0,0.05,10,,Ann,\nb,0,0.1,10,,Ann,\nc,0,0.15,10,,Bob,\nd,0,0.9,10,,Bob,\n"
-
-test "a dormant account isn't handed to a farther base" with scenarios {
-  with_files("{header}{lopsided}z,0,0.2,0,,Ann,\n", () => {
-    expect run_command("accounts reps") == CommandResult {
-      stdout: """
-        Balanced: every workload is within 5% of its share.
-        5 accounts (0 locked), 2 representatives.
-
-        Territories
-        Rep  Accounts  Capacity  Workload  Off share  Handicap km  Travel km
-        Ann         3        20        20       0.0%          0.0       38.9
-        Bob         2        20        20       0.0%        -83.4      105.6
-
-        Ann: a, b, z
-        Bob: c, d
-
-        Travel
-                 Accounts  Total km  Average km, by workload
-        Today           5     144.6                     30.6
-        Planned         5     144.6                     30.6
-
-        Accounts that change hands: 0
-
-        Imbalance that remains: none
-
-        """,
-    }
-  })
-}
-
-test "a dormant account stays when balance moves a working one" with scenarios {
-  rows = "a,0,0.05,10,,Ann,\nb,0,0.1,10,,Ann,\nc,0,0.15,10,,Ann,\nd,0,0.9,10,,Bob,\n"
-  with_files("{header}{rows}z,0,0.2,0,,Ann,\n", () => {
-    expect run_command("accounts reps") == CommandResult {
-      stdout: """
-        Balanced: every workload is within 5% of its share.
-        5 accounts (0 locked), 2 representatives.
-
-        Territories
-        Rep  Accounts  Capacity  Workload  Off share  Handicap km  Travel km
-        Ann         3        20        20       0.0%          0.0       38.9
-        Bob         2        20        20       0.0%        -83.6      105.6
-
-        Ann: a, b, z
-        Bob: c, d
-
-        Travel
-                 Accounts  Total km  Average km, by workload
-        Today           5      66.7                     11.1
-        Planned         5     144.6                     30.6
-
-        Accounts that change hands: 1
-        Account  From  To   Workload
-        c        Ann   Bob        10
-
-        Imbalance that remains: none
-
-        """,
-    }
-  })
-}
-
-test "a dormant account leaves for a base that's really nearer, but not for a trifle"
-    with scenarios {
-  rows = "tie,0,0.5004,0,,Ann,\nfar,0,0.8,0,,Ann,\nhome,0,0.02,0,,Bob,\ninside,0,0.3,0,,Bob,\n"
-  with_files("{header}{lopsided}{rows}", () => {
-    expect run_command("accounts reps") == CommandResult {
-      stdout: """
-        Balanced: every workload is within 5% of its share.
-        8 accounts (0 locked), 2 representatives.
-
-        Territories
-        Rep  Accounts  Capacity  Workload  Off share  Handicap km  Travel km
-        Ann         4        20        20       0.0%          0.0       74.5
-        Bob         4        20        20       0.0%        -83.4      205.7
-
-        Ann: a, b, tie, home
-        Bob: c, d, far, inside
-
-        Travel
-                 Accounts  Total km  Average km, by workload
-        Today           8     453.7                     30.6
-        Planned         8     280.3                     30.6
-
-        Accounts that change hands: 2
-        Account  From  To   Workload
-        far      Ann   Bob         0
-        home     Bob   Ann         0
-
-        Imbalance that remains: none
-
-        """,
-    }
-  })
-}
-
-test "a dormant customer's distance is the average of its branches'" with scenarios {
-  with_files("{header}{lopsided}x,0,0.2,0,Acme,Ann,\ny,0,0.6,0,Acme,Ann,\n", () => {
-    expect run_command("accounts reps") == CommandResult {
-      stdout: """
-        Balanced: every workload is within 5% of its share.
-        6 accounts (0 locked), 2 representatives.
-
-        Territories
-        Rep  Accounts  Capacity  Workload  Off share  Handicap km  Travel km
-        Ann         4        20        20       0.0%          0.0      105.6
-        Bob         2        20        20       0.0%        -83.4      105.6
-
-        Ann: a, b, x, y
-        Bob: c, d
-
-        Travel
-                 Accounts  Total km  Average km, by workload
-        Today           6     211.3                     30.6
-        Planned         6     211.3                     30.6
-
-        Accounts that change hands: 0
-
-        Imbalance that remains: none
-
-        """,
-    }
-  })
-}
-
-test "a dormant branch follows its customer's working branch" with scenarios {
-  rows = "a,0,0.05,10,,Ann,\nb,0,0.1,10,,Ann,\nc,0,0.15,10,,Bob,\nd,0,0.9,10,Acme,Bob,\n"
-  with_files("{header}{rows}z,0,0.2,0,Acme,Ann,\n", () => {
-    expect run_command("accounts reps") == CommandResult {
-      stdout: """
-        Balanced: every workload is within 5% of its share.
-        5 accounts (0 locked), 2 representatives.
-
-        Territories
-        Rep  Accounts  Capacity  Workload  Off share  Handicap km  Travel km
-        Ann         2        20        20       0.0%          0.0       16.7
-        Bob         3        20        20       0.0%        -83.4      194.6
-
-        Ann: a, b
-        Bob: c, d, z
-
-        Travel
-                 Accounts  Total km  Average km, by workload
-        Today           5     144.6                     30.6
-        Planned         5     211.3                     30.6
-
-        Accounts that change hands: 1
-        Account  From  To   Workload
-        z        Ann   Bob         0
-
-        Imbalance that remains: none
-
-        """,
-    }
-  })
-}
-
-test "a dormant account is placed by the handicaps if nobody can keep it" with scenarios {
-  rows = "new,0,0.2,0,,,\nleft,0,0.25,0,,Dev,\nidle,0,0.3,0,,Cleo,\nkept,0,0.95,0,,Ann,yes\n"
-  with_files("{header}{lopsided}{rows}", () => {
-    expect run_command("accounts reps") == CommandResult {
-      stdout: """
-        Balanced: every workload is within 5% of its share.
-        8 accounts (1 locked), 3 representatives.
-
-        Territories
-        Rep   Accounts  Capacity  Workload  Off share  Handicap km  Travel km
-        Ann          3        20        20       0.0%          0.0      122.3
-        Bob          5        20        20       0.0%        -83.4      355.8
-        Cleo         0         0         0          -            -        0.0
-
-        Ann: a, b, kept
-        Bob: c, d, new, left, idle
-        Cleo: no accounts
-
-        Travel
-                                Accounts  Total km  Average km, by workload
-        Today                          6     227.9                     30.6
-        Planned, same accounts         6     305.8                     30.6
-        Planned                        8     478.1                     30.6
-
-        Accounts that change hands: 3
-        Account  From            To   Workload
-        new      (nobody)        Bob         0
-        left     Dev (departed)  Bob         0
-        idle     Cleo            Bob         0
-
-        Imbalance that remains: none
-
-        """,
-    }
-  }, reps: "{two_reps}Cleo,0,0.3,0\n")
-}
-
-test "a dormant customer with a new branch isn't handed to a farther base" with scenarios {
-  with_files("{header}{lopsided}x,0,0.2,0,Acme,Ann,\ny,0,0.25,0,Acme,,\n", () => {
-    expect run_command("accounts reps") == CommandResult {
-      stdout: """
-        Balanced: every workload is within 5% of its share.
-        6 accounts (0 locked), 2 representatives.
-
-        Territories
-        Rep  Accounts  Capacity  Workload  Off share  Handicap km  Travel km
-        Ann         4        20        20       0.0%          0.0       66.7
-        Bob         2        20        20       0.0%        -83.4      105.6
-
-        Ann: a, b, x, y
-        Bob: c, d
-
-        Travel
-                                Accounts  Total km  Average km, by workload
-        Today                          5     144.6                     30.6
-        Planned, same accounts         5     144.6                     30.6
-        Planned                        6     172.4                     30.6
-
-        Accounts that change hands: 1
-        Account  From      To   Workload
-        y        (nobody)  Ann         0
-
-        Imbalance that remains: none
-
-        """,
-    }
-  })
-}
-
-test "a split dormant customer goes to its nearest holder, a nearer base or its lock"
-    with scenarios {
-  rows = "x1,0,0.2,0,Acme,Bob,\nx2,0,0.25,0,Acme,Bob,\nx3,0,0.3,0,Acme,Ann,\n"
-    + "y1,0,0.8,0,Bolt,Ann,\ny2,0,0.85,0,Bolt,,\n"
-    + "z1,0,0.2,0,Crux,Ann,\nz2,0,0.3,0,Crux,Bob,yes\n"
-  with_files("{header}{lopsided}{rows}", () => {
-    expect run_command("accounts reps") == CommandResult {
-      stdout: """
-        Balanced: every workload is within 5% of its share.
-        11 accounts (1 locked), 2 representatives.
-
-        Territories
-        Rep  Accounts  Capacity  Workload  Off share  Handicap km  Travel km
-        Ann         5        20        20       0.0%          0.0      100.1
-        Bob         6        20        20       0.0%        -83.4      311.3
-
-        Ann: a, b, x1, x2, x3
-        Bob: c, d, y1, y2, z1, z2
-
-        Travel
-                                Accounts  Total km  Average km, by workload
-        Today                         10     517.1                     30.6
-        Planned, same accounts        10     394.7                     30.6
-        Planned                       11     411.4                     30.6
-
-        Accounts that change hands: 5
-        Account  From      To   Workload
-        x1       Bob       Ann         0
-        x2       Bob       Ann         0
-        y1       Ann       Bob         0
-        y2       (nobody)  Bob         0
-        z1       Ann       Bob         0
-
-        Imbalance that remains: none
-
-        """,
-    }
-  })
-}
-
-test "of tied holders, the one with most branches wins, and then the first" with scenarios {
-  rows = "x1,0,0.4,0,Acme,Bob,\nx2,0,0.5012,0,Acme,Ann,\nx3,0,0.6,0,Acme,Ann,\n"
-    + "y1,0,0.4008,0,Bolt,Bob,\ny2,0,0.6,0,Bolt,Ann,\n"
-    + "z1,0,0.4,0,Crux,Ann,\nz2,0,0.4988,0,Crux,Bob,\nz3,0,0.6,0,Crux,Bob,\n"
-  with_files("{header}{lopsided}{rows}", () => {
-    expect run_command("accounts reps") == CommandResult {
-      stdout: """
-        Balanced: every workload is within 5% of its share.
-        12 accounts (0 locked), 2 representatives.
-
-        Territories
-        Rep  Accounts  Capacity  Workload  Off share  Handicap km  Travel km
-        Ann         7        20        20       0.0%          0.0      294.9
-        Bob         5        20        20       0.0%        -83.4      272.6
-
-        Ann: a, b, x1, x2, x3, y1, y2
-        Bob: c, d, z1, z2, z3
-
-        Travel
-                 Accounts  Total km  Average km, by workload
-        Today          12     589.5                     30.6
-        Planned        12     567.5                     30.6
-
-        Accounts that change hands: 3
-        Account  From  To   Workload
-        x1       Bob   Ann         0
-        y1       Bob   Ann         0
-        z1       Ann   Bob         0
-
-        Imbalance that remains: none
-
-        """,
-    }
-  })
-}
-
-test "someone who has departed or has no capacity isn't a holder" with scenarios {
-  rows = "x1,0,0.2,0,Acme,Cleo,\nx2,0,0.25,0,Acme,Cleo,\nx3,0,0.3,0,Acme,Ann,\n"
-    + "y1,0,0.2,0,Bolt,Cleo,\ny2,0,0.3,0,Bolt,Dev,\n"
-  with_files("{header}{lopsided}{rows}", () => {
-    expect run_command("accounts reps") == CommandResult {
-      stdout: """
-        Balanced: every workload is within 5% of its share.
-        9 accounts (0 locked), 3 representatives.
-
-        Territories
-        Rep   Accounts  Capacity  Workload  Off share  Handicap km  Travel km
-        Ann          5        20        20       0.0%          0.0      100.1
-        Bob          4        20        20       0.0%        -83.4      272.4
-        Cleo         0         0         0          -            -        0.0
-
-        Ann: a, b, x1, x2, x3
-        Bob: c, d, y1, y2
-        Cleo: no accounts
-
-        Travel
-                                Accounts  Total km  Average km, by workload
-        Today                          8     166.8                     30.6
-        Planned, same accounts         8     294.7                     30.6
-        Planned                        9     372.5                     30.6
-
-        Accounts that change hands: 4
-        Account  From            To   Workload
-        x1       Cleo            Ann         0
-        x2       Cleo            Ann         0
-        y1       Cleo            Bob         0
-        y2       Dev (departed)  Bob         0
-
-        Imbalance that remains: none
-
-        """,
-    }
-  }, reps: "{two_reps}Cleo,0,0.25,0\n")
-}
-
-const north_and_south = "id,lat,lon,capacity\nAnn,40,-90,100\nBob,42,-90,100\n"
-
 // Ann has too much. The usual plan gives Acme's two branches to Bob.
 const ann_has_more =
   "Mill,40.1,-90,40,,Ann,\nForge,40.6,-90,20,,Ann,\nClinic,40.8,-90,20,,Ann,yes\n"
@@ -870,54 +525,6 @@ test "split customers, and accounts that nobody has, force moves" with scenarios
         Acme South  Ann             Bob         5
         Depot       Dev (departed)  Ann        20
         Dairy       (nobody)        Bob        10
-
-        Imbalance that remains: none
-
-        """,
-    }
-  }, reps: north_and_south)
-}
-
-test "no move is spent on a dormant customer" with scenarios {
-  rows = "Mill,40.1,-90,100,,Ann,\nYard,41.9,-90,100,,Bob,\nOld Shop,41.8,-90,0,,Ann,\n"
-    + "Acme 1,41.7,-90,0,Acme,Ann,\nAcme 2,41.6,-90,0,Acme,Ann,\n"
-    + "Acme 3,41.5,-90,0,Acme,Bob,\nBolt 1,41.4,-90,0,Bolt,Ann,\n"
-    + "Bolt 2,41.3,-90,0,Bolt,Bob,\nProspect,40.3,-90,0,,,\n"
-  with_files("{header}{rows}", () => {
-    expect run_command("accounts reps --max-moves 4") == CommandResult {
-      stdout: """
-        Balanced: every workload is within 5% of its share.
-        9 accounts (0 locked), 2 representatives.
-
-        Territories
-        Rep  Accounts  Capacity  Workload  Off share  Handicap km  Travel km
-        Ann         6       100       100       0.0%          0.0      778.4
-        Bob         3       100       100       0.0%          0.0      155.7
-
-        Ann: Mill, Old Shop, Acme 1, Acme 2, Acme 3, Prospect
-        Bob: Yard, Bolt 1, Bolt 2
-
-        Travel
-                                Accounts  Total km  Average km, by workload
-        Today                          8     878.4                     11.1
-        Planned, same accounts         8     900.7                     11.1
-        Planned                        9     934.0                     11.1
-
-        Limit on moves: 4 (3 forced)
-                        Moves  Reps outside the band  Average km, by workload
-        With the limit      3                      0                     11.1
-        Without it          5                      0                     11.1
-
-        Gains and losses
-        Rep  Workload today  Accounts in  Work in  Accounts out  Work out
-        Ann             100            2        0             1         0
-        Bob             100            1        0             1         0
-
-        Accounts that change hands: 3
-        Account   From      To   Workload
-        Acme 3    Bob       Ann         0
-        Bolt 1    Ann       Bob         0
-        Prospect  (nobody)  Ann         0
 
         Imbalance that remains: none
 

@@ -2,7 +2,9 @@ import math
 import random
 import ./cases { Case, small_case }
 import ./roster { Amount, Holder, Quantity }
-import ./samples { account, account_at, branch, drawn_place, drawn_workload, place, rep, rep_at }
+import ./samples {
+  Load, Spot, account, account_at, branch, drawn_place, drawn_workload, place, rep, rep_at,
+}
 
 // Returns `count` accounts of one unit each, evenly spaced along a road.
 fn road(count: Size, first_km: F64, step_km: F64) -> List<Account> {
@@ -226,22 +228,6 @@ test "a crowded map is balanced, within 1% of the least travel that's possible" 
   expect bound <= Case { reps, accounts }.travel(drawing.plan.rep_of) < 1.01 * bound
 }
 
-// Few values, so that ties are common, and extreme ones.
-table Spot  | east_km: F64 {
-  here      | 0.0
-  next_door | 0.0001
-  near      | 10.0
-  opposite  | 20_015.0
-}
-
-table Load | amount: Quantity {
-  zero     | 0
-  least    | 0.0001
-  one      | 1
-  few      | 3
-  huge     | 1_000_000_000
-}
-
 test "any input gets a plan, and someone with no capacity gets only locked accounts" (
   bases: [(Spot, Load); 3],
   rows: List<(Spot, Load, u8)>,
@@ -257,74 +243,6 @@ test "any input gets a plan, and someone with no capacity gets only locked accou
   for at, owner in draw(reps, accounts, tolerance).plan.rep_of {
     expect reps[owner].capacity > 0 or accounts[at].holder == :locked(owner)
   }
-}
-
-// For each account that was moved although its whole customer is dormant and could have stayed,
-// returns the distance saved, as a fraction of the average from an account to its nearest base.
-fn Case.dormant_savings(self, rep_of: [Size]) -> List<F64> {
-  typical_km = @accounts.sum(each_account => {
-    @reps.map(member => member.base.km_to(each_account.place)).min() else panic("there's a team")
-  }) / F64(@accounts.size)
-
-  var savings = List<F64>()
-  for at, moved in @accounts {
-    before = moved.holder.rep() else continue
-    if before == rep_of[at] or @reps[before].capacity == 0 { continue }
-    var branches: List<Account> = [moved]
-    if moved.customer is not none {
-      branches = @accounts.filter(other => other.customer == moved.customer)
-    }
-
-    if branches.any(other => other.workload > 0 or other.holder.rep() != before) { continue }
-    saved_km = branches.sum(other => {
-      @reps[before].base.km_to(other.place) - @reps[rep_of[at]].base.km_to(other.place)
-    })
-
-    savings.push(saved_km / F64(branches.size) / typical_km)
-  }
-
-  savings
-}
-
-test "a dormant customer changes hands only to save 2% of the typical distance" {
-  var savings = List<F64>()
-  for seed in 0..200 {
-    var case = small_case(seed, :unheld), rng = random.new(u64(1000 + seed))
-
-    // One more representative, who shares an office, and may have no capacity.
-    case.reps.push(Rep { ..case.reps[0], capacity: Quantity(rng.below(3)) })
-    for customer in 0..20 {
-      holder: Holder = :held(rng.below(case.reps.size))
-      for _ in 0..1 + rng.below(3) {
-        site = drawn_place(100.0, edit rng)
-        case.accounts.push(Account {
-          ..account(0.0, 0, holder),
-          customer: "{customer}",
-          place: site,
-        })
-      }
-    }
-
-    savings.append(case.dormant_savings(draw(case.reps, case.accounts, 5).plan.rep_of))
-  }
-
-  // The upper limit shows that a saving just past the margin is still taken.
-  least = savings.min() else panic("some dormant customers move")
-  expect 0.02 <= least < 0.025
-}
-
-test "nor does it change hands for less where distances are tied or extreme" (
-  bases: [(Spot, Load); 3],
-  rows: List<(Spot, Load, u8)>,
-) {
-  reps = [rep(5.0)] + bases.map(((spot, load)) => rep(spot.east_km, load.amount))
-  accounts = rows.first_items(12).map(((spot, load, pick)) => Account {
-    ..account(spot.east_km, load.amount, :held(Int(pick) % reps.size)),
-    customer: if pick % 3 == 0 { "chain" } else { none },
-  })
-
-  rep_of = draw(reps, accounts, 5).plan.rep_of
-  expect Case { reps, accounts }.dormant_savings(rep_of).all(saving => saving >= 0.02)
 }
 
 test "any input gets a plan within any limit that covers the forced moves" (

@@ -6,6 +6,22 @@ import ./roster { Account, Amount, Holder, Quantity, Rep }
 
 const km_per_degree = 111.19508
 
+// Few values, so that ties are common, and extreme ones.
+pub table Spot | east_km: F64 {
+  here         | 0.0
+  next_door    | 0.0001
+  near         | 10.0
+  opposite     | 20_015.0
+}
+
+pub table Load | amount: Quantity {
+  zero         | 0
+  least        | 0.0001
+  one          | 1
+  few          | 3
+  huge         | 1_000_000_000
+}
+
 pub fn place(east: F64, north: F64 = 0.0) -> Place {
   Place.at(north / km_per_degree, east / km_per_degree)
 }
