@@ -6,6 +6,14 @@ import ./samples {
   Load, Spot, account, account_at, branch, drawn_place, drawn_workload, place, rep, rep_at,
 }
 
+import math
+import random
+import ./cases { Case, small_case }
+import ./roster { Amount, Holder, Quantity }
+import ./samples {
+  Load, Spot, account, account_at, branch, drawn_place, drawn_workload, place, rep, rep_at,
+}
+
 // Returns `count` accounts of one unit each, evenly spaced along a road.
 fn road(count: Size, first_km: F64, step_km: F64) -> List<Account> {
   List.filled_by(count, i => account(first_km + F64(i) * step_km))
@@ -243,27 +251,6 @@ test "any input gets a plan, and someone with no capacity gets only locked accou
   for at, owner in draw(reps, accounts, tolerance).plan.rep_of {
     expect reps[owner].capacity > 0 or accounts[at].holder == :locked(owner)
   }
-}
-
-test "any input gets a plan within any limit that covers the forced moves" (
-  bases: [(Spot, Load); 3],
-  rows: List<(Spot, Load, u8)>,
-  tolerance: Tolerance,
-) {
-  set_time_limit(120s)
-  reps = [rep(5.0)] + bases.map(((spot, load)) => rep(spot.east_km, load.amount))
-  accounts = rows.first_items(12).map(((spot, load, pick)) => Account {
-    ..account(
-      spot.east_km,
-      load.amount,
-      if pick % 7 == 0 { :nobody } else { :held(Int(pick) % reps.size) },
-    ),
-    customer: if pick % 3 == 0 { "chain" } else { none },
-  })
-
-  limit = moves.forced(reps, accounts, customers.group(accounts)) + each(0, 2)
-  drawn = draw(reps, accounts, tolerance, :count(limit)).plan
-  expect drawn.changes().size <= limit and drawn.rep_of.all(owner => reps[owner].capacity > 0)
 }
 
 test "a newcomer to an office gets a share with no more moves than that takes" {

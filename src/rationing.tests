@@ -1,8 +1,9 @@
+import ./balance { Tolerance }
 import ./cases { small_case }
 import ./moves
 import ./planner
 import ./roster { Account, Rep }
-import ./samples { account, rep }
+import ./samples { Load, Spot, account, rep }
 
 test "on short lists, every limit gets the best plan that there is" {
   set_time_limit(120s)
@@ -48,4 +49,25 @@ test "the least imbalance outweighs any travel" {
   drawn = planner.draw(reps, accounts, 5, :count(10)).plan
   expect balance.judge(drawn, 5).is_balanced()
   expect drawn.changes().all(at => accounts[at].holder == :held(drawn.rep_of[at] - 1))
+}
+
+test "any input gets a plan within any limit that covers the forced moves" (
+  bases: [(Spot, Load); 3],
+  rows: List<(Spot, Load, u8)>,
+  tolerance: Tolerance,
+) {
+  set_time_limit(120s)
+  reps = [rep(5.0)] + bases.map(((spot, load)) => rep(spot.east_km, load.amount))
+  accounts = rows.first_items(12).map(((spot, load, pick)) => Account {
+    ..account(
+      spot.east_km,
+      load.amount,
+      if pick % 7 == 0 { :nobody } else { :held(Int(pick) % reps.size) },
+    ),
+    customer: if pick % 3 == 0 { "chain" } else { none },
+  })
+
+  limit = moves.forced(reps, accounts, customers.group(accounts)) + each(0, 2)
+  drawn = planner.draw(reps, accounts, tolerance, :count(limit)).plan
+  expect drawn.changes().size <= limit and drawn.rep_of.all(owner => reps[owner].capacity > 0)
 }
