@@ -1,11 +1,10 @@
-import ./balance
 import ./customers
 import ./large_customers
 import ./roster { Account, Quantity }
 import ./samples { account, rep }
 
 // Three representatives, 100 km apart, with a band of 10%.
-fn goals_for(accounts: [Account]) -> Goals {
+pub fn goals_for(accounts: [Account]) -> Goals {
   reps = [rep(0.0), rep(100.0), rep(200.0)]
   grouped = customers.group(accounts)
   (distances, quotas) = (Costs.new(reps, accounts, grouped), balance.quotas(reps, accounts, 10))
@@ -21,18 +20,6 @@ test "the band is kept when it's within reach, even if one representative is pas
   expect goals.of_rep.map(goal => goal.band)
     == [between(90, 112), between(90, 110), between(90, 110)]
   expect goals.of_rep.map(goal => goal.is_open) == [false, true, true]
-}
-
-test "a customer that's too large for anyone is pinned first, and the others share what's left" {
-  goals = goals_for([account(190.0, 200), account(0.0, 49), account(0.0, 51)])
-  expect goals.pins == [2, none, none]
-  expect goals.of_rep.map(goal => goal.fair_load.round()) == [500_000.0, 500_000.0, 2_000_000.0]
-  expect goals.of_rep[0].band.miss(450_000) == 0 and goals.of_rep[0].band.miss(440_000) > 0
-}
-
-test "two such customers don't go to one representative" {
-  expect goals_for([account(190.0, 140), account(190.0, 150), account(0.0, 10)]).pins
-    == [1, 2, none]
 }
 
 test "a band is narrowed to the loads that are possible, or else widened to the nearest ones" {

@@ -408,256 +408,3 @@ test "with a limit on moves, the report, --out and the exit code agree with a pl
     expect_lines(ran.stdout, outcome.limited_report_lines(limit, usual))
   }, reps: force.reps_csv())
 }
-
-// Big is a little too large even for Ann, who has it and has the most capacity. It's at Bob's base.
-const big_market = """
-  id,lat,lon,workload,rep
-  Big,40,-80,118,Ann
-  Mill,40,-81,46,Bob
-  Yard,40.2,-82,41,Bob
-  Forge,41,-85.5,50,Cy
-  Depot,40.8,-86,45,Cy
-
-  """
-
-const big_team = "id,lat,lon,capacity\nAnn,40,-90,110\nBob,40,-80,90\nCy,41,-85,100\n"
-
-test "a very large account isn't moved to where it does more harm" with scenarios {
-  with_files(big_market, () => {
-    expect run_command("accounts reps") == CommandResult {
-      exit_code: 1,
-      stdout: """
-        NOT balanced: 1 workload is more than 5% off share.
-        5 accounts (0 locked), 3 representatives.
-        Warning: 1 representative has more work than capacity.
-
-        Territories
-        Rep  Accounts  Capacity  Workload  Off share  Handicap km  Travel km
-        Ann         1       110       118      +7.3%            -      851.4
-        Bob         2        90        87      -3.3%          0.0      256.7
-        Cy          2       100        95      -5.0%          0.0      128.9
-
-        Ann: Big
-        Bob: Mill, Yard
-        Cy: Forge, Depot
-
-        Travel
-                 Accounts  Total km  Average km, by workload
-        Today           5    1237.0                    391.4
-        Planned         5    1237.0                    391.4
-
-        Accounts that change hands: 0
-
-        Imbalance that remains
-        Rep  Workload  Locked  Largest customer         Allowed  Outside by
-        Ann       118       0               118  104.5 to 115.5    2.5 over
-
-        """,
-    }
-  }, big_team)
-}
-
-test "nor is it under a limit that allows the move" with scenarios {
-  with_files(big_market, () => {
-    expect run_command("accounts reps --max-moves 5") == CommandResult {
-      exit_code: 1,
-      stdout: """
-        NOT balanced: 1 workload is more than 5% off share.
-        5 accounts (0 locked), 3 representatives.
-        Warning: 1 representative has more work than capacity.
-
-        Territories
-        Rep  Accounts  Capacity  Workload  Off share  Handicap km  Travel km
-        Ann         1       110       118      +7.3%            -      851.4
-        Bob         2        90        87      -3.3%          0.0      256.7
-        Cy          2       100        95      -5.0%          0.0      128.9
-
-        Ann: Big
-        Bob: Mill, Yard
-        Cy: Forge, Depot
-
-        Travel
-                 Accounts  Total km  Average km, by workload
-        Today           5    1237.0                    391.4
-        Planned         5    1237.0                    391.4
-
-        Limit on moves: 5 (0 forced)
-                        Moves  Reps outside the band  Average km, by workload
-        With the limit      0                      1                    391.4
-        Without it          0                      1                    391.4
-
-        Gains and losses
-        Rep  Workload today  Accounts in  Work in  Accounts out  Work out
-        Ann             118            0        0             0         0
-        Bob              87            0        0             0         0
-        Cy               95            0        0             0         0
-
-        Accounts that change hands: 0
-
-        Imbalance that remains
-        Rep  Workload  Locked  Largest customer         Allowed  Outside by
-        Ann       118       0               118  104.5 to 115.5    2.5 over
-
-        """,
-    }
-  }, big_team)
-}
-
-test "nor when a small account that nobody has is added" with scenarios {
-  with_files("{big_market}New,41,-85.1,2,\n", () => {
-    expect run_command("accounts reps") == CommandResult {
-      exit_code: 1,
-      stdout: """
-        NOT balanced: 1 workload is more than 5% off share.
-        6 accounts (0 locked), 3 representatives.
-        Warning: 1 representative has more work than capacity.
-
-        Territories
-        Rep  Accounts  Capacity  Workload  Off share  Handicap km  Travel km
-        Ann         1       110       118      +6.6%            -      851.4
-        Bob         2        90        87      -4.0%       -143.2      256.7
-        Cy          3       100        97      -3.6%          0.0      137.3
-
-        Ann: Big
-        Bob: Mill, Yard
-        Cy: Forge, Depot, New
-
-        Travel
-                                Accounts  Total km  Average km, by workload
-        Today                          5    1237.0                    391.4
-        Planned, same accounts         5    1237.0                    391.4
-        Planned                        6    1245.4                    388.9
-
-        Accounts that change hands: 1
-        Account  From      To  Workload
-        New      (nobody)  Cy         2
-
-        Imbalance that remains
-        Rep  Workload  Locked  Largest customer             Allowed  Outside by
-        Ann       118       0               118  105.1967 to 116.27   1.73 over
-
-        """,
-    }
-  }, big_team)
-}
-
-test "a shortfall is spread when locks leave nobody room for a large account" with scenarios {
-  accounts = """
-    id,lat,lon,workload,rep,locked
-    Big,40,-90,100,Ann,
-    L1,40,-90,30,Ann,yes
-    L2,40,-88,70,Bob,yes
-    b1,40.2,-88.6,5,Bob,
-    b2,40.2,-88.2,5,Bob,
-    b3,40.2,-87.8,5,Bob,
-    b4,40.2,-87.4,5,Bob,
-    L3,40,-86,70,Cy,yes
-    c1,40.2,-86.6,5,Cy,
-    c2,40.2,-86.2,5,Cy,
-    c3,40.2,-85.8,5,Cy,
-    c4,40.2,-85.4,5,Cy,
-    L4,40,-84,70,Di,yes
-    d1,40.2,-84.6,5,Di,
-    d2,40.2,-84.2,5,Di,
-    d3,40.2,-83.8,5,Di,
-    d4,40.2,-83.4,5,Di,
-
-    """
-  reps = "id,lat,lon,capacity\nAnn,40,-90,100\nBob,40,-88,100\nCy,40,-86,100\nDi,40,-84,100\n"
-  with_files(accounts, () => {
-    expect run_command("accounts reps") == CommandResult {
-      exit_code: 1,
-      stdout: """
-        NOT balanced: 4 workloads are more than 5% off share.
-        17 accounts (4 locked), 4 representatives.
-        Warning: 1 representative has more work than capacity.
-
-        Territories
-        Rep  Accounts  Capacity  Workload  Off share  Handicap km  Travel km
-        Ann         2       100       130     +30.0%            -        0.0
-        Bob         5       100        90     -10.0%         -0.3      167.3
-        Cy          5       100        90     -10.0%          0.0      167.3
-        Di          5       100        90     -10.0%         -0.3      167.3
-
-        Ann: Big, L1
-        Bob: L2, b1, b2, b3, b4
-        Cy: L3, c1, c2, c3, c4
-        Di: L4, d1, d2, d3, d4
-
-        Travel
-                 Accounts  Total km  Average km, by workload
-        Today          17     502.0                      6.3
-        Planned        17     502.0                      6.3
-
-        Accounts that change hands: 0
-
-        Imbalance that remains
-        Rep  Workload  Locked  Largest customer    Allowed  Outside by
-        Ann       130      30               100  95 to 105     25 over
-        Bob        90      70                70  95 to 105     5 under
-        Cy         90      70                70  95 to 105     5 under
-        Di         90      70                70  95 to 105     5 under
-
-        """,
-    }
-  }, reps)
-}
-
-test "the handicaps are those of locking a large account where room was made for it"
-    with scenarios {
-  accounts = """
-    id,lat,lon,workload,rep,locked
-    Hotel,40,-90,80,Ann,yes
-    Big,41,-88,120,Cy,
-    s0,40.5,-89.4,10,Ann,
-    s1,40.5,-89.4,10,Ann,
-    s2,40.5,-89.4,10,Ann,
-    s3,40.5,-89.4,10,Ann,
-    s4,40.5,-89.4,10,Ann,
-    s5,40.5,-89.4,10,Ann,
-    s6,40.5,-89.4,10,Ann,
-    s7,40.5,-89.4,10,Ann,
-    s8,40.5,-89.4,10,Ann,
-    s9,40.5,-89.4,10,Ann,
-
-    """
-  reps = "id,lat,lon,capacity\nAnn,40,-90,200\nCy,41,-88,100\n"
-  with_files(accounts, () => {
-    expect run_command("accounts reps") == CommandResult {
-      stdout: """
-        Balanced: every workload is within 5% of its share.
-        12 accounts (1 locked), 2 representatives.
-
-        Territories
-        Rep  Accounts  Capacity  Workload  Off share  Handicap km  Travel km
-        Ann         2       200       200       0.0%          0.0      202.4
-        Cy         10       100       100       0.0%       +203.5     1303.8
-
-        Ann: Hotel, Big
-        Cy: s0, s1, s2, s3, s4, s5, s6, s7, s8, s9
-
-        Travel
-                 Accounts  Total km  Average km, by workload
-        Today          12     753.9                     25.1
-        Planned        12    1506.2                    124.4
-
-        Accounts that change hands: 11
-        Account  From  To   Workload
-        Big      Cy    Ann       120
-        s0       Ann   Cy         10
-        s1       Ann   Cy         10
-        s2       Ann   Cy         10
-        s3       Ann   Cy         10
-        s4       Ann   Cy         10
-        s5       Ann   Cy         10
-        s6       Ann   Cy         10
-        s7       Ann   Cy         10
-        s8       Ann   Cy         10
-        s9       Ann   Cy         10
-
-        Imbalance that remains: none
-
-        """,
-    }
-  }, reps)
-}

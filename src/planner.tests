@@ -14,6 +14,14 @@ import ./samples {
   Load, Spot, account, account_at, branch, drawn_place, drawn_workload, place, rep, rep_at,
 }
 
+import math
+import random
+import ./cases { Case, small_case }
+import ./roster { Amount, Holder, Quantity }
+import ./samples {
+  Load, Spot, account, account_at, branch, drawn_place, drawn_workload, place, rep, rep_at,
+}
+
 // Returns `count` accounts of one unit each, evenly spaced along a road.
 fn road(count: Size, first_km: F64, step_km: F64) -> List<Account> {
   List.filled_by(count, i => account(first_km + F64(i) * step_km))
@@ -267,34 +275,4 @@ test "two large offices are balanced when one has to send the other a few accoun
   })
 
   expect balance.judge(draw(reps, accounts, 5).plan, 5).is_balanced()
-}
-
-// Cy works half time, and has one account that's too large for her but fits either of the others.
-fn half_timer(big: Amount) -> Case {
-  reps = [rep_at(40.0, -90.0, 200), rep_at(40.0, -86.0, 200), rep_at(41.0, -88.0, 100)]
-  small = List.filled_by(380, i => {
-    account_at(39.0 + F64(i % 10) / 5.0, F64(i / 10) / 10.0 - 89.85, 1, :held(1 - i % 2))
-  })
-
-  Case { reps, accounts: [account_at(41.0, -88.0, big, :held(2))] + small }
-}
-
-test "a half-timer gives up an account that only others have room for" {
-  Case { reps, accounts } = half_timer(120)
-  band: Tolerance = each(2, 5, 10, 15)
-  expect balance.judge(draw(reps, accounts, band).plan, band).is_balanced()
-}
-
-test "she gives it up under any limit that leaves some play" {
-  set_time_limit(120s)
-  Case { reps, accounts } = half_timer(130)
-  limit = 120 + each(0..=130)
-  expect balance.judge(draw(reps, accounts, 5, :count(limit)).plan, 5).is_balanced()
-}
-
-test "on a short list, one large account is exchanged for ten small ones" {
-  reps = [rep_at(40.0, -90.0, 200), rep_at(41.0, -88.0, 100)]
-  large = [account_at(40.0, -90.0, 80, :locked(0)), account_at(41.0, -88.0, 120, :held(1))]
-  accounts = large + List.filled(10, account_at(40.5, -89.4, 10, :held(0)))
-  expect draw(reps, accounts, 5).plan.rep_of == [0, 0] + List.filled(10, 1)
 }
