@@ -30,7 +30,7 @@ test "a share that no workload can equal is never met exactly" {
   expect outside([1, 1], [0.0001, 0.0002], 0) == [0, 1]
 }
 
-test "no work at all, and the largest amounts" {
+test "nobody is outside the band with no work at all, or alone with the largest amounts" {
   expect outside([1, 2], [], 5) == []
   expect outside([1_000_000_000_000], [1_000_000_000_000], each(0, 100)) == []
 }

@@ -62,7 +62,14 @@ fn drawn_map(
   (reps, accounts)
 }
 
-test "a shared office doesn't shrink the margin" {
+test "an account changes hands to save real distance, but not a trifle" {
+  trifle = [account(49.9, 1, :held(1)), account(50.1, 1, :held(0))]
+  expect planner.draw([rep(0.0), rep(100.0)], trifle, 5).plan.changes() == []
+  real = [account(48.0, 1, :held(1)), account(52.0, 1, :held(0))]
+  expect planner.draw([rep(0.0), rep(100.0)], real, 5).plan.changes() == [0, 1]
+}
+
+test "a shared office doesn't shrink the margin that a change of hands has to save" {
   // The margin is about 1 km. The account at 49.6 km would save 0.8, and the one at 49 would
   // save 2.
   reps = [rep(0.0), rep(0.0), rep(100.0, 10)]
@@ -189,7 +196,7 @@ data Proposal {
   is_branch: Bool,
 }
 
-test "undoing only returns accounts, and leaves nobody farther outside the band" (
+test "undoing handovers only returns accounts, and leaves nobody farther outside the band" (
   rows: List<Proposal>,
   tolerance: Tolerance,
 ) {
@@ -333,7 +340,7 @@ test "on drawn maps, no move or swap that balance can do without saves less than
   expect optional >= 10
 }
 
-test "nor does one in a plan that's held to three quarters of the usual moves" {
+test "at three quarters of the usual moves, no needless move or swap saves less than the margin" {
   set_time_limit(120s)
   shape = each(Shape.all)
   var optional = 0

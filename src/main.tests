@@ -1,4 +1,5 @@
-// These tests run the real main on a simulated machine.
+// Runs the real main on a simulated machine. The helpers here also serve the files that test one
+// subject each: names, dormant, moves, protection, large_customers and wedges.
 import server/scenarios { CommandResult, check_all_or_nothing, read_file, run_command }
 import ./model { Force, Outcome }
 
@@ -13,6 +14,8 @@ pub fn with_files(accounts: [u8], scene: fn(), reps: [u8] = two_reps) {
 pub fn refusal(message: Str) -> CommandResult {
   CommandResult { exit_code: 2, stderr: "territories: {message}\n" }
 }
+
+// Reading the files.
 
 test "a file that's missing or wrong is named" with scenarios {
   with_files("id,lat,lon,workload\na,91,0,1\n", () => {
@@ -72,6 +75,30 @@ test "a spreadsheet's untidy export is planned, and its unknown column is named"
     }
   }, reps)
 }
+
+test "locks that would split a customer are refused" with scenarios {
+  with_files("{header}a,0,0,1,Acme,Ann,yes\nb,0,0,1,acme,Bob,yes\n", () => {
+    expect run_command("accounts reps") == refusal(
+      "accounts: b is locked to a different representative than another branch of its customer"
+    )
+  })
+}
+
+test "an account that's locked to a misspelled representative is refused" with scenarios {
+  accounts = """
+    id,lat,lon,workload,rep,locked
+    Mill,40,-89.5,25,Anne,yes
+    Yard,40,-86.5,25,Bob,
+
+    """
+  reps = "id,lat,lon,capacity\nAnn,40,-90,100\nBob,40,-86,100\n"
+  with_files(accounts, () => {
+    expect run_command("accounts reps")
+      == refusal("accounts: line 2: the account is locked to Anne, who isn't a representative")
+  }, reps)
+}
+
+// The report and the exit code.
 
 test "a balanced plan is described in full" with scenarios {
   rows = "a,0,0.1,10,,Ann,\nb,0,0.2,10.5,,Bob,\nc,0,0.8,10,,Cy,\nd,0,0.9,9.5,,,\n"
@@ -210,76 +237,10 @@ test "a band that no workload could be in is shown as too narrow" with scenarios
   }, reps)
 }
 
-test "locks that would split a customer are refused" with scenarios {
-  with_files("{header}a,0,0,1,Acme,Ann,yes\nb,0,0,1,acme,Bob,yes\n", () => {
-    expect run_command("accounts reps") == refusal(
-      "accounts: b is locked to a different representative than another branch of its customer"
-    )
-  })
-}
-
-test "an account that's locked to a misspelled representative is refused" with scenarios {
-  accounts = """
-    id,lat,lon,workload,rep,locked
-    Mill,40,-89.5,25,Anne,yes
-    Yard,40,-86.5,25,Bob,
-
-    """
-  reps = "id,lat,lon,capacity\nAnn,40,-90,100\nBob,40,-86,100\n"
-  with_files(accounts, () => {
-    expect run_command("accounts reps")
-      == refusal("accounts: line 2: the account is locked to Anne, who isn't a representative")
-  }, reps)
-}
-
 test "no accounts, or no work, is balanced" with scenarios {
   with_files("{header}{each("", "a,0,0,0,,,\n")}", () => {
     expect run_command("accounts reps").exit_code == 0
   })
-}
-
-test "in a shared office, a new account goes to whoever works in its direction" with scenarios {
-  accounts = """
-    id,lat,lon,workload,rep
-    New East,40,-89.2,10,
-    Mill,40.2,-91,20,Ann
-    Forge,39.8,-91,20,Ann
-    Yard,40.2,-89,20,Bob
-    Dock,39.8,-89,20,Bob
-    New West,40,-90.8,10,
-
-    """
-  reps = "id,lat,lon,capacity\nAnn,40,-90,100\nBob,40,-90,100\n"
-  with_files(accounts, () => {
-    expect run_command("accounts reps") == CommandResult {
-      stdout: """
-        Balanced: every workload is within 5% of its share.
-        6 accounts (0 locked), 2 representatives.
-
-        Territories
-        Rep  Accounts  Capacity  Workload  Off share  Handicap km  Travel km
-        Ann         3       100        50       0.0%          0.0      244.2
-        Bob         3       100        50       0.0%          0.0      244.2
-
-        Ann: Mill, Forge, New West
-        Bob: New East, Yard, Dock
-
-        Travel
-                                Accounts  Total km  Average km, by workload
-        Today                          4     352.1                     88.0
-        Planned, same accounts         4     352.1                     88.0
-        Planned                        6     488.4                     84.1
-
-        Accounts that change hands: 2
-        Account   From      To   Workload
-        New East  (nobody)  Bob        10
-        New West  (nobody)  Ann        10
-
-        Imbalance that remains: none
-
-        """,
-    }
-  }, reps)
 }
 
 test "an id can't send codes to the terminal" with scenarios {
@@ -287,6 +248,8 @@ test "an id can't send codes to the terminal" with scenarios {
     expect not run_command("accounts reps").stdout.contains("\u{1b}")
   })
 }
+
+// Saving the plan.
 
 test "--out saves every account's representative" with scenarios {
   with_files("{header}\"a,1\",0,0.1,1,,Bob,\n=b,0,0.9,1,,Cy,\nc,0,1,0,,,\n", () => {
@@ -325,6 +288,8 @@ test "whatever fails, --out is saved whole or not at all" with scenarios {
     () => check_all_or_nothing("accounts reps --out plan"),
   )
 }
+
+// All of a run, against the model in model.tests.
 
 fn expect_lines(text: Str, expected: [Text]) {
   lines = text.lines()

@@ -1,19 +1,4 @@
-import math
-import random
-import ./cases { Case, small_case }
-import ./roster { Amount, Holder, Quantity }
-import ./samples {
-  Load, Spot, account, account_at, branch, drawn_place, drawn_workload, place, rep, rep_at,
-}
-
-import math
-import random
-import ./cases { Case, small_case }
-import ./roster { Amount, Holder, Quantity }
-import ./samples {
-  Load, Spot, account, account_at, branch, drawn_place, drawn_workload, place, rep, rep_at,
-}
-
+// Tests the search as a whole: that it balances, and how little travel it leaves.
 import math
 import random
 import ./cases { Case, small_case }
@@ -79,7 +64,7 @@ fn balanced_plans(case: Case) -> List<List<Size>> {
 }
 
 // The search is a heuristic, so this pins down how good it is.
-test "nearly as good as trying every plan" {
+test "on short lists, the search is nearly as good as trying every plan" {
   var solvable = 0, extra_travel = List<F64>()
   for seed in 0..400 {
     case = small_case(seed, :unheld)
@@ -115,80 +100,6 @@ test "if today's plan is balanced, so is the new one, with no more travel" {
       expect case.allows(rep_of) and case.travel(rep_of) <= case.travel(today)
     }
   }
-}
-
-test "an account changes hands to save real distance, but not a trifle" {
-  trifle = [account(49.9, 1, :held(1)), account(50.1, 1, :held(0))]
-  expect draw([rep(0.0), rep(100.0)], trifle, 5).plan.changes() == []
-  real = [account(48.0, 1, :held(1)), account(52.0, 1, :held(0))]
-  expect draw([rep(0.0), rep(100.0)], real, 5).plan.changes() == [0, 1]
-}
-
-// Accounts in order around a circle.
-fn ring(count: Size) -> List<Account> {
-  List.filled_by(count, i => {
-    angle = math.tau * F64(i) / F64(count)
-    Account { ..account(0.0), place: place(50.0 * angle.cos(), 50.0 * angle.sin()) }
-  })
-}
-
-// How many times the representative changes, going once around a ring.
-fn borders(rep_of: [Size]) -> Int {
-  var count = 0
-  for i, owner in rep_of { count += Int(owner != rep_of[(i + 1) % rep_of.size]) }
-  count
-}
-
-test "representatives who share an office get a wedge each" {
-  team = each(2, 3, 6)
-  rep_of = draw(List.filled(team, rep(0.0)), ring(120), 5).plan.rep_of
-  expect borders(rep_of) == team
-}
-
-test "newcomers to an office get a wedge each of the accounts that one person has" {
-  accounts = ring(120).map(each_account => Account { ..each_account, holder: :held(0) })
-  team = each(2, 3, 6)
-  rep_of = draw(List.filled(team, rep(0.0)), accounts, 5).plan.rep_of
-  expect borders(rep_of) == team
-}
-
-// Accounts of uneven work, in order of their direction from the origin, over `arc` radians.
-fn fan(count: Size, first_heading: F64, arc: F64, edit rng: random.Rng) -> List<Account> {
-  List.filled_by(count, i => {
-    (angle, km) = (first_heading + arc * F64(i) / F64(count), 20.0 + 80.0 * rng.float())
-    site = place(km * angle.cos(), km * angle.sin())
-    Account { ..account(0.0, drawn_workload(edit rng)), place: site }
-  })
-}
-
-test "an office gets wedges even if its accounts are to one side, or it's large" {
-  var rng = random.new(1)
-  (team, arc) = each((4, 1.0), (30, math.tau))
-  accounts = fan(40 * team, -0.5, arc, edit rng)
-  expect borders(draw(List.filled(team, rep(0.0)), accounts, 5).plan.rep_of) == team
-}
-
-type Team = Size where 2 <= it <= 16
-type Tenths = Int where 1 <= it <= 62
-
-test "any office with play in its band gets one wedge for each representative" (
-  team: Team,
-  first_heading: Tenths,
-  arc: Tenths,
-  seed: u64,
-) {
-  set_time_limit(120s)
-  var rng = random.new(seed)
-  reps = List.filled_by(team, _ => rep(0.0, Quantity(2 + rng.below(2))))
-  accounts = fan(30 * team, F64(first_heading) / 10.0, F64(arc) / 10.0, edit rng)
-  drawn = draw(reps, accounts, 20).plan
-  expect balance.judge(drawn, 20).is_balanced() and borders(drawn.rep_of) == team
-}
-
-test "representatives who share an office don't trade for nothing" {
-  var accounts = ring(120)
-  for i, edit each_account in accounts { each_account.holder = :held((i / 40 + 1) % 3) }
-  expect draw(List.filled(3, rep(0.0)), accounts, 5).plan.changes() == []
 }
 
 test "work crosses an ocean only when it has to" {
@@ -259,12 +170,6 @@ test "any input gets a plan, and someone with no capacity gets only locked accou
   for at, owner in draw(reps, accounts, tolerance).plan.rep_of {
     expect reps[owner].capacity > 0 or accounts[at].holder == :locked(owner)
   }
-}
-
-test "a newcomer to an office gets a share with no more moves than that takes" {
-  accounts = ring(120).map(each_account => Account { ..each_account, holder: :held(0) })
-  drawing = draw([rep(0.0), rep(0.0)], accounts + [account(0.0, 40, :held(0))], 5, :count(37))
-  expect balance.judge(drawing.plan, 5).is_balanced() and drawing.plan.changes().size == 37
 }
 
 test "two large offices are balanced when one has to send the other a few accounts" {

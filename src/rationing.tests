@@ -31,7 +31,7 @@ test "on short lists, every limit gets the best plan that there is" {
   expect searched >= 50
 }
 
-test "the least imbalance outweighs any travel" {
+test "under a limit, the least imbalance outweighs any travel" {
   // In each of ten towns, one representative is 0.0001 over the band and the other as far under.
   // The usual plan has more than ten moves, since it also hands over the two light accounts.
   var reps = List<Rep>(), accounts = List<Account>()
