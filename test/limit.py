@@ -2,7 +2,7 @@
 """Replans a sales force a year on with half the usual moves, and checks the result independently.
 After drift, it also replans with the key accounts protected.
 
-To measure other sizes, as for README.md, pass the numbers of accounts, representatives and maps."""
+To measure other sizes, pass the numbers of accounts, representatives and maps."""
 import random
 import sys
 from collections import Counter
