@@ -161,6 +161,8 @@ fn travel_row(title: Str, plan: Plan, accounts: [Size], rep_of: fn(Size) -> Size
 
 // What a limit costs, and whom the plan touches.
 fn limit_tables(plan: Plan, tolerance: Tolerance, comparison: Comparison?) -> Text {
+  claim comparison is none or result.contains(figures(gain_rows(plan)))
+
   Comparison { limit, forced, usual } = comparison else return ""
   costs = figures([
     ["", "Moves", "Reps outside the band", "Average km, by workload"],
